@@ -1,0 +1,31 @@
+// The plain calculation that the tests compare with. It calls nothing of the package's.
+
+import big { Nat }
+import random
+
+pub fn nat(n: u64) -> Nat { Nat.from_u64(n) }
+
+// Returns k * 2^n + c.
+pub fn special(k: u64, n: Size, c: Int) -> Nat { nat(k).shl(n).to_integer().add_int(c).magnitude }
+
+pub fn product(a: Nat, b: Nat, modulus: Nat) -> Nat {
+  big.mul_mod(a, b, modulus) else panic("the modulus is zero")
+}
+
+pub fn squared(base: Nat, count: Size, modulus: Nat) -> Nat {
+  var value = product(base, nat(1), modulus)
+  for _ in 0..count { value = product(value, value, modulus) }
+  value
+}
+
+// Returns a random number of exactly that many bits.
+pub fn random_number(seed: Int, bits: Size) -> Nat {
+  require bits > 0
+
+  var rng = random.new(seed)
+  Nat.from_bytes(rng.bytes(bits / 8 + 1)).low_bits(bits - 1).add(nat(1).shl(bits - 1))
+}
+
+pub fn random_residue(seed: Int, modulus: Nat) -> Nat {
+  product(random_number(seed, modulus.bit_length() + 64), nat(1), modulus)
+}
