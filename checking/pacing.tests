@@ -1,0 +1,59 @@
+test "without faults, the interval doubles up to the longest" {
+  var pace = Pace.new(Limits { first: 100, longest: 1000 })
+  for wanted in [200, 400, 800, 1000, 1000] {
+    pace.record_pass(pace.interval)
+    expect pace.interval == wanted
+  }
+}
+
+test "failures shorten the interval down to the shortest" {
+  var pace = Pace.new(Limits { shortest: 16, first: 1000 })
+  for wanted in [159, 79, 39, 19, 16, 16] {
+    pace.record_failure(pace.interval)
+    expect pace.interval == wanted
+  }
+}
+
+// Paces a run on a machine that has a fault every `gap` squarings, and returns the longest
+// interval that was used between the last two faults.
+fn settle(edit pace: Pace, gap: Int) -> Int {
+  var longest = 0
+  for _ in 0..30 {
+    longest = 0
+    var worked = pace.interval
+    while worked < gap {
+      pace.record_pass(pace.interval)
+      worked += pace.interval
+      longest = max(longest, pace.interval)
+    }
+
+    pace.record_failure(pace.interval)
+  }
+
+  longest
+}
+
+test "the interval follows the fault rate, both down and up" {
+  var pace = Pace.new(Limits {})
+  for (gap, cheapest) in [(500_000, 10_000), (4000, 400), (32_000_000, 160_000)] {
+    expect cheapest * 9 / 10 <= settle(edit pace, gap) <= cheapest * 11 / 10
+  }
+}
+
+test "a long quiet spell outweighs old faults" {
+  var pace = Pace.new(Limits { longest: 20_000 })
+  for _ in 0..10 { pace.record_failure(pace.interval) }
+  for _ in 0..500 { pace.record_pass(pace.interval) }
+  expect pace.interval == 20_000
+}
+
+test "stretches add up to exactly what remains" {
+  pace = Pace.new(Limits { shortest: 1, first: each(1, 17, 1000) })
+  for total in 1..300 {
+    var remaining = total
+    while remaining > 0 { remaining -= pace.next_stretch(remaining).length() }
+    expect remaining == 0
+  }
+}
+
+expect Pace.new(Limits {}).next_stretch(1_000_000) == Stretch { block: 200, blocks: 50 }
