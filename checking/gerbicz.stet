@@ -1,0 +1,99 @@
+// The Gerbicz check, and the checkpoints that have passed it.
+//
+// Let u(0) be a verified value, and u(i) the value after i blocks of L squarings. Then each u(i) is
+// u(i - 1)^(2^L), so for the running product d = u(0) * … * u(n - 1),
+//
+//     d * u(n) = u(0) * d^(2^L)
+//
+// A slip in any block breaks that identity, and testing it costs one block.
+
+import big { Nat }
+import ../arithmetic/arithmetic { Arithmetic, remainder }
+import ./pacing { Stretch }
+
+// The value after `done` squarings. Only this module can make one, and it does so only for the base
+// and for a value that has passed the check.
+//
+// The identity takes its starting value on trust, so the checksum guards that while it's held.
+pub type Checkpoint { pub readonly done: Size, pub readonly value: Nat, checksum: u64 }
+
+fn Checkpoint.seal(done: Size, take value: Nat) -> Checkpoint {
+  Checkpoint { done, checksum: checksum(done, value), value }
+}
+
+pub fn Checkpoint.is_intact(self) -> Bool { @checksum == checksum(@done, @value) }
+
+// Each step can be undone, so damage to any one word always changes the result.
+fn checksum(done: Size, value: Nat) -> u64 {
+  var sum = ~u64(done)
+  for limb in value.limbs {
+    sum = ((sum ^ limb) *% 0x9e37_79b9_7f4a_7c15).rotate_left(29)
+  }
+
+  sum
+}
+
+// The modulus is `shared * coprime`, where `shared` has all its prime factors that divide the base.
+// Modulo `shared`, the values soon become 0, and the identity then holds whatever goes wrong.
+pub type Checker { arithmetic: Arithmetic, base: Nat, shared: Nat, coprime: Nat }
+  where not shared.is_zero() and not coprime.is_zero()
+
+pub fn Checker.new(modulus: Nat, base: Nat) -> Checker {
+  require not modulus.is_zero()
+
+  reduced = remainder(base, modulus)
+  shared = shared_part(modulus, reduced)
+  coprime = modulus.div_rem(shared)?.quotient else panic("a factor isn't zero")
+  Checker { arithmetic: Arithmetic.new(modulus), base: reduced, shared, coprime }
+}
+
+fn shared_part(modulus: Nat, base: Nat) -> Nat {
+  var part = modulus.gcd(base)
+  loop {
+    larger = modulus.gcd(part.mul(part))
+    if larger == part { return part }
+    part = larger
+  }
+}
+
+pub fn Checker.first_checkpoint(self) -> Checkpoint { Checkpoint.seal(0, @base) }
+
+// Does a stretch of squarings. Returns the checkpoint at its end, or none if the check fails.
+pub fn Checker.attempt(edit self, start: Checkpoint, stretch: Stretch) -> Checkpoint? {
+  var value = @arithmetic.square(start.value, stretch.block), product = start.value
+  for _ in 1..stretch.blocks {
+    product = @arithmetic.multiply(product, value)
+    value = @arithmetic.square(value, stretch.block)
+  }
+
+  // The end is sealed before it's checked, so that there's no moment when neither guards it.
+  end = Checkpoint.seal(start.done + stretch.length(), value)
+  left = @arithmetic.multiply(product, end.value)
+  right = @arithmetic.multiply(start.value, @arithmetic.square(product, stretch.block))
+  if @accepts(start, end, left, right) { end } else { none }
+}
+
+// Judges a stretch by the two sides of the identity.
+fn Checker.accepts(self, start: Checkpoint, end: Checkpoint, left: Nat, right: Nat) -> Bool {
+  left == right
+    and not @has_vanished(left)
+    and @is_right_modulo_shared(end)
+    and start.is_intact()
+    and end.is_intact()
+}
+
+// A fault that zeroes a value makes both sides 0. No true product is a multiple of `coprime`.
+fn Checker.has_vanished(self, product: Nat) -> Bool {
+  @coprime != Nat.from_u64(1) and remainder(product, @coprime).is_zero()
+}
+
+// Works out the answer modulo `shared` from the base. It's 0 after a few dozen squarings at most.
+fn Checker.is_right_modulo_shared(self, end: Checkpoint) -> Bool {
+  var expected = remainder(@base, @shared)
+  for _ in 0..end.done {
+    if expected.is_zero() { break }
+    expected = remainder(expected.mul(expected), @shared)
+  }
+
+  remainder(end.value, @shared) == expected
+}

@@ -1,0 +1,40 @@
+import ../plain { nat, special }
+
+test "every tiny modulus and base passes, with the plain answer" {
+  for modulus in 1..50 {
+    for base in 0..modulus + 2 {
+      var checker = Checker.new(nat(u64(modulus)), nat(u64(base)))
+      var checkpoint = checker.first_checkpoint()
+      for stretch in [Stretch { block: 1, blocks: 1 }, Stretch { block: 2, blocks: 3 }] {
+        checkpoint = checker.attempt(checkpoint, stretch) else panic("the check failed")
+      }
+
+      expect checkpoint.done == 7
+      expect checkpoint.value == plain.squared(nat(u64(base)), 7, nat(u64(modulus)))
+    }
+  }
+}
+
+test "the modulus is split by the primes of the base" {
+  checker = Checker.new(nat(1024 * 27 * 35), nat(6 * 11))
+  expect checker.shared == nat(1024 * 27) and checker.coprime == nat(35)
+}
+
+test "two sides that agree aren't enough" {
+  checker = Checker.new(nat(9 * 101), nat(3))
+  start = checker.first_checkpoint()
+  end = Checkpoint.seal(2, nat(81))
+  expect checker.accepts(start, end, nat(243), nat(243))
+  expect not checker.accepts(start, end, nat(243), nat(252))
+  expect not checker.accepts(start, end, nat(0), nat(0))
+  expect not checker.accepts(start, end, nat(101), nat(101))
+  expect not checker.accepts(start, Checkpoint.seal(2, nat(81 + 101)), nat(243), nat(243))
+  expect not checker.accepts(start, Checkpoint { ..end, value: nat(90) }, nat(243), nat(243))
+}
+
+test "nothing is built on a checkpoint that was damaged while it was held" {
+  var checker = Checker.new(special(1, 127, -1), nat(3))
+  start = checker.first_checkpoint()
+  damaged = each(Checkpoint { ..start, value: nat(7) }, Checkpoint { ..start, done: 1 })
+  expect checker.attempt(damaged, Stretch { block: 4, blocks: 4 }) is none
+}
