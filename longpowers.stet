@@ -1,3 +1,136 @@
 // Repeated modular squaring that checks itself, and rolls back when the arithmetic goes wrong.
+//
+//     task = Task { modulus: mersenne(9941), base: Nat.from_u64(3), squarings: 9941 }
+//     var run = Run.new(task)
+//     outcome = run.finish()
 
 pub module
+
+import big { Nat }
+import ./arithmetic/forms { Form }
+import ./checking/gerbicz { Checker, Checkpoint }
+import ./checking/pacing { Pace }
+
+pub type Interval = pacing.Interval
+
+// Asks for base^(2^squarings) modulo `modulus`.
+pub data Task { modulus: Nat, base: Nat, squarings: Size }
+
+// Returns 2^p - 1.
+pub fn mersenne(p: Size) -> Nat { riesel(1, p) }
+
+// Returns k * 2^n + 1.
+pub fn proth(k: u64, n: Size) -> Nat {
+  require k > 0
+
+  Form { k, n, ending: :plus_one }.number()
+}
+
+// Returns k * 2^n - 1.
+pub fn riesel(k: u64, n: Size) -> Nat {
+  require k > 0
+
+  Form { k, n, ending: :minus_one }.number()
+}
+
+pub type Limits = pacing.Limits
+
+// A failed check. The run had `reached` that many squarings, and went back to `returned_to`.
+pub data Rollback { reached: Size, returned_to: Size, interval_before: Size, interval_after: Size }
+
+pub data History { checks_passed: Size = 0, rollbacks: List<Rollback> = [] }
+
+pub data Outcome { value: Nat, history: History }
+
+// What a call of `advance` did. With `finished`, there was nothing left to do.
+pub type Step = verified | rolled_back(Rollback) | finished
+
+pub type Problem = zero_modulus | limits_out_of_order | damaged_memory | too_many_failures
+
+Problem is Shown {
+  fn text(self) -> Text {
+    match self {
+      :zero_modulus => "the modulus is 0"
+      :limits_out_of_order => "the limits don't have shortest <= first <= longest"
+      :damaged_memory => "the last verified value was damaged in memory"
+      :too_many_failures => "more checks failed in a row than max_failures allows"
+    }
+  }
+}
+
+// A calculation in progress. Between calls, the only value that it holds is a verified one.
+pub type Run {
+  pub readonly task: Task,
+  pub readonly history: History,
+  checkpoint: Checkpoint,
+  pace: Pace,
+  checker: Checker,
+} where checkpoint.done <= task.squarings
+
+pub fn Run.new(task: Task, limits: Limits = Limits {}) -> Run fails Problem {
+  if task.modulus.is_zero() { fail :zero_modulus }
+  if not limits.is_ordered() { fail :limits_out_of_order }
+
+  checker = Checker.new(task.modulus, task.base)
+  checkpoint = checker.first_checkpoint()
+  Run { task, history: History {}, checkpoint, pace: Pace.new(limits), checker }
+}
+
+// Returns how many squarings have been verified.
+pub fn Run.done(self) -> Size { @checkpoint.done }
+
+pub fn Run.is_finished(self) -> Bool { @done() == @task.squarings }
+
+// Returns the most squarings that the run will do before its next check.
+pub fn Run.interval(self) -> Size { @pace.interval }
+
+// Returns the value after `done()` squarings.
+pub fn Run.value(self) -> Nat fails Problem {
+  if not @checkpoint.is_intact() { fail :damaged_memory }
+  @checkpoint.value
+}
+
+// Does one stretch of squarings and checks it, and then either keeps it or drops it.
+pub fn Run.advance(edit self) -> Step fails Problem {
+  if not @checkpoint.is_intact() { fail :damaged_memory }
+  if @is_finished() { return :finished }
+
+  stretch = @pace.next_stretch(@task.squarings - @done())
+  end = @checker.attempt(@checkpoint, stretch)
+    else return :rolled_back(@roll_back(stretch.length()))
+
+  @checkpoint = end
+  @pace.record_pass(stretch.length())
+  @history.checks_passed += 1
+  :verified
+}
+
+// The checkpoint was never changed, so there's only the pace and the history to bring up to date.
+fn Run.roll_back(edit self, length: Size) -> Rollback {
+  interval_before = @interval()
+  @pace.record_failure(length)
+  rollback = Rollback {
+    reached: @done() + length,
+    returned_to: @done(),
+    interval_before,
+    interval_after: @interval(),
+  }
+
+  @history.rollbacks.push(rollback)
+  rollback
+}
+
+// Advances to the last squaring. If more than `max_failures` checks fail in a row, the machine is
+// taken to be broken and the call fails, but the run can still be saved or continued.
+pub fn Run.finish(edit self, max_failures: Size? = 100) -> Outcome fails Problem {
+  var failures = 0
+  loop {
+    match @advance() {
+      :verified => failures = 0
+      :rolled_back(_) => failures += 1
+      :finished => return Outcome { value: @value(), history: @history }
+    }
+
+    if max_failures is some(most) and failures > most { fail :too_many_failures }
+  }
+}
