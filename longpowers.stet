@@ -8,6 +8,7 @@ pub module
 
 import big { Nat }
 import ./arithmetic/forms { Form }
+import ./checking/faults { Machine }
 import ./checking/gerbicz { Checker, Checkpoint }
 import ./checking/pacing { Pace }
 
@@ -34,11 +35,30 @@ pub fn riesel(k: u64, n: Size) -> Nat {
 }
 
 pub type Limits = pacing.Limits
+pub type Fault = faults.Fault
+pub type Target = faults.Target
+pub type Damage = faults.Damage
 
 // A failed check. The run had `reached` that many squarings, and went back to `returned_to`.
-pub data Rollback { reached: Size, returned_to: Size, interval_before: Size, interval_after: Size }
+// `caught` has the injected faults that this undid. If it's empty, the fault was a real one.
+pub data Rollback {
+  reached: Size,
+  returned_to: Size,
+  interval_before: Size,
+  interval_after: Size,
+  caught: List<Fault>,
+}
 
-pub data History { checks_passed: Size = 0, rollbacks: List<Rollback> = [] }
+// `unnoticed` has the injected faults that struck a stretch which then passed its check, as two
+// flips of one bit would.
+pub data History {
+  checks_passed: Size = 0,
+  rollbacks: List<Rollback> = [],
+  unnoticed: List<Fault> = [],
+}
+
+// Returns the injected faults that were caught, in the order that they struck.
+pub fn History.caught(self) -> List<Fault> { @rollbacks.flat_map(rollback => rollback.caught) }
 
 pub data Outcome { value: Nat, history: History }
 
@@ -65,15 +85,17 @@ pub type Run {
   checkpoint: Checkpoint,
   pace: Pace,
   checker: Checker,
+  machine: Machine,
 } where checkpoint.done <= task.squarings
 
-pub fn Run.new(task: Task, limits: Limits = Limits {}) -> Run fails Problem {
+pub fn Run.new(task: Task, limits: Limits = Limits {}, inject: [Fault] = []) -> Run fails Problem {
   if task.modulus.is_zero() { fail :zero_modulus }
   if not limits.is_ordered() { fail :limits_out_of_order }
 
   checker = Checker.new(task.modulus, task.base)
   checkpoint = checker.first_checkpoint()
-  Run { task, history: History {}, checkpoint, pace: Pace.new(limits), checker }
+  machine = Machine.new(task.modulus, inject)
+  Run { task, history: History {}, checkpoint, pace: Pace.new(limits), checker, machine }
 }
 
 // Returns how many squarings have been verified.
@@ -96,12 +118,13 @@ pub fn Run.advance(edit self) -> Step fails Problem {
   if @is_finished() { return :finished }
 
   stretch = @pace.next_stretch(@task.squarings - @done())
-  end = @checker.attempt(@checkpoint, stretch)
+  end = @checker.attempt(edit @machine, @checkpoint, stretch)
     else return :rolled_back(@roll_back(stretch.length()))
 
   @checkpoint = end
   @pace.record_pass(stretch.length())
   @history.checks_passed += 1
+  @history.unnoticed.append(@machine.take_struck())
   :verified
 }
 
@@ -114,6 +137,7 @@ fn Run.roll_back(edit self, length: Size) -> Rollback {
     returned_to: @done(),
     interval_before,
     interval_after: @interval(),
+    caught: @machine.take_struck(),
   }
 
   @history.rollbacks.push(rollback)

@@ -10,8 +10,8 @@ fn limits_of(a: Short, b: Short, c: Short) -> Limits {
 
 fn plain_answer(task: Task) -> Nat { plain.squared(task.base, task.squarings, task.modulus) }
 
-fn finished(task: Task, limits: Limits = Limits {}) -> Outcome {
-  var run = Run.new(task, limits)
+fn finished(task: Task, limits: Limits = Limits {}, inject: [Fault] = []) -> Outcome {
+  var run = Run.new(task, limits, inject)
   run.finish()
 }
 
@@ -62,4 +62,112 @@ test "a task or limits that make no sense are refused" {
   expect Run.new(Task { ..task, modulus: nat(0) }) fails :zero_modulus
   expect Run.new(task, Limits { shortest: 9, first: 8 }) fails :limits_out_of_order
   expect Run.new(task, Limits { first: 21, longest: 20 }) fails :limits_out_of_order
+}
+
+const tight = Limits { shortest: 1, first: 16, longest: 64 }
+
+fn prime_task(squarings: Size) -> Task { Task { modulus: mersenne(127), base: nat(3), squarings } }
+
+test "a fault is caught wherever it strikes, up to the last squaring" {
+  target = each(Target.all)
+  damage = each(Damage.flip_bit(0), Damage.flip_bit(126), Damage.zero)
+  task = prime_task(59)
+  for after in 0..=59 {
+    fault = Fault { after, target, damage }
+    outcome = finished(task, tight, [fault])
+    expect outcome.value == plain_answer(task)
+    expect outcome.history.rollbacks.size == 1 and outcome.history.caught() == [fault]
+    expect outcome.history.unnoticed.is_empty()
+  }
+}
+
+test "a fault is caught when the base shares factors with the modulus" {
+  (modulus, base) = each(
+    (proth(1, 127), nat(3)),
+    (nat(1).shl(200), nat(2)),
+    (nat(3).shl(200), nat(2)),
+    (mersenne(127), nat(0)),
+  )
+
+  task = Task { modulus, base, squarings: 16 }
+  for bit in 0..130 {
+    fault = Fault { after: 16, damage: :flip_bit(bit) }
+    outcome = finished(task, tight, [fault])
+    expect outcome.value == plain_answer(task) and outcome.history.caught() == [fault]
+  }
+}
+
+test "a rollback says what was lost and why" {
+  fault = Fault { after: 150, damage: :flip_bit(5) }
+  var run = Run.new(prime_task(1000), Limits { first: 100, longest: 100 }, [fault])
+  expect run.advance() == :verified
+  rollback = Rollback {
+    reached: 200,
+    returned_to: 100,
+    interval_before: 100,
+    interval_after: 50,
+    caught: [fault],
+  }
+
+  expect run.advance() == :rolled_back(rollback)
+  expect run.done() == 100 and run.value() == plain_answer(prime_task(100))
+  expect run.finish().history.rollbacks == [rollback]
+}
+
+test "faults that cancel, or that never strike, aren't called caught" {
+  flip = Fault { after: 9, damage: :flip_bit(3) }
+  outcome = finished(prime_task(30), tight, [flip, Fault { after: 31 }, flip])
+  expect outcome.value == plain_answer(prime_task(30))
+  expect outcome.history.rollbacks.is_empty() and outcome.history.unnoticed == [flip, flip]
+}
+
+test "whatever strikes, only right values are seen and none is lost" (
+  strikes: List<(Count, Target, Damage)>,
+  squarings: Count,
+  a: Short,
+  b: Short,
+  c: Short,
+) {
+  inject = strikes.map(((after, target, damage)) => Fault { after, target, damage })
+  task = Task { ..prime_task(squarings), base: plain.random_residue(1, mersenne(127)) }
+  var run = Run.new(task, limits_of(a, b, c), inject)
+  var worked = 0
+  while not run.is_finished() {
+    (done, interval) = (run.done(), run.interval())
+    if run.advance() is :rolled_back(rollback) {
+      expect run.done() == done and run.interval() <= interval and not rollback.caught.is_empty()
+      worked += rollback.reached - done
+    } else {
+      expect done < run.done() <= done + interval
+      worked += run.done() - done
+    }
+
+    expect run.value() == plain_answer(Task { ..task, squarings: run.done() })
+  }
+
+  // Each fault that came due is in the history exactly once.
+  listed = run.history.caught() + run.history.unnoticed
+  due = inject.filter(fault => worked > 0 and fault.after <= worked)
+  expect listed.size == due.size
+  expect due.all(fault => listed.count(x => x == fault) == due.count(x => x == fault))
+}
+
+test "a machine that's always wrong is given up on, and the run can go on later" {
+  storm = List.filled_by(400, i => Fault { after: 17 + i, damage: :zero })
+  var run = Run.new(prime_task(40), tight, storm)
+  expect run.finish() fails :too_many_failures
+  expect run.history.rollbacks.size == 101 and run.done() == 16 and run.interval() == 1
+  expect run.finish(none).value == plain_answer(prime_task(40))
+}
+
+test "only failures in a row count toward giving up" {
+  inject = List.filled_by(5, i => Fault { after: 1 + 100 * i })
+  var run = Run.new(prime_task(600), tight, inject)
+  expect run.finish(1).history.caught() == inject
+}
+
+test "the same slip in a squaring and in its check doesn't cancel" {
+  inject = [Fault { after: 1, target: :value }, Fault { after: 1, target: :check }]
+  outcome = finished(prime_task(1), tight, inject)
+  expect outcome.value == nat(9) and outcome.history.caught() == inject
 }

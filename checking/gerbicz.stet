@@ -1,14 +1,17 @@
 // The Gerbicz check, and the checkpoints that have passed it.
 //
 // Let u(0) be a verified value, and u(i) the value after i blocks of L squarings. Then each u(i) is
-// u(i - 1)^(2^L), so for the running product d = u(0) * … * u(n - 1),
+// u(i - 1)^(2^L), so for the running product d = u(0) * … * u(n),
 //
-//     d * u(n) = u(0) * d^(2^L)
+//     d * u(n)^(2^L) = u(0) * d^(2^L)
 //
-// A slip in any block breaks that identity, and testing it costs one block.
+// A slip in any block breaks that identity, and testing it costs two blocks. Leaving u(n) out of d
+// would save one, but with a single block the check would then repeat the very squarings that it
+// checks, and a machine that made the same slip twice would pass.
 
 import big { Nat }
-import ../arithmetic/arithmetic { Arithmetic, remainder }
+import ../arithmetic/arithmetic { remainder }
+import ./faults { Machine }
 import ./pacing { Stretch }
 
 // The value after `done` squarings. Only this module can make one, and it does so only for the base
@@ -35,7 +38,7 @@ fn checksum(done: Size, value: Nat) -> u64 {
 
 // The modulus is `shared * coprime`, where `shared` has all its prime factors that divide the base.
 // Modulo `shared`, the values soon become 0, and the identity then holds whatever goes wrong.
-pub type Checker { arithmetic: Arithmetic, base: Nat, shared: Nat, coprime: Nat }
+pub type Checker { base: Nat, shared: Nat, coprime: Nat }
   where not shared.is_zero() and not coprime.is_zero()
 
 pub fn Checker.new(modulus: Nat, base: Nat) -> Checker {
@@ -44,7 +47,7 @@ pub fn Checker.new(modulus: Nat, base: Nat) -> Checker {
   reduced = remainder(base, modulus)
   shared = shared_part(modulus, reduced)
   coprime = modulus.div_rem(shared)?.quotient else panic("a factor isn't zero")
-  Checker { arithmetic: Arithmetic.new(modulus), base: reduced, shared, coprime }
+  Checker { base: reduced, shared, coprime }
 }
 
 fn shared_part(modulus: Nat, base: Nat) -> Nat {
@@ -59,17 +62,22 @@ fn shared_part(modulus: Nat, base: Nat) -> Nat {
 pub fn Checker.first_checkpoint(self) -> Checkpoint { Checkpoint.seal(0, @base) }
 
 // Does a stretch of squarings. Returns the checkpoint at its end, or none if the check fails.
-pub fn Checker.attempt(edit self, start: Checkpoint, stretch: Stretch) -> Checkpoint? {
-  var value = @arithmetic.square(start.value, stretch.block), product = start.value
-  for _ in 1..stretch.blocks {
-    product = @arithmetic.multiply(product, value)
-    value = @arithmetic.square(value, stretch.block)
+pub fn Checker.attempt(
+  self,
+  edit machine: Machine,
+  start: Checkpoint,
+  stretch: Stretch,
+) -> Checkpoint? {
+  var value = start.value, product = start.value
+  for _ in 0..stretch.blocks {
+    value = machine.square_value(value, stretch.block)
+    product = machine.extend_product(product, value)
   }
 
   // The end is sealed before it's checked, so that there's no moment when neither guards it.
   end = Checkpoint.seal(start.done + stretch.length(), value)
-  left = @arithmetic.multiply(product, end.value)
-  right = @arithmetic.multiply(start.value, @arithmetic.square(product, stretch.block))
+  left = machine.side_of_identity(end.value, stretch.block, product)
+  right = machine.side_of_identity(product, stretch.block, start.value)
   if @accepts(start, end, left, right) { end } else { none }
 }
 

@@ -3,10 +3,11 @@ import ../plain { nat, special }
 test "every tiny modulus and base passes, with the plain answer" {
   for modulus in 1..50 {
     for base in 0..modulus + 2 {
-      var checker = Checker.new(nat(u64(modulus)), nat(u64(base)))
-      var checkpoint = checker.first_checkpoint()
+      checker = Checker.new(nat(u64(modulus)), nat(u64(base)))
+      var machine = Machine.new(nat(u64(modulus)), []), checkpoint = checker.first_checkpoint()
       for stretch in [Stretch { block: 1, blocks: 1 }, Stretch { block: 2, blocks: 3 }] {
-        checkpoint = checker.attempt(checkpoint, stretch) else panic("the check failed")
+        checkpoint =
+          checker.attempt(edit machine, checkpoint, stretch) else panic("the check failed")
       }
 
       expect checkpoint.done == 7
@@ -33,8 +34,9 @@ test "two sides that agree aren't enough" {
 }
 
 test "nothing is built on a checkpoint that was damaged while it was held" {
-  var checker = Checker.new(special(1, 127, -1), nat(3))
+  var machine = Machine.new(special(1, 127, -1), [])
+  checker = Checker.new(special(1, 127, -1), nat(3))
   start = checker.first_checkpoint()
   damaged = each(Checkpoint { ..start, value: nat(7) }, Checkpoint { ..start, done: 1 })
-  expect checker.attempt(damaged, Stretch { block: 4, blocks: 4 }) is none
+  expect checker.attempt(edit machine, damaged, Stretch { block: 4, blocks: 4 }) is none
 }

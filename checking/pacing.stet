@@ -47,7 +47,7 @@ pub fn Pace.record_failure(edit self, length: Interval) {
   claim @interval <= old @interval / 2 or @interval == @limits.shortest
   claim @limits == old @limits
 
-  latest = @quiet + length
+  latest = @quiet + length / 2  // On average, the fault was halfway through the stretch.
   gap = if @usual_gap is some(usual) { (3 * usual + latest) / 4 } else { latest }
   @usual_gap = gap
   @quiet = 0
@@ -55,14 +55,14 @@ pub fn Pace.record_failure(edit self, length: Interval) {
 }
 
 // With a fault every `gap` squarings, an interval of n loses n / gap of the time to rollbacks, and
-// about 4 / sqrt(n) to checks. The sum is least at n = (2 * gap)^(2/3).
+// about 8 / sqrt(n) to checks. The sum is least at n = (4 * gap)^(2/3).
 fn cheapest_interval(gap: Size) -> Int {
-  root = (2.0 * F64(gap)).cbrt()
+  root = (4.0 * F64(gap)).cbrt()
   (root * root).round().to_int() else panic("the root of a size fits in an Int")
 }
 
 // The squarings between two checks, as equal blocks. Each block ends with one multiplication into
-// the running product, and the check costs one more block of squarings.
+// the running product, and the check costs two more blocks of squarings.
 pub data Stretch { block: Interval, blocks: Interval }
 
 pub fn Stretch.length(self) -> Int { @block * @blocks }

@@ -35,7 +35,7 @@ fn settle(edit pace: Pace, gap: Int) -> Int {
 
 test "the interval follows the fault rate, both down and up" {
   var pace = Pace.new(Limits {})
-  for (gap, cheapest) in [(500_000, 10_000), (4000, 400), (32_000_000, 160_000)] {
+  for (gap, cheapest) in [(250_000, 10_000), (2000, 400), (16_000_000, 160_000)] {
     expect cheapest * 9 / 10 <= settle(edit pace, gap) <= cheapest * 11 / 10
   }
 }

@@ -1,0 +1,82 @@
+// Arithmetic that goes wrong on purpose, to show what the check catches.
+
+import big { Nat }
+import ../arithmetic/arithmetic { Arithmetic, remainder }
+
+// What a fault strikes: the value that's being squared, the running product at its next
+// multiplication, or the check's own squarings.
+pub type Target = value | product | check
+
+// A bit's number is taken modulo the length of the modulus.
+pub type Damage = flip_bit(Size) | zero
+
+// A fault strikes once, when the value has been squared `after` times. That count includes the
+// squarings that were rolled back, so a fault can strike work that's being redone.
+pub data Fault { after: Size, target: Target = :value, damage: Damage = :flip_bit(0) }
+
+// `waiting` has the soonest fault last.
+pub type Machine {
+  arithmetic: Arithmetic,
+  squarings: Size,
+  waiting: List<Fault>,
+  struck: List<Fault>,
+}
+
+pub fn Machine.new(modulus: Nat, faults: [Fault]) -> Machine {
+  require not modulus.is_zero()
+
+  waiting = faults.sorted_by(fault => fault.after).reversed()
+  Machine { arithmetic: Arithmetic.new(modulus), squarings: 0, waiting, struck: [] }
+}
+
+// Squares the value `count` times, and pauses wherever a fault is due.
+pub fn Machine.square_value(edit self, x: Nat, count: Size) -> Nat {
+  end = @squarings + count
+  var value = x
+  while @squarings < end {
+    next = @waiting.last_where(fault => fault.target is :value)?.after else end
+    pause = min(next, end)
+    value = @arithmetic.square(value, pause - @squarings)
+    @squarings = pause
+    value = @strike(:value, value)
+  }
+
+  value
+}
+
+pub fn Machine.extend_product(edit self, product: Nat, value: Nat) -> Nat {
+  @strike(:product, @arithmetic.multiply(product, value))
+}
+
+// Returns x^(2^count) * factor, which is the shape of both sides of the identity.
+pub fn Machine.side_of_identity(edit self, x: Nat, count: Size, factor: Nat) -> Nat {
+  squared = @strike(:check, @arithmetic.square(x, count))
+  @arithmetic.multiply(squared, factor)
+}
+
+// Returns the faults that have struck since the last call.
+pub fn Machine.take_struck(edit self) -> List<Fault> { replace(edit @struck, []) }
+
+// Applies the faults that are due for this target.
+fn Machine.strike(edit self, target: Target, take x: Nat) -> Nat {
+  var value = x
+  for at in reverse 0..@waiting.size {
+    if @waiting[at].after > @squarings { break }
+    if @waiting[at].target != target { continue }
+    fault = @waiting.remove(at)
+    value = damaged(value, fault.damage, @arithmetic.modulus)
+    @struck.push(fault)
+  }
+
+  value
+}
+
+fn damaged(value: Nat, damage: Damage, modulus: Nat) -> Nat {
+  match damage {
+    :zero => Nat.zero()
+    :flip_bit(number) => {
+      bit = Nat.from_u64(1).shl(number % modulus.bit_length())
+      remainder(value.to_integer().bit_xor(bit.to_integer()).magnitude, modulus)
+    }
+  }
+}
