@@ -7,6 +7,8 @@
 pub module
 
 import big { Nat }
+import bytes { Bytes }
+import crc
 import ./arithmetic/forms { Form }
 import ./checking/faults { Machine }
 import ./checking/gerbicz { Checker, Checkpoint }
@@ -65,7 +67,13 @@ pub data Outcome { value: Nat, history: History }
 // What a call of `advance` did. With `finished`, there was nothing left to do.
 pub type Step = verified | rolled_back(Rollback) | finished
 
-pub type Problem = zero_modulus | limits_out_of_order | damaged_memory | too_many_failures
+pub type Problem =
+  | zero_modulus
+  | limits_out_of_order
+  | damaged_memory
+  | too_many_failures
+  | damaged_save
+  | different_task
 
 Problem is Shown {
   fn text(self) -> Text {
@@ -74,6 +82,8 @@ Problem is Shown {
       :limits_out_of_order => "the limits don't have shortest <= first <= longest"
       :damaged_memory => "the last verified value was damaged in memory"
       :too_many_failures => "more checks failed in a row than max_failures allows"
+      :damaged_save => "the saved run is damaged, or isn't a saved run"
+      :different_task => "the saved run has another modulus, base or number of squarings"
     }
   }
 }
@@ -157,4 +167,44 @@ pub fn Run.finish(edit self, max_failures: Size? = 100) -> Outcome fails Problem
 
     if max_failures is some(most) and failures > most { fail :too_many_failures }
   }
+}
+
+// A saved run is these bytes, and then their CRC-64.
+data Saved { task: Task, checkpoint: Checkpoint, pace: Pace, history: History }
+
+Saved is Bytes
+
+// Returns bytes that `resume` can go on from: the last verified value, the pace and the history.
+pub fn Run.save(self) -> List<u8> fails Problem {
+  saved = Saved { task: @task, checkpoint: @checkpoint, pace: @pace, history: @history }
+  var out = bytes.encode(saved)
+  out.put_le64(crc.crc64(0, out))
+
+  // Reading it back catches damage from before the CRC was taken.
+  _ = read_saved(out) else fail :damaged_memory
+  out
+}
+
+// Continues a saved run, with the limits that it had. The count that times the faults in `inject`
+// starts again from 0.
+pub fn Run.resume(task: Task, saved: [u8], inject: [Fault] = []) -> Run fails Problem {
+  found = read_saved(saved) else fail :damaged_save
+  if found.task != task { fail :different_task }
+
+  var run = Run.new(task, found.pace.limits, inject)
+  run.checkpoint = found.checkpoint
+  run.pace = found.pace
+  run.history = found.history
+  run
+}
+
+fn read_saved(input: [u8]) -> Saved? {
+  end = input.size - 8
+  if try input.le64(end) != crc.crc64(0, input[..end]) { return none }
+  saved = try bytes.try_decode<Saved>(input[..end])
+  is_sound = saved.checkpoint.is_intact()
+    and saved.checkpoint.done <= saved.task.squarings
+    and saved.checkpoint.value.compare(saved.task.modulus) < 0
+
+  if is_sound { saved } else { none }
 }

@@ -171,3 +171,62 @@ test "the same slip in a squaring and in its check doesn't cancel" {
   outcome = finished(prime_task(1), tight, inject)
   expect outcome.value == nat(9) and outcome.history.caught() == inject
 }
+
+test "a run that's resumed after every check ends like one that never stopped" {
+  task = prime_task(200)
+  fault = Fault { after: 5, target: :product }
+  var run = Run.new(task, tight, [fault])
+  while not run.is_finished() {
+    _ = run.advance()
+    run = Run.resume(task, run.save())
+    expect run.value() == plain_answer(Task { ..task, squarings: run.done() })
+  }
+
+  expect run.finish() == finished(task, tight, [fault]) and run.history.caught() == [fault]
+}
+
+test "a resumed run takes new faults" {
+  var run = Run.new(prime_task(100), tight)
+  _ = run.advance()
+  run = Run.resume(run.task, run.save(), [Fault { after: 1 }])
+  expect run.advance() is :rolled_back(Rollback { returned_to: 16, .. })
+}
+
+test "a save with any bit flipped, or cut short anywhere, is refused" {
+  task = prime_task(100)
+  var run = Run.new(task, tight, [Fault { after: 1 }])
+  for _ in 0..3 { _ = run.advance() }
+  saved = run.save()
+  for at in 0..saved.size {
+    expect Run.resume(task, saved[..at]) fails :damaged_save
+    for bit in 0..8 {
+      var damaged = copy saved
+      damaged[at] ^= u8(1) << bit
+      expect Run.resume(task, damaged) fails :damaged_save
+    }
+  }
+}
+
+test "another task's save is refused" {
+  task = prime_task(100)
+  other = each(prime_task(101), Task { ..task, base: nat(5) }, Task { ..task, modulus: nat(11) })
+  expect Run.resume(other, Run.new(task).save()) fails :different_task
+}
+
+// Has the fields of a Checkpoint, whose own are out of reach.
+data Forged { done: Size, value: Nat, checksum: u64 }
+
+Forged is Bytes
+
+test "a value that was damaged in memory is never returned, saved or built on" {
+  var run = Run.new(prime_task(each(16, 100)), tight)
+  _ = run.advance()
+  var forged = bytes.try_decode<Forged>(bytes.encode(run.checkpoint)) else panic("same fields")
+  forged.value = forged.value.add(nat(1))
+  run.checkpoint = bytes.try_decode<Checkpoint>(bytes.encode(forged)) else panic("same fields")
+
+  expect run.value() fails :damaged_memory
+  expect run.save() fails :damaged_memory
+  expect run.advance() fails :damaged_memory
+  expect run.finish() fails :damaged_memory
+}

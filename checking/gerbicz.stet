@@ -10,15 +10,18 @@
 // checks, and a machine that made the same slip twice would pass.
 
 import big { Nat }
+import bytes { Bytes }
 import ../arithmetic/arithmetic { remainder }
 import ./faults { Machine }
 import ./pacing { Stretch }
 
-// The value after `done` squarings. Only this module can make one, and it does so only for the base
-// and for a value that has passed the check.
+// The value after `done` squarings. Only this module can make a new one, and it does so only for
+// the base and for a value that has passed the check.
 //
 // The identity takes its starting value on trust, so the checksum guards that while it's held.
 pub type Checkpoint { pub readonly done: Size, pub readonly value: Nat, checksum: u64 }
+
+pub Checkpoint is Bytes
 
 fn Checkpoint.seal(done: Size, take value: Nat) -> Checkpoint {
   Checkpoint { done, checksum: checksum(done, value), value }

@@ -1,5 +1,7 @@
 // Decides how many squarings to do before the next check.
 
+import bytes { Bytes }
+
 // A check can't come more often than after every squaring.
 pub type Interval = Size where it >= 1
 
@@ -20,6 +22,8 @@ pub type Pace {
   quiet: Size,
   usual_gap: Size?,
 } where limits.shortest <= interval <= limits.longest
+
+pub Pace is Bytes
 
 pub fn Pace.new(limits: Limits) -> Pace {
   require limits.is_ordered()
