@@ -1,0 +1,42 @@
+import random
+import ./forms { Ending }
+
+type Bits = Int where 1000 <= it <= 4000
+
+test "the digits cover each bit once, in order" (n: Bits) {
+  layout = Layout.new(Form { k: 1, n, ending: :minus_one }, each(16, 20, 28), 1)
+  var next = 0
+  for slot in slot_of_column {
+    for place in layout.places {
+      pattern = layout.patterns[place.pattern]
+      expect place.start + pattern.starts[slot] == next
+      expect 0 <= pattern.widths[slot] - n / (columns * layout.places.size) <= 1
+      next += pattern.widths[slot]
+    }
+  }
+
+  expect next == n
+}
+
+test "a row's digits come back from its values, times k" (n: Bits, ending: Ending, seed: Int) {
+  k: u64 = each(1, 3, 557)
+  layout = Layout.new(Form { k, n, ending }, 16, 1)
+  var rng = random.new(seed), strain = Strain {}
+  for place in layout.places {
+    var digits = no_slots
+    for slot in slot_of_column { digits[slot] = F64(rng.between(-100_000, 100_000)) }
+    found = layout.digits_of(layout.values_of(digits, place), place, edit strain)
+    expect found == arrays.map(digits, digit => digit * F64(k))
+  }
+
+  expect strain.is_safe()
+}
+
+test "a digit that's far from whole, or too large to tell, isn't safe" {
+  layout = Layout.new(Form { k: 1, n: 4000, ending: :minus_one }, 16, 1)
+  place = layout.places[3]
+  var digits = no_slots, strain = Strain {}
+  digits[slot_of_column[each(0..columns)]] = each(7.45, -7.45, F64(-3 << 51), F64(5 << 47))
+  _ = layout.digits_of(layout.values_of(digits, place), place, edit strain)
+  expect not strain.is_safe()
+}
