@@ -1,0 +1,243 @@
+// Multiplies modulo k * 2^n ± 1 in floating point, and says so if rounding may have spoiled the
+// answer. A number goes through these steps, and a run of squarings repeats the middle two:
+//
+//     load: bits to digits to values   fft: values of the product   carry   store: back to bits
+//
+// Each product comes out multiplied by k, so a number is divided by k as it's loaded, and
+// multiplied by k as it's stored.
+
+import big { Integer, Nat }
+import ./digits { Layout, Place, Slots, Strain, columns, no_slots, slot_of_column, slots }
+import ./fft { Fft, Shape }
+import ./forms { Form }
+import ./rows { Row, zero }
+
+// With fewer bits in a digit, a carry could outlast the 16 rows of the smallest transform.
+const narrowest_digit = 4
+
+const last_slot = slot_of_column[columns - 1]
+
+pub type Transform {
+  pub readonly form: Form,
+  modulus: Nat,
+  fft: Fft,
+  layout: Layout,
+  rows: List<Row>,
+}
+
+// Returns the smallest shape that has room for this form, or none if n is too small or k too large.
+pub fn shape_for(form: Form) -> Shape? {
+  var shape = fft.smallest
+  while form.n >= narrowest_digit * columns * shape.size() {
+    if form.n <= capacity(shape, form.k) { return shape }
+    shape = shape.next()
+  }
+
+  none
+}
+
+// Returns the largest n that a shape can take. Rounding errors grow with the square of a digit, the
+// root of their number, and k^2 times the mean square of k's weights. The constants were
+// measured, and leave the worst error in tens of millions of digits near 0.15.
+pub fn capacity(shape: Shape, k: u64) -> Int {
+  count = F64(columns * shape.size())
+  square = F64(k) * F64(k)
+  cost_of_k = if k == 1 { 1.0 } else { (square - 1.0) / square.ln() }
+  by_error = 24.1 - 0.27 * count.log2() - 0.5 * cost_of_k.log2()
+
+  // The last digit also holds a number up to k, and its square has to be a safe size.
+  width = min(by_error, 23.5 - F64(k).log2())
+  (count * width).floor().to_int() else panic("a capacity fits in an Int")
+}
+
+pub fn Transform.new(form: Form, shape: Shape) -> Transform {
+  require form.n >= narrowest_digit * columns * shape.size()
+
+  Transform {
+    form,
+    modulus: form.number(),
+    fft: Fft.new(shape, digits.root_numerators(form), digits.root_denominator),
+    layout: Layout.new(form, shape.size(), shape.gain()),
+    rows: List.filled(shape.size(), zero),
+  }
+}
+
+// The squaring that followed `after` good ones couldn't be rounded safely.
+pub type Squared = exact(Nat) | unsafe_after(Size)
+
+// Squares a residue `count` times.
+pub fn Transform.square(edit self, x: Nat, count: Size) -> Squared {
+  require count > 0
+
+  @load(x)
+  for done in 0..count - 1 {
+    @fft.square(edit @rows)
+    if not @carry() { return :unsafe_after(done) }
+  }
+
+  @fft.square(edit @rows)
+  if @store() is some(value) { :exact(value) } else { :unsafe_after(count - 1) }
+}
+
+// A residue that's ready to be multiplied by, any number of times.
+pub type Factor { rows: List<Row> }
+
+pub fn Transform.prepare(edit self, x: Nat) -> Factor {
+  @load(x)
+  @fft.prepare(edit @rows)
+  Factor { rows: @rows }
+}
+
+// Returns the product of two residues, or none if it couldn't be rounded safely.
+pub fn Transform.multiply(edit self, x: Nat, factor: Factor) -> Nat? {
+  @load(x)
+  @fft.multiply(edit @rows, factor.rows)
+  @store()
+}
+
+fn Transform.load(edit self, x: Nat) {
+  // Dividing by k is multiplying by ±2^n.
+  scaled = if @form.k == 1 { x } else { @divided_by_k(x) }
+  bits = ([u64(0)] + scaled.low_limbs(@form.n / 64 + 2))
+  load_rows(@layout, @layout.places, bits, edit @rows)
+
+  // The last digit's top bit counted as negative, and there may be bits above it.
+  top = scaled.shr(@form.n - 1).to_u64() else panic("a residue is at most k * 2^n")
+  var carries = no_slots
+  carries[last_slot] = F64((top + 1) / 2)
+  @wrap_carries(carries)
+}
+
+fn Transform.divided_by_k(self, x: Nat) -> Nat {
+  division = x.div_rem(Nat.from_u64(@form.k)) else panic("k is positive")
+  rest = Integer.from_sign_and_magnitude(@form.ending is :plus_one, division.remainder.shl(@form.n))
+  forms.residue(rest.add(division.quotient.to_integer()), @modulus)
+}
+
+// `bits` is the number with a word of zeros on each side. A digit is read as a signed field, plus
+// the bit below it, which the digit before counted as negative. So they're balanced with no
+// carries.
+simd fn load_rows(layout: Layout, places: [Place], bits: [u64], edit rows: [Row]) {
+  require places.size == rows.size
+
+  for i, place in places {
+    pattern = layout.patterns[place.pattern]
+    var windows = [u64(0); slots], found = no_slots
+    for k in 0..slots {
+      at = place.start + pattern.starts[k] + 63
+      windows[k] = (bits[at >> 6] >> (at & 63)) | ((bits[(at >> 6) + 1] <<% 1) <<% (63 - (at & 63)))
+    }
+
+    for k in 0..slots {
+      unused = (63 - pattern.widths[k]) & 63
+      field = Int.wrap(windows[k] <<% unused) >> unused
+      found[k] = F64((field >> 1) + (field & 1))
+    }
+
+    rows[i] = layout.values_of(found, place)
+  }
+}
+
+// Turns a product's values into those of balanced digits. Returns false if that wasn't safe.
+fn Transform.carry(edit self) -> Bool {
+  (carries, is_safe) = carry_rows(@layout, @layout.places, edit @rows)
+  @wrap_carries(carries)
+  is_safe
+}
+
+// Returns the carries out of the last row, and whether the rounding was safe.
+simd fn carry_rows(layout: Layout, places: [Place], edit rows: [Row]) -> (Slots, Bool) {
+  require places.size == rows.size
+
+  var carries = no_slots, strain = Strain {}
+  for i, place in places {
+    whole = layout.digits_of(rows[i], place, edit strain)
+    rows[i] = layout.values_of(layout.balanced(whole, place, edit carries), place)
+  }
+
+  (carries, strain.is_safe() and carries.all(carry => carry.is_finite()))
+}
+
+// Takes each column's carry to the top of the next column. The last column's is worth 2^n: whole
+// multiples of k go around to the first column, and the rest stays in the last digit.
+fn Transform.wrap_carries(edit self, carries: Slots) {
+  var incoming = no_slots
+  for column in 1..columns {
+    incoming[slot_of_column[column]] = carries[slot_of_column[column - 1]]
+  }
+
+  around = (carries[last_slot] / F64(@form.k)).round()
+  incoming[0] = around * F64(@form.ending.wrap)
+  add_carries(@layout, @layout.places, incoming, edit @rows)
+  if @form.k == 1 { return }
+
+  last = @rows.size - 1
+  place = @layout.places[last]
+  var rest = no_slots
+  rest[last_slot] =
+    (carries[last_slot] - around * F64(@form.k)) * @layout.patterns[place.pattern].bases[last_slot]
+  @rows[last] = @rows[last].plus(@layout.values_of(rest, place))
+}
+
+// Spreads carries over the first few rows. Values are linear in digits, so they can just be added.
+simd fn add_carries(layout: Layout, places: [Place], incoming: Slots, edit rows: [Row]) {
+  require places.size == rows.size
+
+  var carries = incoming
+  for i, place in places {
+    if not carries.any(carry => carry.abs() >= 1.0) { break }
+    rows[i] = rows[i].plus(layout.values_of(layout.balanced(no_slots, place, edit carries), place))
+  }
+}
+
+// Returns the residue that a product's values stand for, or none if rounding them wasn't safe.
+fn Transform.store(self) -> Nat? {
+  var limbs = List.filled(@form.n / 64 + 2, u64(0))
+  carries = try store_rows(@layout, @rows, edit limbs)
+
+  // The carries are added as two numbers, one of each sign, so that each takes a single pass.
+  var above = List.filled(limbs.size, u64(0)), below = List.filled(limbs.size, u64(0))
+  for column, slot in slot_of_column {
+    at = (@form.n * (column + 1)).ceil_div(columns)
+    edit side = if carries[slot] < 0 { below } else { above }
+    put_bits(edit side, at, u64(carries[slot].abs()))
+  }
+
+  sum = Nat.from_limbs(limbs)
+    .add(Nat.from_limbs(above))
+    .to_integer()
+    .sub(Nat.from_limbs(below).to_integer())
+  forms.residue(sum.mul_int(Int(@form.k)), @modulus)
+}
+
+// Writes the digits as bits, and returns the carry out of each column.
+simd fn store_rows(layout: Layout, rows: [Row], edit limbs: [u64]) -> [Int; slots]? {
+  require layout.places.size == rows.size
+
+  var carries = no_slots, strain = Strain {}
+  for i, place in layout.places {
+    pattern = layout.patterns[place.pattern]
+    whole = layout.digits_of(rows[i], place, edit strain)
+    var fields = [u64(0); slots]
+    for k in 0..slots {
+      sum = whole[k] + carries[k]
+      carries[k] = (sum * pattern.inverse_bases[k]).floor()
+      digit = (-carries[k]).mul_add(pattern.bases[k], sum)
+      fields[k] = (digit + digits.rounder).bits() & 0xffff_ffff
+    }
+
+    for k in 0..slots {
+      put_bits(edit limbs, place.start + pattern.starts[k], fields[k])
+    }
+  }
+
+  if not strain.is_safe() { return none }
+  var out = [0; slots]
+  for k in 0..slots { out[k] = try carries[k].to_int() }
+  out
+}
+
+inline fn put_bits(edit limbs: [u64], at: Int, bits: u64) {
+  limbs[at >> 6] |= bits <<% (at & 63)
+  limbs[(at >> 6) + 1] |= (bits >> 1) >> (63 - (at & 63))
+}

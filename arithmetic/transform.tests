@@ -1,0 +1,62 @@
+import ../plain { nat }
+import ./forms { Ending }
+
+fn transform_for(form: Form) -> Transform {
+  Transform.new(form, shape_for(form) else panic("no shape fits"))
+}
+
+fn expect_plain_answers(edit transform: Transform, a: Nat, b: Nat) {
+  modulus = plain.special(transform.form.k, transform.form.n, -transform.form.ending.wrap)
+  expect transform.square(a, 1) == :exact(plain.squared(a, 1, modulus))
+  expect transform.square(a, 4) == :exact(plain.squared(a, 4, modulus))
+  factor = transform.prepare(b)
+  expect transform.multiply(a, factor) == plain.product(a, b, modulus)
+}
+
+type Bits = Int where 1000 <= it <= 9000
+type SmallK = u64 where 1 <= it <= 2000
+
+test "random residues give the plain answers" (k: SmallK, n: Bits, ending: Ending, seed: Int) {
+  var transform = transform_for(Form { k, n, ending })
+  a = plain.random_residue(seed, transform.modulus)
+  expect_plain_answers(edit transform, a, plain.random_residue(seed +% 1, transform.modulus))
+}
+
+test "each small shape gives the plain answers when it's full" {
+  var shape = fft.smallest
+  for _ in 0..each(0..17) { shape = shape.next() }
+  k: u64 = each(1, 3, 1001)
+  var transform = Transform.new(Form { k, n: capacity(shape, k), ending: each(Ending.all) }, shape)
+  a = plain.random_residue(1, transform.modulus)
+  expect_plain_answers(edit transform, a, plain.random_residue(2, transform.modulus))
+}
+
+test "the residues at the edges give the plain answers" {
+  form = Form { k: each(1, 5), n: each(960, 1024, 4423), ending: each(Ending.all) }
+  var transform = transform_for(form)
+  last = transform.modulus.checked_sub(nat(1)) else panic("the modulus is positive")
+  edges = [nat(0), nat(1), nat(3), last, last.shr(1), nat(1).shl(form.n - 1), last.shr(form.n / 15)]
+  for a in edges {
+    for b in edges { expect_plain_answers(edit transform, a, b) }
+  }
+}
+
+test "digits that are too wide are reported, and not rounded wrongly" {
+  n = capacity(fft.smallest, 1) + each(0..24) * 40
+  var transform = Transform.new(Form { k: 1, n, ending: each(Ending.all) }, fft.smallest)
+  x = plain.random_residue(n, transform.modulus)
+  match transform.square(x, 20) {
+    :exact(value) => expect value == plain.squared(x, 20, transform.modulus)
+    :unsafe_after(_) => expect n > capacity(fft.smallest, 1)
+  }
+}
+
+test "values that aren't numbers are reported, and cause no panic" {
+  var transform = transform_for(Form { k: 3, n: 2000, ending: :plus_one })
+  transform.load(nat(5))
+  transform.rows[7].im[2] = each(F64.nan(), F64.infinity(), 1e300)
+  expect transform.store() is none and not transform.carry()
+}
+
+expect shape_for(Form { k: 1, n: 959, ending: :minus_one }) is none
+expect shape_for(Form { k: 1 << 40, n: 1_000_000, ending: :plus_one }) is none
