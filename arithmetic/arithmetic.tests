@@ -1,4 +1,6 @@
 import ../plain { nat, special }
+import ./fft
+import ./forms { Ending }
 
 fn expect_plain_answers(modulus: Nat, seed: Int) {
   var arithmetic = Arithmetic.new(modulus)
@@ -19,4 +21,50 @@ test "a modulus of a few words gives the plain answers" (number: Nat, seed: Int)
 
 test "a modulus of a special form gives the plain answers" (k: u64, n: u8, seed: Int) {
   expect_plain_answers(special(k | 1, Int(n) + 1, each(1, -1)), seed)
+}
+
+test "a long modulus of a special form gives the plain answers" (seed: Int) {
+  k: u64 = each(1, 3, 10223, (1 << 40) + 1)
+  expect_plain_answers(special(k, each(959, 960, 9689), each(1, -1)), seed)
+}
+
+// Returns a number whose digits are as large as they can be, and all of one sign.
+fn worst_digits(n: Size, count: Size) -> Nat {
+  var x = nat(0)
+  for j in 1..=count { x = x.add(nat(1).shl((n * j).ceil_div(count) - 1)) }
+  x
+}
+
+test "a value that's made to defeat the rounding still gives the plain answers" {
+  form = Form { k: 1, n: transform.capacity(fft.smallest, 1), ending: each(Ending.all) }
+  modulus = form.number()
+  x = worst_digits(form.n, 240)
+  expect Transform.new(form, fft.smallest).square(x, 3) == :unsafe_after(0)
+
+  var arithmetic = Arithmetic.new(modulus)
+  expect arithmetic.square(x, 3) == plain.squared(x, 3, modulus)
+  expect arithmetic.multiply(x, x) == plain.squared(x, 1, modulus)
+}
+
+test "squarings that become unsafe partway are picked up from the last safe one" {
+  form = Form { k: 1, n: 6001, ending: :minus_one }
+  var arithmetic = Arithmetic.new(form.number())
+  var overfull = Transform.new(form, fft.smallest)
+
+  // 3^16 is the first power that fills a 26-bit digit.
+  expect overfull.square(nat(3), 20) == :unsafe_after(4)
+
+  arithmetic.direct = overfull
+  expect arithmetic.square(nat(3), 20) == plain.squared(nat(3), 20, form.number())
+}
+
+type Period = Int where 1 <= it <= 200
+
+test "values with a repeating pattern give the plain answers" (word: u64, period: Period) {
+  modulus = special(each(1, 3), transform.capacity(fft.smallest, 1) - each(0, 228), each(1, -1))
+  var x = nat(0)
+  for at in 0..modulus.bit_length() by period { x = x.add(nat(word).low_bits(period).shl(at)) }
+  x = plain.product(x, nat(1), modulus)
+  var arithmetic = Arithmetic.new(modulus)
+  expect arithmetic.square(x, 2) == plain.squared(x, 2, modulus)
 }

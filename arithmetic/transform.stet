@@ -62,12 +62,16 @@ pub fn Transform.new(form: Form, shape: Shape) -> Transform {
   }
 }
 
+// Works the tables out afresh.
+pub fn Transform.rebuild(edit self) { self = Transform.new(@form, @fft.shape) }
+
 // The squaring that followed `after` good ones couldn't be rounded safely.
 pub type Squared = exact(Nat) | unsafe_after(Size)
 
 // Squares a residue `count` times.
 pub fn Transform.square(edit self, x: Nat, count: Size) -> Squared {
   require count > 0
+  claim if result is :unsafe_after(good) { good < count }
 
   @load(x)
   for done in 0..count - 1 {
