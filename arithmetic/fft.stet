@@ -7,9 +7,16 @@
 // Its leaves have 4 to 14 coefficients and are multiplied out, so sizes needn't be powers of two.
 
 import arrays
+import parallel
 import ./rows { Row, lanes, on_circle, zero }
 
 const leaf_sizes = [4, 5, 6, 7, 8, 10, 12, 14]
+
+// Work on fewer rows than this is over before other cores could help with it.
+pub const rows_worth_sharing = 4096
+
+// Shared work is cut into this many parts, however many cores there are.
+pub const parts = 16
 
 // A size that can be transformed, which is leaf * 4^levels.
 pub data Shape { leaf: Size, levels: Size } where leaf_sizes.has(leaf) and levels >= 1
@@ -62,7 +69,7 @@ pub fn Fft.new(shape: Shape, numerators: [Int; lanes], denominator: Int) -> Fft 
 pub fn Fft.square(self, edit rows: [Row]) {
   require rows.size == @shape.size()
 
-  @convolve(edit rows, [], 0)
+  @convolve_on_cores(edit rows, [], 0)
 }
 
 // Splits the polynomials all the way down, so that they can be a factor in any number of products.
@@ -76,7 +83,7 @@ pub fn Fft.prepare(self, edit rows: [Row]) {
 pub fn Fft.multiply(self, edit rows: [Row], factor: [Row]) {
   require rows.size == @shape.size(), factor.size == rows.size
 
-  @convolve(edit rows, factor, 0)
+  @convolve_on_cores(edit rows, factor, 0)
 }
 
 fn Fft.split_all(self, edit rows: [Row], node: Size) {
@@ -90,6 +97,49 @@ fn Fft.split_all(self, edit rows: [Row], node: Size) {
   )
   if n == @shape.leaf { return }
   for child in 0..4 { @split_all(edit rows.chunk(child, n), 4 * node + 1 + child) }
+}
+
+fn Fft.convolve_on_cores(self, edit rows: [Row], factor: [Row], node: Size) {
+  if rows.size < rows_worth_sharing { return @convolve(edit rows, factor, node) }
+
+  n = rows.size / 4
+  twiddles = @nodes[node]
+  split_on_cores(
+    edit rows[..n],
+    edit rows[n..2 * n],
+    edit rows[2 * n..3 * n],
+    edit rows[3 * n..],
+    twiddles,
+  )
+  parallel.each_index(4, child => {
+    @convolve_on_cores(edit rows.chunk(child, n), quarter(factor, child), 4 * node + 1 + child)
+  })
+
+  merge_on_cores(
+    edit rows[..n],
+    edit rows[n..2 * n],
+    edit rows[2 * n..3 * n],
+    edit rows[3 * n..],
+    twiddles,
+  )
+}
+
+fn split_on_cores(edit a: [Row], edit b: [Row], edit c: [Row], edit d: [Row], twiddles: Twiddles) {
+  require a.size % parts == 0
+
+  n = a.size / parts
+  parallel.each_index(parts, k => {
+    split(edit a.chunk(k, n), edit b.chunk(k, n), edit c.chunk(k, n), edit d.chunk(k, n), twiddles)
+  })
+}
+
+fn merge_on_cores(edit a: [Row], edit b: [Row], edit c: [Row], edit d: [Row], twiddles: Twiddles) {
+  require a.size % parts == 0
+
+  n = a.size / parts
+  parallel.each_index(parts, k => {
+    merge(edit a.chunk(k, n), edit b.chunk(k, n), edit c.chunk(k, n), edit d.chunk(k, n), twiddles)
+  })
 }
 
 // With no factor, it squares.

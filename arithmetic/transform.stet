@@ -7,6 +7,7 @@
 // multiplied by k as it's stored.
 
 import big { Integer, Nat }
+import parallel
 import ./digits { Layout, Place, Slots, Strain, columns, no_slots, slot_of_column, slots }
 import ./fft { Fft, Shape }
 import ./forms { Form }
@@ -144,20 +145,40 @@ simd fn load_rows(layout: Layout, places: [Place], bits: [u64], edit rows: [Row]
 
 // Turns a product's values into those of balanced digits. Returns false if that wasn't safe.
 fn Transform.carry(edit self) -> Bool {
-  (carries, is_safe) = carry_rows(@layout, @layout.places, edit @rows)
-  @wrap_carries(carries)
-  is_safe
+  parts = if @rows.size < fft.rows_worth_sharing { 1 } else { fft.parts }
+  n = @rows.size / parts
+  var carries = [no_slots; fft.parts], are_safe = [true; fft.parts]
+  edit rows = @rows
+  layout = @layout
+  parallel.each_index(parts, k => {
+    (carries[k], are_safe[k]) = carry_rows(layout, layout.places.chunk(k, n), edit rows.chunk(k, n))
+  })
+
+  // Each part began with no carries, so it's given those of the part before.
+  for k in 1..parts {
+    add_carries(@layout, @layout.places.chunk(k, n), carries[k - 1], edit @rows.chunk(k, n))
+  }
+
+  @wrap_carries(carries[parts - 1])
+  not are_safe.has(false)
 }
 
 // Returns the carries out of the last row, and whether the rounding was safe.
 simd fn carry_rows(layout: Layout, places: [Place], edit rows: [Row]) -> (Slots, Bool) {
-  require places.size == rows.size
+  require places.size == rows.size, rows.size > 0
 
   var carries = no_slots, strain = Strain {}
-  for i, place in places {
-    whole = layout.digits_of(rows[i], place, edit strain)
-    rows[i] = layout.values_of(layout.balanced(whole, place, edit carries), place)
+  var ready =
+    layout.balanced(layout.digits_of(rows[0], places[0], edit strain), places[0], edit carries)
+
+  // Each pass starts one row and finishes the one before, so the processor can overlap the two.
+  for i in 1..rows.size {
+    whole = layout.digits_of(rows[i], places[i], edit strain)
+    rows[i - 1] = layout.values_of(ready, places[i - 1])
+    ready = layout.balanced(whole, places[i], edit carries)
   }
+
+  rows[rows.size - 1] = layout.values_of(ready, places[rows.size - 1])
 
   (carries, strain.is_safe() and carries.all(carry => carry.is_finite()))
 }

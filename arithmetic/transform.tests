@@ -60,3 +60,21 @@ test "values that aren't numbers are reported, and cause no panic" {
 
 expect shape_for(Form { k: 1, n: 959, ending: :minus_one }) is none
 expect shape_for(Form { k: 1 << 40, n: 1_000_000, ending: :plus_one }) is none
+
+test "a transform that's shared between cores gives the plain answer" {
+  shape = Shape { leaf: 4, levels: 5 }
+  expect shape.size() == fft.rows_worth_sharing
+  n = capacity(shape, 1)
+  var transform = Transform.new(Form { k: 1, n, ending: :minus_one }, shape)
+
+  // Division would be slow at this size. But x^4 needs none, and a shift is a rotation.
+  x = plain.random_number(1, n / 4)
+  fourth = x.mul(x).pow(2)
+  turn = n / 5
+  rotated = fourth.shl(4 * turn).low_bits(n).add(fourth.shr(n - 4 * turn))
+  expect transform.square(x.shl(turn), 2) == :exact(rotated)
+
+  transform.load(x)
+  transform.rows[3000].re[1] += 1e20
+  expect not transform.carry()
+}
