@@ -1,33 +1,55 @@
 // Multiplies and squares modulo one number, in the fastest way that the number allows.
 
 import big { Nat }
+import ./barrett { Barrett }
 import ./forms { Form }
 import ./transform { Transform }
 
+// Below this many bits, a padded transform is slower than multiplying word by word.
+const shortest_padded = 8192
+
 // How a product is brought back below the modulus.
-type Reduction = fold(Form) | divide
+type Reduction = fold(Form) | barrett(Barrett) | divide
 
-// `direct` multiplies and reduces in one step, if the modulus allows. Without it, or when it can't
-// round safely, the whole product is worked out and then reduced.
-pub type Arithmetic { pub readonly modulus: Nat, direct: Transform?, reduction: Reduction }
-  where not modulus.is_zero()
+// `direct` multiplies and reduces in one step, if the modulus allows. Otherwise the whole product
+// is worked out, by `padded` if it's long, and then reduced. Whenever a transform can't round
+// safely, whole-number arithmetic does that step in its place.
+pub type Arithmetic {
+  pub readonly modulus: Nat,
+  direct: Transform? = none,
+  padded: Transform? = none,
+  reduction: Reduction = :divide,
+} where not modulus.is_zero()
 
-pub fn Arithmetic.new(take modulus: Nat) -> Arithmetic {
+pub fn Arithmetic.new(modulus: Nat) -> Arithmetic {
   require not modulus.is_zero()
 
-  form = Form.of(modulus) else return Arithmetic { modulus, direct: none, reduction: :divide }
-  direct = transform.shape_for(form).map(shape => Transform.new(form, shape))
-  Arithmetic { modulus, direct, reduction: :fold(form) }
+  var out = Arithmetic { modulus }
+  if Form.of(modulus) is some(form) {
+    out.reduction = :fold(form)
+    out.direct = transform.shape_for(form).map(shape => Transform.new(form, shape))
+  }
+
+  if out.direct is none and modulus.bit_length() >= shortest_padded {
+    out.padded = Transform.with_room_for(2 * modulus.bit_length())
+    if out.reduction is :divide and Barrett.new(modulus) is some(barrett) {
+      out.reduction = :barrett(barrett)
+    }
+  }
+
+  out
 }
 
 // Returns the product of two residues, which are numbers below the modulus.
 pub fn Arithmetic.multiply(edit self, a: Nat, b: Nat) -> Nat {
-  if edit @direct is some(direct) {
-    factor = direct.prepare(b)
-    if direct.multiply(a, factor) is some(product) { return product }
-  }
+  if product_by(edit @direct, a, b) is some(product) { return product }
+  @reduce(product_by(edit @padded, a, b) else a.mul(b))
+}
 
-  @reduce(a.mul(b))
+fn product_by(edit slot: Transform?, a: Nat, b: Nat) -> Nat? {
+  edit chosen = try slot
+  factor = chosen.prepare(b)
+  chosen.multiply(a, factor)
 }
 
 // Squares a residue `count` times.
@@ -36,7 +58,7 @@ pub fn Arithmetic.square(edit self, x: Nat, count: Size) -> Nat {
   while left > 0 {
     if edit @direct is some(direct) { left -= square_while_safe(edit direct, edit value, left) }
     if left == 0 { break }
-    value = @reduce(value.mul(value))
+    value = @reduce(@whole_square(value))
     left -= 1
   }
 
@@ -62,9 +84,15 @@ fn square_while_safe(edit direct: Transform, edit value: Nat, count: Size) -> Si
   safe
 }
 
+fn Arithmetic.whole_square(edit self, x: Nat) -> Nat {
+  if edit @padded is some(padded) and padded.square(x, 1) is :exact(square) { return square }
+  x.mul(x)
+}
+
 fn Arithmetic.reduce(edit self, product: Nat) -> Nat {
-  match @reduction {
+  match edit @reduction {
     :fold(form) => forms.residue(form.fold(product), @modulus)
+    :barrett(barrett) => remainder(barrett.shorten(product) else product, @modulus)
     :divide => remainder(product, @modulus)
   }
 }

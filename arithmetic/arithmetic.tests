@@ -1,5 +1,5 @@
 import ../plain { nat, special }
-import ./fft
+import ./fft { Shape }
 import ./forms { Ending }
 
 fn expect_plain_answers(modulus: Nat, seed: Int) {
@@ -67,4 +67,28 @@ test "values with a repeating pattern give the plain answers" (word: u64, period
   x = plain.product(x, nat(1), modulus)
   var arithmetic = Arithmetic.new(modulus)
   expect arithmetic.square(x, 2) == plain.squared(x, 2, modulus)
+}
+
+type LongBits = Int where shortest_padded - 2 <= it <= 20_000
+
+test "a long modulus of no special form gives the plain answers" (bits: LongBits, seed: Int) {
+  expect_plain_answers(plain.random_number(seed, bits), seed)
+}
+
+test "a value that defeats the padded transform still gives the plain answers" {
+  n = transform.capacity(Shape { leaf: 14, levels: 1 }, 1)
+  modulus = plain.random_number(1, (n - 1) / 2)
+  x = worst_digits(n, 840).low_bits(modulus.bit_length() - 1)
+  var arithmetic = Arithmetic.new(modulus)
+  expect product_by(edit arithmetic.padded, x, x) is none
+  expect arithmetic.square(x, 2) == plain.squared(x, 2, modulus)
+  expect arithmetic.multiply(x, x) == plain.squared(x, 1, modulus)
+}
+
+test "each modulus gets the fastest method that it allows" {
+  expect Arithmetic.new(special(10223, 5000, 1)).direct is not none
+  large_k = Arithmetic.new(special((1 << 40) + 1, 9000, 1))
+  expect large_k.padded is not none and large_k.reduction is :fold(_)
+  general = Arithmetic.new(plain.random_number(1, 9000))
+  expect general.padded is not none and general.reduction is :barrett(_)
 }

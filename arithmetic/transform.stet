@@ -20,7 +20,7 @@ const last_slot = slot_of_column[columns - 1]
 
 pub type Transform {
   pub readonly form: Form,
-  modulus: Nat,
+  pub readonly modulus: Nat,
   fft: Fft,
   layout: Layout,
   rows: List<Row>,
@@ -61,6 +61,13 @@ pub fn Transform.new(form: Form, shape: Shape) -> Transform {
     layout: Layout.new(form, shape.size(), shape.gain()),
     rows: List.filled(shape.size(), zero),
   }
+}
+
+// Returns a transform in which a product of up to `bits` bits doesn't wrap around, or none if
+// that's too few.
+pub fn Transform.with_room_for(bits: Size) -> Transform? {
+  form = Form { k: 1, n: bits + 1, ending: :minus_one }
+  Transform.new(form, try shape_for(form))
 }
 
 // Works the tables out afresh.

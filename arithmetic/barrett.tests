@@ -1,0 +1,14 @@
+import ../plain { nat, special }
+
+type Bits = Int where 1000 <= it <= 6000
+
+test "what's left is congruent, and below three times the modulus" (bits: Bits, seed: Int) {
+  modulus = each(plain.random_number(seed, bits), special(1, bits, 0), special(1, bits, -3))
+  var barrett = Barrett.new(modulus) else panic("it's long enough")
+  last = modulus.checked_sub(nat(1)) else panic("the modulus is positive")
+  for x in [nat(0), nat(1), last, plain.random_residue(seed, modulus)] {
+    left = barrett.shorten(x.mul(last)) else panic("rounding was unsafe")
+    expect left.compare(modulus.mul(nat(3))) < 0
+    expect plain.product(left, nat(1), modulus) == plain.product(x, last, modulus)
+  }
+}
