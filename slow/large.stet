@@ -1,0 +1,57 @@
+// Checks the package on numbers of real sizes. It takes a few minutes in an optimized build.
+
+import big { Nat }
+import longpowers { Fault, Run, Task, mersenne, proth, riesel }
+import random
+
+fn check(is_right: Bool, what: Str) {
+  if not is_right { panic("wrong: {what}") }
+  Console.print("right: {what}")
+}
+
+// Squares until the value fills the modulus and then `squarings` more times, with and without a
+// fault.
+fn compare_with_plain(name: Str, modulus: Nat, squarings: Size) {
+  var rng = random.new(modulus.bit_length())
+  base = Nat.from_u64(rng.next() | (1 << 63))
+  warm_up = (modulus.bit_length() / 64).bit_width()
+  var plain = base
+  for _ in 0..warm_up + squarings {
+    plain = plain.mul(plain).div_rem(modulus)?.remainder else panic("the modulus isn't zero")
+  }
+
+  task = Task { modulus, base, squarings: warm_up + squarings }
+  var clean = Run.new(task)
+  outcome = clean.finish()
+  check(outcome.value == plain and outcome.history.rollbacks.is_empty(), name)
+
+  fault = Fault { after: task.squarings, damage: :flip_bit(rng.below(modulus.bit_length())) }
+  var faulty = Run.new(task, inject: [fault])
+  while faulty.advance() is :verified {}
+  var resumed = Run.resume(task, faulty.save())
+  repaired = resumed.finish()
+  check(repaired.value == plain and repaired.history.caught() == [fault], "{name}, with a fault")
+}
+
+// Squares 3^k, which tests k * 2^n ± 1 for primality.
+fn power_of_three(modulus: Nat, k: Size, n: Size) -> Nat {
+  var run = Run.new(Task { modulus, base: Nat.from_u64(3).pow(k), squarings: n })
+  outcome = run.finish()
+  if not outcome.history.rollbacks.is_empty() { panic("it rolled back without a fault") }
+  outcome.value
+}
+
+fn main() {
+  (one, nine) = (Nat.from_u64(1), Nat.from_u64(9))
+  check(power_of_three(mersenne(1_257_787), 1, 1_257_787) == nine, "2^1257787 - 1 is prime")
+  check(power_of_three(proth(3, 42_294), 3, 42_294) == one, "3 * 2^42294 + 1 is prime")
+  check(power_of_three(riesel(3, 41_628), 3, 41_628) == nine, "3 * 2^41628 - 1 is prime")
+
+  compare_with_plain("2^1257787 - 1", mersenne(1_257_787), 20)
+  compare_with_plain("2^13466917 - 1", mersenne(13_466_917), 3)
+  compare_with_plain("2^136279841 - 1", mersenne(136_279_841), 3)
+  compare_with_plain("2^4194304 + 1", proth(1, 1 << 22), 20)
+  compare_with_plain("10223 * 2^3000000 + 1", proth(10_223, 3_000_000), 20)
+  compare_with_plain("1234567890123 * 2^1000000 - 1", riesel(1_234_567_890_123, 1_000_000), 20)
+  compare_with_plain("10^400000 + 7", Nat.from_u64(10).pow(400_000).add(Nat.from_u64(7)), 20)
+}
