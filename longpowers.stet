@@ -124,6 +124,25 @@ pub fn Run.value(self) -> Nat fails Problem {
 
 // Does one stretch of squarings and checks it, and then either keeps it or drops it.
 pub fn Run.advance(edit self) -> Step fails Problem {
+  claim fails == not (old @checkpoint).is_intact()
+  claim if succeeds { (result is :finished) == (old self).is_finished() }
+  claim @task == old @task
+
+  // The value only changes to one that the check has accepted.
+  claim @checkpoint == old @checkpoint
+    or any Checker.attempt returned found { found == @checkpoint }
+  claim if succeeds and result is :verified {
+    (old self).done() < @done() <= (old self).done() + (old self).interval()
+      and @history.rollbacks == old @history.rollbacks
+  }
+
+  // A failed check loses no verified work, never lengthens the interval, and is recorded.
+  claim if succeeds and result is :rolled_back(rollback) {
+    @checkpoint == old @checkpoint
+      and @interval() <= (old self).interval()
+      and @history.rollbacks == old @history.rollbacks + [rollback]
+  }
+
   if not @checkpoint.is_intact() { fail :damaged_memory }
   if @is_finished() { return :finished }
 
@@ -157,6 +176,13 @@ fn Run.roll_back(edit self, length: Size) -> Rollback {
 // Advances to the last squaring. If more than `max_failures` checks fail in a row, the machine is
 // taken to be broken and the call fails, but the run can still be saved or continued.
 pub fn Run.finish(edit self, max_failures: Size? = 100) -> Outcome fails Problem {
+  claim if succeeds {
+    @done() == @task.squarings and result.value == @checkpoint.value
+  }
+
+  claim if succeeds { @checkpoint.is_intact() and result.history == @history }
+  claim @done() >= (old self).done() and @task == old @task
+
   var failures = 0
   loop {
     match @advance() {
@@ -181,7 +207,7 @@ pub fn Run.save(self) -> List<u8> fails Problem {
   out.put_le64(crc.crc64(0, out))
 
   // Reading it back catches damage from before the CRC was taken.
-  _ = read_saved(out) else fail :damaged_memory
+  if read_saved(out) != saved { fail :damaged_memory }
   out
 }
 

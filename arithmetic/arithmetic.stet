@@ -53,7 +53,7 @@ fn product_by(edit slot: Transform?, a: Nat, b: Nat) -> Nat? {
 }
 
 // Squares a residue `count` times.
-pub fn Arithmetic.square(edit self, x: Nat, count: Size) -> Nat {
+pub fn Arithmetic.square(edit self, take x: Nat, count: Size) -> Nat {
   var value = x, left = count
   while left > 0 {
     if edit @direct is some(direct) { left -= square_while_safe(edit direct, edit value, left) }

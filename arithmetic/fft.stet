@@ -87,6 +87,9 @@ pub fn Fft.multiply(self, edit rows: [Row], factor: [Row]) {
 }
 
 fn Fft.split_all(self, edit rows: [Row], node: Size) {
+  require rows.size >= 4
+  decreases rows.size
+
   n = rows.size / 4
   split(
     edit rows[..n],
@@ -100,6 +103,8 @@ fn Fft.split_all(self, edit rows: [Row], node: Size) {
 }
 
 fn Fft.convolve_on_cores(self, edit rows: [Row], factor: [Row], node: Size) {
+  decreases rows.size
+
   if rows.size < rows_worth_sharing { return @convolve(edit rows, factor, node) }
 
   n = rows.size / 4
@@ -144,6 +149,9 @@ fn merge_on_cores(edit a: [Row], edit b: [Row], edit c: [Row], edit d: [Row], tw
 
 // With no factor, it squares.
 simd fn Fft.convolve(self, edit rows: [Row], factor: [Row], node: Size) {
+  require rows.size >= 4
+  decreases rows.size
+
   n = rows.size / 4
   twiddles = @nodes[node]
   split(edit rows[..n], edit rows[n..2 * n], edit rows[2 * n..3 * n], edit rows[3 * n..], twiddles)

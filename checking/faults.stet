@@ -30,7 +30,7 @@ pub fn Machine.new(modulus: Nat, faults: [Fault]) -> Machine {
 }
 
 // Squares the value `count` times, and pauses wherever a fault is due.
-pub fn Machine.square_value(edit self, x: Nat, count: Size) -> Nat {
+pub fn Machine.square_value(edit self, take x: Nat, count: Size) -> Nat {
   end = @squarings + count
   var value = x
   while @squarings < end {
@@ -71,7 +71,7 @@ fn Machine.strike(edit self, target: Target, take x: Nat) -> Nat {
   value
 }
 
-fn damaged(value: Nat, damage: Damage, modulus: Nat) -> Nat {
+fn damaged(take value: Nat, damage: Damage, modulus: Nat) -> Nat {
   match damage {
     :zero => Nat.zero()
     :flip_bit(number) => {

@@ -71,6 +71,12 @@ pub fn Checker.attempt(
   start: Checkpoint,
   stretch: Stretch,
 ) -> Checkpoint? {
+  claim if result is some(end) {
+    end.done == start.done + stretch.length() and end.is_intact()
+  }
+
+  claim if result is some(kept) { Checker.accepts(end: kept) returned true }
+
   var value = start.value, product = start.value
   for _ in 0..stretch.blocks {
     value = machine.square_value(value, stretch.block)
@@ -86,6 +92,11 @@ pub fn Checker.attempt(
 
 // Judges a stretch by the two sides of the identity.
 fn Checker.accepts(self, start: Checkpoint, end: Checkpoint, left: Nat, right: Nat) -> Bool {
+  claim if result { left == right and start.is_intact() and end.is_intact() }
+
+  // Two zeros never pass for agreement, unless zero is where the true values lead.
+  claim if result and left.is_zero() { @coprime.value() == 1 }
+
   left == right
     and not @has_vanished(left)
     and @is_right_modulo_shared(end)

@@ -8,11 +8,7 @@ pub type Interval = Size where it >= 1
 // The bounds on the checking interval, in squarings, and where it starts.
 pub data Limits { shortest: Interval = 16, first: Interval = 10_000, longest: Interval = 1_000_000 }
 
-pub fn Limits.is_ordered(self) -> Bool {
-  claim result == (@shortest <= @first <= @longest)
-
-  @shortest <= @first <= @longest
-}
+pub fn Limits.is_ordered(self) -> Bool { @shortest <= @first <= @longest }
 
 // `quiet` counts the squarings verified since the last failed check, and `usual_gap` is a moving
 // average of the squarings between failures. It's none until there has been one.
