@@ -13,6 +13,7 @@ import ./arithmetic/forms { Form }
 import ./checking/faults { Machine }
 import ./checking/gerbicz { Checker, Checkpoint }
 import ./checking/pacing { Pace }
+import ./checking/powers { squared }
 
 pub type Interval = pacing.Interval
 
@@ -97,8 +98,24 @@ pub type Run {
   checker: Checker,
   machine: Machine,
 } where checkpoint.done <= task.squarings
+  claim @machine.modulus() == @task.modulus.value()
+
+// Whether this run's value is what the plain calculation gets by going on from an earlier one's.
+spec fn Run.follows(self, earlier: Run) -> Bool {
+  @checkpoint.value.value()
+    == squared(earlier.checkpoint.value.value(), @done() - earlier.done(), @task.modulus.value())
+}
 
 pub fn Run.new(task: Task, limits: Limits = Limits {}, inject: [Fault] = []) -> Run fails Problem {
+  claim fails == (task.modulus.is_zero() or not limits.is_ordered())
+  claim if succeeds {
+    result.task == task and result.done() == 0 and result.machine.is_faultless
+  }
+
+  claim if succeeds {
+    result.checkpoint.value.value() == task.base.value() % task.modulus.value()
+  }
+
   if task.modulus.is_zero() { fail :zero_modulus }
   if not limits.is_ordered() { fail :limits_out_of_order }
 
@@ -135,6 +152,8 @@ pub fn Run.advance(edit self) -> Step fails Problem {
     (old self).done() < @done() <= (old self).done() + (old self).interval()
       and @history.rollbacks == old @history.rollbacks
   }
+
+  claim if @machine.is_faultless { old @machine.is_faultless and @follows(old self) }
 
   // A failed check loses no verified work, never lengthens the interval, and is recorded.
   claim if succeeds and result is :rolled_back(rollback) {
@@ -182,10 +201,22 @@ pub fn Run.finish(edit self, max_failures: Size? = 100) -> Outcome fails Problem
 
   claim if succeeds { @checkpoint.is_intact() and result.history == @history }
   claim @done() >= (old self).done() and @task == old @task
+  claim if @machine.is_faultless { @follows(old self) }
 
   var failures = 0
   loop {
-    match @advance() {
+    invariant @done() >= (old self).done() and @task == old @task
+    invariant if @machine.is_faultless { @follows(old self) }
+
+    spec before = self
+    step = @advance()
+    proof powers.squarings_add_up(
+      (old @checkpoint).value.value(),
+      before.done() - (old self).done(),
+      @done() - before.done(),
+      @task.modulus.value(),
+    )
+    match step {
       :verified => failures = 0
       :rolled_back(_) => failures += 1
       :finished => return Outcome { value: @value(), history: @history }

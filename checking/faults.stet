@@ -2,6 +2,7 @@
 
 import big { Nat }
 import ../arithmetic/arithmetic { Arithmetic, remainder }
+import ./powers { squared, times }
 
 // What a fault strikes: the value that's being squared, the running product at its next
 // multiplication, or the check's own squarings.
@@ -14,16 +15,22 @@ pub type Damage = flip_bit(Size) | zero
 // squarings that were rolled back, so a fault can strike work that's being redone.
 pub data Fault { after: Size, target: Target = :value, damage: Damage = :flip_bit(0) }
 
-// `waiting` has the soonest fault last.
+// `waiting` has the soonest fault last. `is_faultless` is only for claims, and says that every
+// answer so far has been right, whether a wrong one would be injected, the hardware's or a bug.
 pub type Machine {
   arithmetic: Arithmetic,
   squarings: Size,
   waiting: List<Fault>,
   struck: List<Fault>,
+  pub readonly is_faultless: ProofOnly<Bool> = proof_only(true),
 }
+  claim every method { @modulus() == (old self).modulus() }
+
+pub spec fn Machine.modulus(self) -> Int { @arithmetic.modulus.value() }
 
 pub fn Machine.new(modulus: Nat, faults: [Fault]) -> Machine {
   require not modulus.is_zero()
+  claim result.is_faultless and result.modulus() == modulus.value()
 
   waiting = faults.sorted_by(fault => fault.after).reversed()
   Machine { arithmetic: Arithmetic.new(modulus), squarings: 0, waiting, struck: [] }
@@ -31,6 +38,10 @@ pub fn Machine.new(modulus: Nat, faults: [Fault]) -> Machine {
 
 // Squares the value `count` times, and pauses wherever a fault is due.
 pub fn Machine.square_value(edit self, take x: Nat, count: Size) -> Nat {
+  spec right = squared((old x).value(), count, old @modulus())
+
+  claim @is_faultless == (old @is_faultless and result.value() == right)
+
   end = @squarings + count
   var value = x
   while @squarings < end {
@@ -41,17 +52,30 @@ pub fn Machine.square_value(edit self, take x: Nat, count: Size) -> Nat {
     value = @strike(:value, value)
   }
 
+  @is_faultless = proof_only(@is_faultless and value.value() == right)
   value
 }
 
 pub fn Machine.extend_product(edit self, product: Nat, value: Nat) -> Nat {
-  @strike(:product, @arithmetic.multiply(product, value))
+  spec right = times(product.value(), value.value(), old @modulus())
+
+  claim @is_faultless == (old @is_faultless and result.value() == right)
+
+  extended = @strike(:product, @arithmetic.multiply(product, value))
+  @is_faultless = proof_only(@is_faultless and extended.value() == right)
+  extended
 }
 
 // Returns x^(2^count) * factor, which is the shape of both sides of the identity.
 pub fn Machine.side_of_identity(edit self, x: Nat, count: Size, factor: Nat) -> Nat {
-  squared = @strike(:check, @arithmetic.square(x, count))
-  @arithmetic.multiply(squared, factor)
+  spec right = times(squared(x.value(), count, old @modulus()), factor.value(), old @modulus())
+
+  claim @is_faultless == (old @is_faultless and result.value() == right)
+
+  power = @strike(:check, @arithmetic.square(x, count))
+  side = @arithmetic.multiply(power, factor)
+  @is_faultless = proof_only(@is_faultless and side.value() == right)
+  side
 }
 
 // Returns the faults that have struck since the last call.

@@ -14,6 +14,7 @@ import bytes { Bytes }
 import ../arithmetic/arithmetic { remainder }
 import ./faults { Machine }
 import ./pacing { Stretch }
+import ./powers { identity_holds, squared }
 
 // The value after `done` squarings. Only this module can make a new one, and it does so only for
 // the base and for a value that has passed the check.
@@ -77,8 +78,29 @@ pub fn Checker.attempt(
 
   claim if result is some(kept) { Checker.accepts(end: kept) returned true }
 
+  // If the machine gets every answer right, the two sides agree, and the end is the plain answer.
+  spec m = (old machine).modulus()
+
+  claim machine.modulus() == m
+  claim if machine.is_faultless { (old machine).is_faultless }
+  claim not machine.is_faultless
+    or every Checker.accepts(left: one, right: other) returned _ { one == other }
+  claim if machine.is_faultless and result is some(end) {
+    end.value.value() == squared(start.value.value(), stretch.length(), m)
+  }
+
   var value = start.value, product = start.value
-  for _ in 0..stretch.blocks {
+  spec first = start.value.value()
+  for done in 0..stretch.blocks {
+    invariant machine.modulus() == m
+    invariant if machine.is_faultless {
+      (old machine).is_faultless
+        and value.value() == squared(first, done * stretch.block, m)
+        and identity_holds(first, value.value(), product.value(), stretch.block, m)
+    }
+
+    proof powers.squarings_add_up(first, done * stretch.block, stretch.block, m)
+    proof powers.a_block_keeps_identity(first, value.value(), product.value(), stretch.block, m)
     value = machine.square_value(value, stretch.block)
     product = machine.extend_product(product, value)
   }
@@ -87,6 +109,7 @@ pub fn Checker.attempt(
   end = Checkpoint.seal(start.done + stretch.length(), value)
   left = machine.side_of_identity(end.value, stretch.block, product)
   right = machine.side_of_identity(product, stretch.block, start.value)
+  proof left.equals_by_value(right)
   if @accepts(start, end, left, right) { end } else { none }
 }
 

@@ -1,0 +1,65 @@
+// The plain calculation, for claims, and the algebra behind the check.
+
+// Returns x after n squarings modulo m.
+pub spec fn squared(x: Int, n: Int, m: Int) -> Int {
+  if n <= 0 { x } else { times(squared(x, n - 1, m), squared(x, n - 1, m), m) }
+}
+
+pub spec fn times(a: Int, b: Int, m: Int) -> Int {
+  if m > 0 { a * b % m } else { 0 }
+}
+
+pub proof fn squarings_add_up(x: Int, a: Int, b: Int, m: Int) {
+  require a >= 0, b >= 0
+  claim squared(squared(x, a, m), b, m) == squared(x, a + b, m)
+
+  if b > 0 { squarings_add_up(x, a, b - 1, m) }
+}
+
+proof fn reducing_early_changes_nothing(x: Int, y: Int, m: Int) {
+  require x >= 0, y >= 0, m > 0
+  claim x % m * y % m == x * y % m
+
+  division_is_unique(x * y, m, x / m * y + x % m * y / m, x % m * y % m)
+}
+
+proof fn times_is_associative(a: Int, b: Int, c: Int, m: Int) {
+  require a >= 0, b >= 0, c >= 0, m > 0
+  claim times(times(a, b, m), c, m) == times(a, times(b, c, m), m)
+
+  reducing_early_changes_nothing(a * b, c, m)
+  reducing_early_changes_nothing(b * c, a, m)
+}
+
+proof fn square_of_product(a: Int, b: Int, n: Int, m: Int) {
+  require a >= 0, b >= 0, m > 0
+  claim squared(a, n, m) >= 0 and squared(b, n, m) >= 0
+  claim squared(times(a, b, m), n, m) == times(squared(a, n, m), squared(b, n, m), m)
+
+  if n > 0 {
+    square_of_product(a, b, n - 1, m)
+    x = squared(a, n - 1, m)
+    y = squared(b, n - 1, m)
+    times_is_associative(x, y, times(x, y, m), m)
+    times_is_associative(y, x, y, m)
+    times_is_associative(x, y, y, m)
+    times_is_associative(x, x, times(y, y, m), m)
+  }
+}
+
+// Gerbicz's identity, for blocks of n squarings from `start` to `value`.
+pub spec fn identity_holds(start: Int, value: Int, product: Int, n: Int, m: Int) -> Bool {
+  times(squared(value, n, m), product, m) == times(squared(product, n, m), start, m)
+}
+
+pub proof fn a_block_keeps_identity(start: Int, value: Int, product: Int, n: Int, m: Int) {
+  require start >= 0, value >= 0, product >= 0, m > 0
+  claim if identity_holds(start, value, product, n, m) {
+    identity_holds(start, squared(value, n, m), times(product, squared(value, n, m), m), n, m)
+  }
+
+  next = squared(value, n, m)
+  square_of_product(value, value, n, m)
+  square_of_product(product, next, n, m)
+  times_is_associative(squared(next, n, m), squared(product, n, m), start, m)
+}
