@@ -205,9 +205,6 @@ pub fn Run.finish(edit self, max_failures: Size? = 100) -> Outcome fails Problem
 
   var failures = 0
   loop {
-    invariant @done() >= (old self).done() and @task == old @task
-    invariant if @machine.is_faultless { @follows(old self) }
-
     spec before = self
     step = @advance()
     proof powers.squarings_add_up(

@@ -92,7 +92,6 @@ pub fn Checker.attempt(
   var value = start.value, product = start.value
   spec first = start.value.value()
   for done in 0..stretch.blocks {
-    invariant machine.modulus() == m
     invariant if machine.is_faultless {
       (old machine).is_faultless
         and value.value() == squared(first, done * stretch.block, m)

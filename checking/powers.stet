@@ -19,8 +19,6 @@ pub proof fn squarings_add_up(x: Int, a: Int, b: Int, m: Int) {
 proof fn reducing_early_changes_nothing(x: Int, y: Int, m: Int) {
   require x >= 0, y >= 0, m > 0
   claim x % m * y % m == x * y % m
-
-  division_is_unique(x * y, m, x / m * y + x % m * y / m, x % m * y % m)
 }
 
 proof fn times_is_associative(a: Int, b: Int, c: Int, m: Int) {
@@ -28,7 +26,7 @@ proof fn times_is_associative(a: Int, b: Int, c: Int, m: Int) {
   claim times(times(a, b, m), c, m) == times(a, times(b, c, m), m)
 
   reducing_early_changes_nothing(a * b, c, m)
-  reducing_early_changes_nothing(b * c, a, m)
+  reducing_early_changes_nothing(b * c, a, m)  // So both sides are a * b * c % m.
 }
 
 proof fn square_of_product(a: Int, b: Int, n: Int, m: Int) {
@@ -42,7 +40,6 @@ proof fn square_of_product(a: Int, b: Int, n: Int, m: Int) {
     y = squared(b, n - 1, m)
     times_is_associative(x, y, times(x, y, m), m)
     times_is_associative(y, x, y, m)
-    times_is_associative(x, y, y, m)
     times_is_associative(x, x, times(y, y, m), m)
   }
 }
@@ -59,7 +56,6 @@ pub proof fn a_block_keeps_identity(start: Int, value: Int, product: Int, n: Int
   }
 
   next = squared(value, n, m)
-  square_of_product(value, value, n, m)
   square_of_product(product, next, n, m)
   times_is_associative(squared(next, n, m), squared(product, n, m), start, m)
 }
