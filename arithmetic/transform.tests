@@ -78,3 +78,12 @@ test "a transform that's shared between cores gives the plain answer" {
   transform.rows[3000].re[1] += 1e20
   expect not transform.carry()
 }
+
+test "a damaged table is reported, and rebuilding mends it" {
+  var transform = transform_for(Form { k: 1, n: 4423, ending: :minus_one })
+  x = plain.random_residue(1, transform.modulus)
+  transform.layout.places[3].weight *= 1.0001
+  expect transform.square(x, 5) == :unsafe_after(0)
+  transform.rebuild()
+  expect transform.square(x, 5) == :exact(plain.squared(x, 5, transform.modulus))
+}
