@@ -12,3 +12,13 @@
 4. A failed check never loses work that had been verified.
 5. A failed check never lengthens the checking interval.
 6. The history lists each rollback and the injected faults that it undid, and calls no other fault caught.
+
+## Other rules
+- A pass at most doubles the interval, and a failure at least halves it, down to `shortest`. After the first failure, it's also held to (4 × the usual gap between failures)^(2/3). A quiet spell longer than that gap counts as the gap.
+- A stretch is a whole number of equal blocks, so a check may come a little before the interval is up.
+- A fault's `after` counts squarings of the value since the run was made or resumed, including those that were rolled back, but not the check's own. A fault that never comes due isn't in the history, and isn't saved.
+- A rollback lists every injected fault that struck its stretch. One that lists none was caused by a real fault.
+- `finish` fails with `too_many_failures` after more than 100 failed checks in a row, by default. The run can still be saved or continued.
+- If the verified value is damaged in memory, `advance`, `finish`, `value` and `save` fail with `damaged_memory`. The way on is to resume from the last save.
+- A save only resumes with the same modulus, base and number of squarings. It brings its own limits, interval and history.
+- A base that's not below the modulus is reduced first. A modulus of 0, and limits that are out of order, are refused.

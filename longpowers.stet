@@ -15,8 +15,6 @@ import ./checking/gerbicz { Checker, Checkpoint }
 import ./checking/pacing { Pace }
 import ./checking/powers { squared }
 
-pub type Interval = pacing.Interval
-
 // Asks for base^(2^squarings) modulo `modulus`.
 pub data Task { modulus: Nat, base: Nat, squarings: Size }
 
@@ -37,6 +35,7 @@ pub fn riesel(k: u64, n: Size) -> Nat {
   Form { k, n, ending: :minus_one }.number()
 }
 
+pub type Interval = pacing.Interval
 pub type Limits = pacing.Limits
 pub type Fault = faults.Fault
 pub type Target = faults.Target
