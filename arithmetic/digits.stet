@@ -8,9 +8,8 @@
 // A row of 15 real digits is a polynomial modulo y^15 ± 1. Those roots are one real number and
 // seven conjugate pairs, so its values at eight of them say everything, and exactly fill a Row.
 
-import arrays
 import ./forms { Form }
-import ./rows { Row, lanes, on_circle, zero }
+import ./rows { Row, by_lane, lanes, on_circle, zero }
 
 pub const columns = 15
 pub const slots = 16
@@ -47,7 +46,7 @@ pub data Layout {
 
 // The roots are these fractions of a turn, over `root_denominator`.
 pub fn root_numerators(form: Form) -> [Int; lanes] {
-  arrays.map([0, 1, 2, 3, 4, 5, 6, 7], lane => 2 * lane + Int(form.ending is :plus_one))
+  by_lane(lane => 2 * lane + Int(form.ending is :plus_one))
 }
 
 pub const root_denominator = 2 * columns
@@ -59,7 +58,7 @@ pub fn Layout.new(form: Form, row_count: Size, gain: Size) -> Layout {
   roots = root_numerators(form)
   var to_values = [zero; lanes], to_digits = [zero; lanes]
   for j in 0..lanes {
-    to_values[j] = on_circle(arrays.map(roots, root => root * j), root_denominator)
+    to_values[j] = on_circle(by_lane(lane => roots[lane] * j), root_denominator)
     for lane, root in roots {
       copies = if root % columns == 0 { 1.0 } else { 2.0 }  // A complex root has a conjugate.
       to_digits[lane].re[j] = to_values[j].re[lane] * copies / F64(columns * gain)

@@ -26,7 +26,7 @@ test "a row's digits come back from its values, times k" (n: Bits, ending: Endin
     var digits = no_slots
     for slot in slot_of_column { digits[slot] = F64(rng.between(-100_000, 100_000)) }
     found = layout.digits_of(layout.values_of(digits, place), place, edit strain)
-    expect found == arrays.map(digits, digit => digit * F64(k))
+    for slot, digit in digits { expect found[slot] == digit * F64(k) }
   }
 
   expect strain.is_safe()

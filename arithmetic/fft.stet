@@ -6,9 +6,8 @@
 // The splits form a tree, which is walked depth first so that most of the work stays in the cache.
 // Its leaves have 4 to 14 coefficients and are multiplied out, so sizes needn't be powers of two.
 
-import arrays
 import parallel
-import ./rows { Row, lanes, on_circle, zero }
+import ./rows { Row, by_lane, lanes, on_circle, zero }
 
 const leaf_sizes = [4, 5, 6, 7, 8, 10, 12, 14]
 
@@ -51,11 +50,11 @@ pub fn Fft.new(shape: Shape, numerators: [Int; lanes], denominator: Int) -> Fft 
       nodes.push(Twiddles {
         w1: on_circle(root, 4 * turn),
         w2: on_circle(root, 2 * turn),
-        w3: on_circle(arrays.map(root, n => 3 * n), 4 * turn),
+        w3: on_circle(by_lane(k => 3 * root[k]), 4 * turn),
       })
 
       if depth == shape.levels { continue }
-      for quarters in [0, 2, 1, 3] { below.push(arrays.map(root, n => n + quarters * turn)) }
+      for quarters in [0, 2, 1, 3] { below.push(by_lane(k => root[k] + quarters * turn)) }
     }
 
     level = below

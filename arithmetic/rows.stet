@@ -92,6 +92,13 @@ pub inline fn Row.minus_turned(self, other: Row) -> Row {
   out
 }
 
+// Returns a number for each lane.
+pub fn by_lane(number: fn(Int) -> Int) -> [Int; lanes] {
+  var out = [0; lanes]
+  for k in 0..lanes { out[k] = number(k) }
+  out
+}
+
 // Returns the points that are these fractions of the way around the unit circle.
 pub fn on_circle(numerators: [Int; lanes], denominator: Int) -> Row {
   var out = zero
