@@ -97,6 +97,36 @@ test "a fault is caught when the base shares factors with the modulus" {
   }
 }
 
+// Each of these gave wrong answers while the check only looked for a product that was wholly zero.
+test "a fault that wipes out one factor, and is harmless modulo the rest, is caught" {
+  (modulus, base, first_bit) = each(
+    (nat(10).pow(30), nat(3), 60),
+    (nat(3).shl(200), nat(5), 180),
+    (mersenne(32), nat(7), 0),
+    (nat(10).pow(2600), nat(3), 8000),
+  )
+
+  task = Task { modulus, base, squarings: 64 }
+  right = plain_answer(task)
+  for bit in first_bit..first_bit + 22 {
+    fault = Fault { after: 20, damage: :flip_bit(bit) }
+    expect finished(task, inject: [fault]).value == right
+  }
+}
+
+test "no single fault gets a wrong answer past the check, with any tiny modulus and base" {
+  modulus = each(1..=42)
+  for base in 0..modulus {
+    task = Task { modulus: nat(u64(modulus)), base: nat(u64(base)), squarings: 16 }
+    right = plain_answer(task)
+    for after in [0, 7, 16] {
+      for bit in 0..task.modulus.bit_length() {
+        expect finished(task, tight, [Fault { after, damage: :flip_bit(bit) }]).value == right
+      }
+    }
+  }
+}
+
 test "a rollback says what was lost and why" {
   fault = Fault { after: 150, damage: :flip_bit(5) }
   var run = Run.new(prime_task(1000), Limits { first: 100, longest: 100 }, [fault])

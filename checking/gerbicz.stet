@@ -12,6 +12,7 @@
 import big { Nat }
 import bytes { Bytes }
 import ../arithmetic/arithmetic { remainder }
+import ./factors { Factors }
 import ./faults { Machine }
 import ./pacing { Stretch }
 import ./powers { identity_holds, squared }
@@ -40,27 +41,13 @@ fn checksum(done: Size, value: Nat) -> u64 {
   sum
 }
 
-// The modulus is `shared * coprime`, where `shared` has all its prime factors that divide the base.
-// Modulo `shared`, the values soon become 0, and the identity then holds whatever goes wrong.
-pub type Checker { base: Nat, shared: Nat, coprime: Nat }
-  where not shared.is_zero() and not coprime.is_zero()
+pub type Checker { base: Nat, factors: Factors }
 
 pub fn Checker.new(modulus: Nat, base: Nat) -> Checker {
   require not modulus.is_zero()
 
   reduced = remainder(base, modulus)
-  shared = shared_part(modulus, reduced)
-  coprime = modulus.div_rem(shared)?.quotient else panic("a factor isn't zero")
-  Checker { base: reduced, shared, coprime }
-}
-
-fn shared_part(modulus: Nat, base: Nat) -> Nat {
-  var part = modulus.gcd(base)
-  loop {
-    larger = modulus.gcd(part.mul(part))
-    if larger == part { return part }
-    part = larger
-  }
+  Checker { base: reduced, factors: Factors.new(modulus, reduced) }
 }
 
 pub fn Checker.first_checkpoint(self) -> Checkpoint { Checkpoint.seal(0, @base) }
@@ -117,27 +104,23 @@ fn Checker.accepts(self, start: Checkpoint, end: Checkpoint, left: Nat, right: N
   claim if result { left == right and start.is_intact() and end.is_intact() }
 
   // Two zeros never pass for agreement, unless zero is where the true values lead.
-  claim if result and left.is_zero() { @coprime.value() == 1 }
+  claim if result and left.is_zero() { @factors.coprime.value() == 1 }
 
   left == right
-    and not @has_vanished(left)
+    and not @factors.is_any_wiped_out(left)
     and @is_right_modulo_shared(end)
     and start.is_intact()
     and end.is_intact()
 }
 
-// A fault that zeroes a value makes both sides 0. No true product is a multiple of `coprime`.
-fn Checker.has_vanished(self, product: Nat) -> Bool {
-  @coprime != Nat.from_u64(1) and remainder(product, @coprime).is_zero()
-}
-
 // Works out the answer modulo `shared` from the base. It's 0 after a few dozen squarings at most.
 fn Checker.is_right_modulo_shared(self, end: Checkpoint) -> Bool {
-  var expected = remainder(@base, @shared)
+  shared = @factors.shared
+  var expected = remainder(@base, shared)
   for _ in 0..end.done {
     if expected.is_zero() { break }
-    expected = remainder(expected.mul(expected), @shared)
+    expected = remainder(expected.mul(expected), shared)
   }
 
-  remainder(end.value, @shared) == expected
+  remainder(end.value, shared) == expected
 }

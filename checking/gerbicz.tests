@@ -16,11 +16,6 @@ test "every tiny modulus and base passes, with the plain answer" {
   }
 }
 
-test "the modulus is split by the primes of the base" {
-  checker = Checker.new(nat(1024 * 27 * 35), nat(6 * 11))
-  expect checker.shared == nat(1024 * 27) and checker.coprime == nat(35)
-}
-
 test "two sides that agree aren't enough" {
   checker = Checker.new(nat(9 * 101), nat(3))
   start = checker.first_checkpoint()

@@ -1,0 +1,67 @@
+// The factors of the modulus that Gerbicz's identity is blind to.
+//
+// Modulo a prime that divides the value, both sides of the identity are 0 whatever else goes wrong.
+// That's so from the start for the primes of the base. Any other prime is *wiped out* if a fault
+// makes the value a multiple of it, and the identity misses that if the fault does no lasting harm
+// modulo the rest. With a modulus of 10^n, about one flipped bit in six is like that.
+
+import big { Nat }
+import ../arithmetic/arithmetic { remainder }
+
+// A gcd takes time in the square of the length. Up to this many bits, it's less than a check takes.
+const longest_for_gcd = 8192
+
+const small_primes = product_of_primes_below(4096)
+
+// The modulus is `shared * coprime`, where `shared` has all its prime factors that divide the base.
+// `rough` is what's left of `coprime` without its small primes. `watched` has those small primes,
+// and all the others too if `rough` is short.
+pub type Factors { pub readonly shared: Nat, pub readonly coprime: Nat, rough: Nat, watched: Nat }
+  where not shared.is_zero() and not coprime.is_zero() and not rough.is_zero()
+
+pub fn Factors.new(modulus: Nat, base: Nat) -> Factors {
+  require not modulus.is_zero()
+
+  (shared, coprime) = split(modulus, base)
+  small = coprime.gcd(small_primes)
+  (_, rough) = split(coprime, small)
+  watched = if rough.bit_length() <= longest_for_gcd { small.mul(rough) } else { small }
+  Factors { shared, coprime, rough, watched }
+}
+
+// Splits a number into the factor whose primes all divide `other`, and the one with none that do.
+fn split(number: Nat, other: Nat) -> (Nat, Nat) {
+  var part = number.gcd(other)
+  loop {
+    larger = number.gcd(part.mul(part))
+    if larger == part { break }
+    part = larger
+  }
+
+  (part, number.div_rem(part)?.quotient else panic("a factor isn't zero"))
+}
+
+// Says whether a fault has wiped out part of `coprime`. No true product has a factor in common
+// with it.
+pub fn Factors.is_any_wiped_out(self, product: Nat) -> Bool {
+  is_wiped_out(@coprime, product)
+    or is_wiped_out(@rough, product)
+    or product.gcd(@watched) != Nat.from_u64(1)
+}
+
+fn is_wiped_out(factor: Nat, product: Nat) -> Bool {
+  require not factor.is_zero()
+
+  factor != Nat.from_u64(1) and remainder(product, factor).is_zero()
+}
+
+fn product_of_primes_below(limit: Size) -> Nat {
+  var primes = List<Int>(), product = Nat.from_u64(1)
+  for n in 2..limit {
+    if primes.any(prime => n % prime == 0) { continue }
+    primes.push(n)
+    product = product.mul(Nat.from_u64(u64(n)))
+  }
+
+  product
+}

@@ -1,0 +1,27 @@
+import ../plain { nat, special }
+
+test "the modulus is split by the primes of the base" {
+  factors = Factors.new(nat(1024 * 27 * 35), nat(6 * 11))
+  expect factors.shared == nat(1024 * 27) and factors.coprime == nat(35)
+}
+
+test "with a short modulus, a product is refused for any prime that the base doesn't have" {
+  primes: List<u64> = [2, 3, 5, 4093, 4099]
+  modulus = nat(8 * 9 * 5 * 4093 * 4099 * 4099).mul(special(1, 4423, -1))
+  base = each(1, 2, 15, 4099, 7 * 4093)
+  factors = Factors.new(modulus, nat(u64(base)))
+  for prime in primes {
+    expect factors.is_any_wiped_out(nat(7 * prime)) == (u64(base) % prime != 0)
+  }
+
+  expect factors.is_any_wiped_out(special(1, 4423, -1)) and not factors.is_any_wiped_out(nat(7))
+}
+
+test "with a long modulus, it's refused for a small prime, or for all the others at once" {
+  rough = nat(4099).pow(700)
+  factors = Factors.new(rough.mul(nat(8 * 9 * 4093)), nat(3))
+  expect factors.is_any_wiped_out(each(nat(0), nat(2), nat(4093), rough, rough.mul(nat(7))))
+  expect not factors.is_any_wiped_out(nat(3 * 7))
+}
+
+expect product_of_primes_below(30) == nat(2 * 3 * 5 * 7 * 11 * 13 * 17 * 19 * 23 * 29)
