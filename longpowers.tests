@@ -151,6 +151,38 @@ test "faults that cancel, or that never strike, aren't called caught" {
   expect outcome.history.rollbacks.is_empty() and outcome.history.unnoticed == [flip, flip]
 }
 
+// Runs to the end, and compares each step with the plain calculation.
+fn expect_rules_kept(task: Task, limits: Limits, inject: [Fault]) {
+  var run = Run.new(task, limits, inject), right = plain_answer(Task { ..task, squarings: 0 })
+  var worked = 0
+  while not run.is_finished() {
+    (done, interval, worked_before) = (run.done(), run.interval(), worked)
+    if run.advance() is :rolled_back(rollback) {
+      expect run.done() == done and run.interval() <= interval and not rollback.caught.is_empty()
+      worked += rollback.reached - done
+
+      // It lists just the faults that came due in its own stretch.
+      expect rollback.caught.map(fault => fault.after).sorted()
+        == inject
+          .map(fault => fault.after)
+          .filter(after => (worked_before == 0 or worked_before < after) and after <= worked)
+          .sorted()
+    } else {
+      expect done < run.done() <= done + interval
+      worked += run.done() - done
+    }
+
+    right = plain.squared(right, run.done() - done, task.modulus)
+    expect run.value() == right
+  }
+
+  // Each fault that came due is in the history exactly once.
+  listed = run.history.caught() + run.history.unnoticed
+  due = inject.filter(fault => worked > 0 and fault.after <= worked)
+  expect listed.size == due.size
+  expect due.all(fault => listed.count(x => x == fault) == due.count(x => x == fault))
+}
+
 test "whatever strikes, only right values are seen and none is lost" (
   strikes: List<(Count, Target, Damage)>,
   squarings: Count,
@@ -160,26 +192,60 @@ test "whatever strikes, only right values are seen and none is lost" (
 ) {
   inject = strikes.map(((after, target, damage)) => Fault { after, target, damage })
   task = Task { ..prime_task(squarings), base: plain.random_residue(1, mersenne(127)) }
-  var run = Run.new(task, limits_of(a, b, c), inject)
-  var worked = 0
-  while not run.is_finished() {
-    (done, interval) = (run.done(), run.interval())
-    if run.advance() is :rolled_back(rollback) {
-      expect run.done() == done and run.interval() <= interval and not rollback.caught.is_empty()
-      worked += rollback.reached - done
-    } else {
-      expect done < run.done() <= done + interval
-      worked += run.done() - done
-    }
+  expect_rules_kept(task, limits_of(a, b, c), inject)
+}
 
-    expect run.value() == plain_answer(Task { ..task, squarings: run.done() })
+// There's a kind for each way that a modulus is split, and each way that it's multiplied.
+type Kind =
+  | two_primes
+  | power_of_ten
+  | shares_factors
+  | weighted_composite
+  | weighted_with_k
+  | padded_and_folded
+  | padded_with_barrett
+
+// The base is random, since small values could make two faults exact inverses.
+fn task_of(kind: Kind, squarings: Size) -> Task {
+  (modulus, factor_of_base) = match kind {
+    :two_primes => (mersenne(61).mul(mersenne(89)), 1)
+    :power_of_ten => (nat(10).pow(60), 1)
+    :shares_factors => (nat(12).pow(40).mul(mersenne(127)), 6)
+    :weighted_composite => (proth(1, 1277), 3)
+    :weighted_with_k => (riesel(1001, 2000), 1)
+    :padded_and_folded => (proth((1 << 40) + 1, 8200), 1)
+    :padded_with_barrett => (plain.random_number(1, 8300), 1)
   }
 
-  // Each fault that came due is in the history exactly once.
-  listed = run.history.caught() + run.history.unnoticed
-  due = inject.filter(fault => worked > 0 and fault.after <= worked)
-  expect listed.size == due.size
-  expect due.all(fault => listed.count(x => x == fault) == due.count(x => x == fault))
+  odd = plain.random_residue(1, modulus).mul(nat(10)).add(nat(1))
+  Task { modulus, base: odd.mul(nat(u64(factor_of_base))), squarings }
+}
+
+type Strikes = List<(Short, Target, Damage)> where it.size <= 8
+
+test "whatever strikes a composite or a long modulus, only right values are seen" (
+  strikes: Strikes,
+  squarings: Short,
+  a: Short,
+  b: Short,
+  c: Short,
+) {
+  inject = strikes.map(((after, target, damage)) => Fault { after: after - 1, target, damage })
+  expect_rules_kept(task_of(each(Kind.all), squarings), limits_of(a, b, c), inject)
+}
+
+test "one fault never gets a wrong value past the check, with any modulus and base" (
+  number: Nat,
+  base: Nat,
+  after: Short,
+  target: Target,
+  damage: Damage,
+  a: Short,
+  b: Short,
+  c: Short,
+) {
+  task = Task { modulus: number.add(nat(1)), base, squarings: 40 }
+  expect_rules_kept(task, limits_of(a, b, c), [Fault { after, target, damage }])
 }
 
 test "a machine that's always wrong is given up on, and the run can go on later" {
