@@ -12,6 +12,7 @@
 import big { Nat }
 import bytes { Bytes }
 import ../arithmetic/arithmetic { remainder }
+import ./checksums { checksum, differ_only_at }
 import ./factors { Factors }
 import ./faults { Machine }
 import ./pacing { Stretch }
@@ -31,14 +32,20 @@ fn Checkpoint.seal(done: Size, take value: Nat) -> Checkpoint {
 
 pub fn Checkpoint.is_intact(self) -> Bool { @checksum == checksum(@done, @value) }
 
-// Each step can be undone, so damage to any one word always changes the result.
-fn checksum(done: Size, value: Nat) -> u64 {
-  var sum = ~u64(done)
-  for limb in value.limbs {
-    sum = ((sum ^ limb) *% 0x9e37_79b9_7f4a_7c15).rotate_left(29)
+// Damage to any one word of a checkpoint is noticed, whether it's in the value, the count or the
+// checksum.
+pub proof fn one_damaged_word_is_noticed(good: Checkpoint, bad: Checkpoint, at: Size) {
+  require good.is_intact(), bad != good
+  claim if bad.done == good.done and bad.value == good.value { not bad.is_intact() }
+  claim if bad.checksum == good.checksum and bad.value == good.value { not bad.is_intact() }
+  claim if bad.checksum == good.checksum
+      and bad.done == good.done
+      and differ_only_at(good.value.limbs, bad.value.limbs, at) {
+    not bad.is_intact()
   }
 
-  sum
+  checksums.count_changes_checksum(good.done, bad.done, good.value.limbs)
+  checksums.word_changes_checksum(good.done, good.value.limbs, bad.value.limbs, at)
 }
 
 pub type Checker { base: Nat, factors: Factors }

@@ -35,3 +35,25 @@ test "nothing is built on a checkpoint that was damaged while it was held" {
   damaged = each(Checkpoint { ..start, value: nat(7) }, Checkpoint { ..start, done: 1 })
   expect checker.attempt(edit machine, damaged, Stretch { block: 4, blocks: 4 }) is none
 }
+
+test "the checksum notices any flipped bit, and any word that's lost or moved" {
+  sealed = Checkpoint.seal(77, plain.random_number(1, 64 * 20))
+  limbs = sealed.value.limbs
+  expect sealed.is_intact()
+  for at in 0..limbs.size {
+    for bit in 0..64 {
+      var flipped = copy limbs
+      flipped[at] ^= u64(1) << bit
+      expect not Checkpoint { ..sealed, value: Nat.from_limbs(flipped) }.is_intact()
+    }
+
+    var moved = copy limbs
+    moved.swap(at, (at + 1) % limbs.size)
+    expect not Checkpoint { ..sealed, value: Nat.from_limbs(moved) }.is_intact()
+    expect not Checkpoint { ..sealed, value: Nat.from_limbs(limbs[..at]) }.is_intact()
+  }
+
+  for bit in 0..48 {
+    expect not Checkpoint { ..sealed, done: 77 ^ (1 << bit) }.is_intact()
+  }
+}

@@ -16,7 +16,7 @@ pub proof fn squarings_add_up(x: Int, a: Int, b: Int, m: Int) {
   if b > 0 { squarings_add_up(x, a, b - 1, m) }
 }
 
-proof fn reducing_early_changes_nothing(x: Int, y: Int, m: Int) {
+pub proof fn reducing_early_changes_nothing(x: Int, y: Int, m: Int) {
   require x >= 0, y >= 0, m > 0
   claim x % m * y % m == x * y % m
 }

@@ -1,0 +1,75 @@
+// The checksum that guards a verified value while it's held in memory.
+
+import big { Nat }
+import ./powers
+
+const odd_factor: u64 = 0x9e37_79b9_7f4a_7c15
+
+// Each step can be undone, so damage to any one word always changes the result.
+pub fn checksum(done: Size, value: Nat) -> u64 {
+  claim result == checksum_of(done, value.limbs)
+
+  var sum = ~u64(done)
+  for at, limb in value.limbs {
+    invariant sum == checksum_of(done, value.limbs[..at])
+
+    sum = mix(sum, limb)
+  }
+
+  sum
+}
+
+fn mix(sum: u64, limb: u64) -> u64 { ((sum ^ limb) *% odd_factor).rotate_left(29) }
+
+pub spec fn checksum_of(done: Size, limbs: [u64]) -> u64 {
+  last = limbs.last() else return ~u64(done)
+  mix(checksum_of(done, limbs[..limbs.size - 1]), last)
+}
+
+pub spec fn differ_only_at(a: [u64], b: [u64], at: Int) -> Bool {
+  a.size == b.size and 0 <= at < a.size and every i in 0..a.size { (a[i] != b[i]) == (i == at) }
+}
+
+pub proof fn count_changes_checksum(a: Size, b: Size, limbs: [u64]) {
+  claim if a != b { checksum_of(a, limbs) != checksum_of(b, limbs) }
+
+  if limbs.last() is some(last) {
+    rest = limbs[..limbs.size - 1]
+    count_changes_checksum(a, b, rest)
+    mixing_keeps_one_change(checksum_of(a, rest), last, checksum_of(b, rest), last)
+  }
+}
+
+pub proof fn word_changes_checksum(done: Size, a: [u64], b: [u64], at: Size) {
+  claim if differ_only_at(a, b, at) { checksum_of(done, a) != checksum_of(done, b) }
+
+  if differ_only_at(a, b, at) {
+    n = a.size - 1
+    word_changes_checksum(done, a[..n], b[..n], at)
+    prove if at == n { a[..n] == b[..n] } else { differ_only_at(a[..n], b[..n], at) }
+    mixing_keeps_one_change(checksum_of(done, a[..n]), a[n], checksum_of(done, b[..n]), b[n])
+  }
+}
+
+proof fn mixing_keeps_one_change(sum: u64, limb: u64, other_sum: u64, other_limb: u64) {
+  claim if (sum == other_sum) != (limb == other_limb) {
+    mix(sum, limb) != mix(other_sum, other_limb)
+  }
+
+  (a, b) = (sum ^ limb, other_sum ^ other_limb)
+  multiplying_can_be_undone(a)
+  multiplying_can_be_undone(b)
+  prove if (sum == other_sum) != (limb == other_limb) { a != b }
+  prove if mix(sum, limb) == mix(other_sum, other_limb) { a *% odd_factor == b *% odd_factor }
+}
+
+proof fn multiplying_can_be_undone(word: u64) {
+  spec inverse = 0xf1de_83e1_9937_733d
+  spec wrap = 1 << 64
+
+  claim Int(word *% odd_factor) * inverse % wrap == word
+
+  prove Int(word *% odd_factor) == word * odd_factor % wrap
+  powers.reducing_early_changes_nothing(word * odd_factor, inverse, wrap)
+  division_is_unique(word * odd_factor * inverse, wrap, word * (odd_factor * inverse / wrap), word)
+}
