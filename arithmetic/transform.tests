@@ -87,3 +87,29 @@ test "a damaged table is reported, and rebuilding mends it" {
   transform.rebuild()
   expect transform.square(x, 5) == :exact(plain.squared(x, 5, transform.modulus))
 }
+
+// Returns the worst rounding error in the square of a random residue that fills this shape.
+fn worst_error(shape: Shape, k: u64) -> F64 {
+  form = Form { k, n: capacity(shape, k), ending: :minus_one }
+  var transform = Transform.new(form, shape), strain = Strain {}
+  transform.load(plain.random_number(1, transform.modulus.bit_length() - 1))
+  transform.fft.square(edit transform.rows)
+  for i, place in transform.layout.places {
+    _ = transform.layout.digits_of(transform.rows[i], place, edit strain)
+  }
+
+  expect strain.is_safe()
+  var worst = 0.0
+  for error in strain.error { worst = max(worst, error) }
+  worst
+}
+
+// The exact fallback hides digits that are too wide from any test of the answers. But the run would
+// be hundreds of times slower, and the watch on rounding would have no margin.
+test "a full transform of any size rounds with half of the safe error to spare" {
+  set_time_limit(120s)
+
+  // The last of these is the size that 2^136279841 - 1 needs.
+  (leaf, levels) = each((4, 1), (14, 2), (5, 3), (12, 4), (6, 5), (10, 6), (7, 7), (8, 8))
+  expect worst_error(Shape { leaf, levels }, each(1, 1001)) < 0.2
+}
