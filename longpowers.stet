@@ -97,7 +97,8 @@ pub type Run {
   checker: Checker,
   machine: Machine,
 } where checkpoint.done <= task.squarings
-  claim @machine.modulus() == @task.modulus.value()
+  claim @machine.modulus() == @task.modulus.value() and @checker.modulus == @task.modulus
+  claim @checkpoint.value.value() < @task.modulus.value()
 
 // Whether this run's value is what the plain calculation gets by going on from an earlier one's.
 spec fn Run.follows(self, earlier: Run) -> Bool {

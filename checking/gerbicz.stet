@@ -48,13 +48,14 @@ pub proof fn one_damaged_word_is_noticed(good: Checkpoint, bad: Checkpoint, at: 
   checksums.word_changes_checksum(good.done, good.value.limbs, bad.value.limbs, at)
 }
 
-pub type Checker { base: Nat, factors: Factors }
+pub type Checker { pub readonly modulus: Nat, base: Nat, factors: Factors }
+  claim @base.value() < @modulus.value()
 
 pub fn Checker.new(modulus: Nat, base: Nat) -> Checker {
   require not modulus.is_zero()
 
   reduced = remainder(base, modulus)
-  Checker { base: reduced, factors: Factors.new(modulus, reduced) }
+  Checker { modulus, base: reduced, factors: Factors.new(modulus, reduced) }
 }
 
 pub fn Checker.first_checkpoint(self) -> Checkpoint { Checkpoint.seal(0, @base) }
@@ -67,7 +68,9 @@ pub fn Checker.attempt(
   stretch: Stretch,
 ) -> Checkpoint? {
   claim if result is some(end) {
-    end.done == start.done + stretch.length() and end.is_intact()
+    end.done == start.done + stretch.length()
+      and end.is_intact()
+      and end.value.value() < @modulus.value()
   }
 
   claim if result is some(kept) { Checker.accepts(end: kept) returned true }
@@ -110,10 +113,14 @@ pub fn Checker.attempt(
 fn Checker.accepts(self, start: Checkpoint, end: Checkpoint, left: Nat, right: Nat) -> Bool {
   claim if result { left == right and start.is_intact() and end.is_intact() }
 
+  // The identity can't tell a value from one that's too large by a multiple of the modulus.
+  claim if result { end.value.value() < @modulus.value() }
+
   // Two zeros never pass for agreement, unless zero is where the true values lead.
   claim if result and left.is_zero() { @factors.coprime.value() == 1 }
 
   left == right
+    and end.value.compare(@modulus) < 0
     and not @factors.is_any_wiped_out(left)
     and @is_right_modulo_shared(end)
     and start.is_intact()

@@ -25,6 +25,7 @@ test "two sides that agree aren't enough" {
   expect not checker.accepts(start, end, nat(0), nat(0))
   expect not checker.accepts(start, end, nat(101), nat(101))
   expect not checker.accepts(start, Checkpoint.seal(2, nat(81 + 101)), nat(243), nat(243))
+  expect not checker.accepts(start, Checkpoint.seal(2, nat(81 + 909)), nat(243), nat(243))
   expect not checker.accepts(start, Checkpoint { ..end, value: nat(90) }, nat(243), nat(243))
 }
 
