@@ -98,7 +98,11 @@ pub type Run {
   machine: Machine,
 } where checkpoint.done <= task.squarings
   claim @machine.modulus() == @task.modulus.value() and @checker.modulus == @task.modulus
-  claim @checkpoint.value.value() < @task.modulus.value()
+  claim @checkpoint.value.value() < @task.modulus.value() and @pace.limits.is_ordered()
+  // No method changes the value, except to one that the check has accepted.
+  claim every method {
+    @checkpoint == old @checkpoint or any Checker.attempt returned found { found == @checkpoint }
+  }
 
 // Whether this run's value is what the plain calculation gets by going on from an earlier one's.
 spec fn Run.follows(self, earlier: Run) -> Bool {
@@ -135,6 +139,12 @@ pub fn Run.interval(self) -> Size { @pace.interval }
 
 // Returns the value after `done()` squarings.
 pub fn Run.value(self) -> Nat fails Problem {
+  claim if @checkpoint.is_intact() {
+    succeeds and result == @checkpoint.value
+  } else {
+    fails :damaged_memory
+  }
+
   if not @checkpoint.is_intact() { fail :damaged_memory }
   @checkpoint.value
 }
@@ -145,9 +155,6 @@ pub fn Run.advance(edit self) -> Step fails Problem {
   claim if succeeds { (result is :finished) == (old self).is_finished() }
   claim @task == old @task
 
-  // The value only changes to one that the check has accepted.
-  claim @checkpoint == old @checkpoint
-    or any Checker.attempt returned found { found == @checkpoint }
   claim if succeeds and result is :verified {
     (old self).done() < @done() <= (old self).done() + (old self).interval()
       and @history.rollbacks == old @history.rollbacks
@@ -228,8 +235,34 @@ data Saved { task: Task, checkpoint: Checkpoint, pace: Pace, history: History }
 
 Saved is Bytes
 
+// Whether these are the bytes of that saved run, CRC and all.
+spec fn is_save_of(input: [u8], saved: Saved) -> Bool {
+  end = input.size - 8
+  end >= 0
+    and bytes.spells(input[..end], saved)
+    and input.le64(end) == crc.crc64_of(0, input[..end])
+}
+
+// Whether a run could have saved this.
+spec fn Saved.is_sound(self) -> Bool {
+  @checkpoint.is_intact()
+    and @checkpoint.done <= @task.squarings
+    and @checkpoint.value.value() < @task.modulus.value()
+    and @pace.limits.is_ordered()
+}
+
+spec fn Run.state(self) -> Saved {
+  Saved { task: @task, checkpoint: @checkpoint, pace: @pace, history: @history }
+}
+
 // Returns bytes that `resume` can go on from: the last verified value, the pace and the history.
 pub fn Run.save(self) -> List<u8> fails Problem {
+  claim if @checkpoint.is_intact() {
+    succeeds and is_save_of(result, @state())
+  } else {
+    fails :damaged_memory
+  }
+
   saved = Saved { task: @task, checkpoint: @checkpoint, pace: @pace, history: @history }
   var out = bytes.encode(saved)
   out.put_le64(crc.crc64(0, out))
@@ -242,6 +275,18 @@ pub fn Run.save(self) -> List<u8> fails Problem {
 // Continues a saved run, with the limits that it had. The count that times the faults in `inject`
 // starts again from 0.
 pub fn Run.resume(task: Task, saved: [u8], inject: [Fault] = []) -> Run fails Problem {
+  // Whatever the bytes are, a run only starts from what they hold, with both checksums right.
+  claim if succeeds {
+    result.task == task and read_saved(saved) == result.state() and result.checkpoint.is_intact()
+  }
+
+  // What `save` returns is resumed exactly as it was, and only for its own task.
+  claim every state: Saved {
+    if is_save_of(saved, state) and state.is_sound() {
+      if state.task == task { succeeds and result.state() == state } else { fails :different_task }
+    }
+  }
+
   found = read_saved(saved) else fail :damaged_save
   if found.task != task { fail :different_task }
 
@@ -253,12 +298,26 @@ pub fn Run.resume(task: Task, saved: [u8], inject: [Fault] = []) -> Run fails Pr
 }
 
 fn read_saved(input: [u8]) -> Saved? {
+  claim if result is some(found) {
+    found.is_sound()
+      and input.size >= 8
+      and bytes.try_decode<Saved>(input[..input.size - 8]) == found
+      and input.le64(input.size - 8) == crc.crc64_of(0, input[..input.size - 8])
+  }
+
+  claim every state: Saved {
+    if is_save_of(input, state) {
+      result == if state.is_sound() { some(state) } else { none }
+    }
+  }
+
   end = input.size - 8
   if try input.le64(end) != crc.crc64(0, input[..end]) { return none }
   saved = try bytes.try_decode<Saved>(input[..end])
   is_sound = saved.checkpoint.is_intact()
     and saved.checkpoint.done <= saved.task.squarings
     and saved.checkpoint.value.compare(saved.task.modulus) < 0
+    and saved.pace.limits.is_ordered()
 
   if is_sound { saved } else { none }
 }

@@ -1,3 +1,4 @@
+import codec
 import ./plain { nat }
 
 type Short = Int where 1 <= it <= 40
@@ -303,6 +304,21 @@ test "a save with any bit flipped, or cut short anywhere, is refused" {
   }
 }
 
+// A run may last longer than a release, so neither the format nor the checksum may drift.
+test "a save from the first release still resumes" {
+  hex = concat([
+    "84b9229b52247caecb84a54b415f21b322d811831827bb4bc09001184010081283949182a687ab5826383637",
+    "3730363433333638363632383333303733373632343931323133313530333236343935121f00ca0b5e71911a",
+    "c0834845426804a9186458273137303134313138333436303436393233313733313638373330333731353838",
+    "34313035373237413383b816589f79cc02a1050728b475b48f7ad72cdea103a915a76628bac1401b0001c094",
+    "9110100008606a13dc0365b49d6c",
+  ])
+
+  var run = Run.resume(prime_task(100), codec.from_hex(hex) else panic("it's hex"))
+  expect run.value() == plain_answer(prime_task(run.done())) and run.done() > 0
+  expect run.finish() == finished(prime_task(100), tight, [Fault { after: 1 }])
+}
+
 test "another task's save is refused" {
   task = prime_task(100)
   other = each(prime_task(101), Task { ..task, base: nat(5) }, Task { ..task, modulus: nat(11) })
@@ -314,12 +330,44 @@ data Forged { done: Size, value: Nat, checksum: u64 }
 
 Forged is Bytes
 
+fn with_value(checkpoint: Checkpoint, value: Nat) -> Checkpoint {
+  var forged = bytes.try_decode<Forged>(bytes.encode(checkpoint)) else panic("same fields")
+  forged.value = value
+  bytes.try_decode<Checkpoint>(bytes.encode(forged)) else panic("same fields")
+}
+
+data ForgedPace { limits: Limits, interval: Size, quiet: Size = 0, usual_gap: Size? = none }
+
+ForgedPace is Bytes
+
+fn pace_with(limits: Limits) -> Pace {
+  forged = ForgedPace { limits, interval: limits.longest }
+  bytes.try_decode<Pace>(bytes.encode(forged)) else panic("same fields")
+}
+
+test "a save whose CRC is right is still refused if no run could have made it" {
+  var run = Run.new(prime_task(100), tight)
+  _ = run.advance()
+  good = read_saved(run.save()) else panic("it was just saved")
+  value = good.checkpoint.value
+  bad = each(
+    Saved { ..good, checkpoint: with_value(good.checkpoint, value.add(nat(1))) },
+    Saved { ..good, task: prime_task(run.done() - 1) },
+    Saved { ..good, task: Task { ..good.task, modulus: value } },
+    Saved { ..good, task: Task { ..good.task, modulus: nat(11) } },
+    Saved { ..good, task: Task { ..good.task, modulus: nat(0) } },
+    Saved { ..good, pace: pace_with(Limits { ..tight, first: tight.longest + 1 }) },
+  )
+
+  var written = bytes.encode(bad)
+  written.put_le64(crc.crc64(0, written))
+  expect Run.resume(bad.task, written) fails :damaged_save
+}
+
 test "a value that was damaged in memory is never returned, saved or built on" {
   var run = Run.new(prime_task(each(16, 100)), tight)
   _ = run.advance()
-  var forged = bytes.try_decode<Forged>(bytes.encode(run.checkpoint)) else panic("same fields")
-  forged.value = forged.value.add(nat(1))
-  run.checkpoint = bytes.try_decode<Checkpoint>(bytes.encode(forged)) else panic("same fields")
+  run.checkpoint = with_value(run.checkpoint, run.value().add(nat(1).shl(each(0, 100))))
 
   expect run.value() fails :damaged_memory
   expect run.save() fails :damaged_memory
