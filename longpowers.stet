@@ -99,6 +99,7 @@ pub type Run {
 } where checkpoint.done <= task.squarings
   claim @machine.modulus() == @task.modulus.value() and @checker.modulus == @task.modulus
   claim @checkpoint.value.value() < @task.modulus.value() and @pace.limits.is_ordered()
+  claim @machine.struck.is_empty()
   // No method changes the value, except to one that the check has accepted.
   claim every method {
     @checkpoint == old @checkpoint or any Checker.attempt returned found { found == @checkpoint }
@@ -110,6 +111,24 @@ spec fn Run.follows(self, earlier: Run) -> Bool {
     == squared(earlier.checkpoint.value.value(), @done() - earlier.done(), @task.modulus.value())
 }
 
+// Whether `listed` has just the injected faults that came due since then, each as many times as it
+// was injected, and all the others are still waiting.
+spec fn Run.lists_faults_since(self, earlier: Run, listed: [Fault]) -> Bool {
+  every fault: Fault {
+    injected = earlier.machine.waiting.count_of(fault)
+    due = if fault.after <= @machine.squarings { injected } else { 0 }
+    listed.count_of(fault) == due and @machine.waiting.count_of(fault) == injected - due
+  }
+}
+
+// Returns how many times the value has been squared since then, whether or not that was kept.
+spec fn Run.work_since(self, earlier: Run) -> Int { @machine.squarings - earlier.machine.squarings }
+
+// Whether this run has done no work, and is waiting for just these faults.
+spec fn Run.starts_with(self, inject: [Fault]) -> Bool {
+  @machine.squarings == 0 and is_permutation(@machine.waiting, inject)
+}
+
 pub fn Run.new(task: Task, limits: Limits = Limits {}, inject: [Fault] = []) -> Run fails Problem {
   claim fails == (task.modulus.is_zero() or not limits.is_ordered())
   claim if succeeds {
@@ -119,6 +138,8 @@ pub fn Run.new(task: Task, limits: Limits = Limits {}, inject: [Fault] = []) -> 
   claim if succeeds {
     result.checkpoint.value.value() == task.base.value() % task.modulus.value()
   }
+
+  claim if succeeds { result.starts_with(inject) and result.history == History {} }
 
   if task.modulus.is_zero() { fail :zero_modulus }
   if not limits.is_ordered() { fail :limits_out_of_order }
@@ -169,22 +190,44 @@ pub fn Run.advance(edit self) -> Step fails Problem {
       and @history.rollbacks == old @history.rollbacks + [rollback]
   }
 
+  // A rollback says what was lost, and lists just the faults that struck its stretch.
+  claim if succeeds and result is :rolled_back(rollback) {
+    rollback.returned_to == @done()
+      and rollback.reached == @done() + @work_since(old self)
+      and rollback.interval_before == (old self).interval()
+      and rollback.interval_after == @interval()
+      and @lists_faults_since(old self, rollback.caught)
+      and @history.unnoticed == old @history.unnoticed
+      and @history.checks_passed == old @history.checks_passed
+  }
+
+  // Faults in a stretch that passed are listed too, but not as caught.
+  claim if succeeds and result is :verified {
+    @done() == (old self).done() + @work_since(old self)
+      and (old @history.unnoticed).is_prefix_of(@history.unnoticed)
+      and @lists_faults_since(old self, @history.unnoticed[(old @history.unnoticed).size..])
+      and @history.checks_passed == old @history.checks_passed + 1
+  }
+
+  claim if fails or result is :finished { identical(self, old self) }
+
   if not @checkpoint.is_intact() { fail :damaged_memory }
   if @is_finished() { return :finished }
 
   stretch = @pace.next_stretch(@task.squarings - @done())
-  end = @checker.attempt(edit @machine, @checkpoint, stretch)
-    else return :rolled_back(@roll_back(stretch.length()))
+  verdict = @checker.attempt(edit @machine, @checkpoint, stretch)
+  struck = @machine.take_struck()
+  end = verdict else return :rolled_back(@roll_back(stretch.length(), struck))
 
   @checkpoint = end
   @pace.record_pass(stretch.length())
   @history.checks_passed += 1
-  @history.unnoticed.append(@machine.take_struck())
+  @history.unnoticed.append(struck)
   :verified
 }
 
 // The checkpoint was never changed, so there's only the pace and the history to bring up to date.
-fn Run.roll_back(edit self, length: Size) -> Rollback {
+fn Run.roll_back(edit self, length: Size, take caught: List<Fault>) -> Rollback {
   interval_before = @interval()
   @pace.record_failure(length)
   rollback = Rollback {
@@ -192,7 +235,7 @@ fn Run.roll_back(edit self, length: Size) -> Rollback {
     returned_to: @done(),
     interval_before,
     interval_after: @interval(),
-    caught: @machine.take_struck(),
+    caught,
   }
 
   @history.rollbacks.push(rollback)
@@ -279,6 +322,8 @@ pub fn Run.resume(task: Task, saved: [u8], inject: [Fault] = []) -> Run fails Pr
   claim if succeeds {
     result.task == task and read_saved(saved) == result.state() and result.checkpoint.is_intact()
   }
+
+  claim if succeeds { result.starts_with(inject) }
 
   // What `save` returns is resumed exactly as it was, and only for its own task.
   claim every state: Saved {

@@ -19,18 +19,46 @@ pub data Fault { after: Size, target: Target = :value, damage: Damage = :flip_bi
 // answer so far has been right, whether a wrong one would be injected, the hardware's or a bug.
 pub type Machine {
   arithmetic: Arithmetic,
-  squarings: Size,
-  waiting: List<Fault>,
-  struck: List<Fault>,
+  pub readonly squarings: Size,
+  pub readonly waiting: List<Fault>,
+  pub readonly struck: List<Fault>,
   pub readonly is_faultless: ProofOnly<Bool> = proof_only(true),
 }
+  claim is_soonest_last(@waiting)
+  claim every fault in @struck { fault.after <= @squarings }
   claim every method { @modulus() == (old self).modulus() }
+  claim every method except [take_struck] { @has_faults_of(old self) }
+
+spec fn is_soonest_last(faults: [Fault]) -> Bool {
+  every i in 0..faults.size {
+    every j in i..faults.size { faults[j].after <= faults[i].after }
+  }
+}
+
+// Whether the faults have only moved from `waiting` to `struck`, with none lost or made up.
+pub spec fn Machine.has_faults_of(self, earlier: Machine) -> Bool {
+  every fault: Fault {
+    @waiting.count_of(fault) <= earlier.waiting.count_of(fault)
+      and @waiting.count_of(fault) + @struck.count_of(fault)
+        == earlier.waiting.count_of(fault) + earlier.struck.count_of(fault)
+  }
+}
+
+// Whether each fault that's due for this target has struck.
+pub spec fn Machine.has_struck_all(self, target: Target) -> Bool {
+  every fault: Fault {
+    if fault.target == target and fault.after <= @squarings { @waiting.count_of(fault) == 0 }
+  }
+}
 
 pub spec fn Machine.modulus(self) -> Int { @arithmetic.modulus.value() }
 
 pub fn Machine.new(modulus: Nat, faults: [Fault]) -> Machine {
   require not modulus.is_zero()
   claim result.is_faultless and result.modulus() == modulus.value()
+  claim is_permutation(result.waiting, faults)
+    and result.struck.is_empty()
+    and result.squarings == 0
 
   waiting = faults.sorted_by(fault => fault.after).reversed()
   Machine { arithmetic: Arithmetic.new(modulus), squarings: 0, waiting, struck: [] }
@@ -41,10 +69,14 @@ pub fn Machine.square_value(edit self, take x: Nat, count: Size) -> Nat {
   spec right = squared((old x).value(), count, old @modulus())
 
   claim @is_faultless == (old @is_faultless and result.value() == right)
+  claim @squarings == old @squarings + count and (count == 0 or @has_struck_all(:value))
 
   end = @squarings + count
   var value = x
   while @squarings < end {
+    invariant @has_faults_of(old self) and @squarings <= end
+    invariant @squarings == old @squarings or @has_struck_all(:value)
+
     next = @waiting.last_where(fault => fault.target is :value)?.after else end
     pause = min(next, end)
     value = @arithmetic.square(value, pause - @squarings)
@@ -60,6 +92,7 @@ pub fn Machine.extend_product(edit self, product: Nat, value: Nat) -> Nat {
   spec right = times(product.value(), value.value(), old @modulus())
 
   claim @is_faultless == (old @is_faultless and result.value() == right)
+  claim @squarings == old @squarings and @has_struck_all(:product)
 
   extended = @strike(:product, @arithmetic.multiply(product, value))
   @is_faultless = proof_only(@is_faultless and extended.value() == right)
@@ -71,6 +104,7 @@ pub fn Machine.side_of_identity(edit self, x: Nat, count: Size, factor: Nat) -> 
   spec right = times(squared(x.value(), count, old @modulus()), factor.value(), old @modulus())
 
   claim @is_faultless == (old @is_faultless and result.value() == right)
+  claim @squarings == old @squarings and @has_struck_all(:check)
 
   power = @strike(:check, @arithmetic.square(x, count))
   side = @arithmetic.multiply(power, factor)
@@ -79,12 +113,23 @@ pub fn Machine.side_of_identity(edit self, x: Nat, count: Size, factor: Nat) -> 
 }
 
 // Returns the faults that have struck since the last call.
-pub fn Machine.take_struck(edit self) -> List<Fault> { replace(edit @struck, []) }
+pub fn Machine.take_struck(edit self) -> List<Fault> {
+  claim result == old @struck and @struck.is_empty()
+  claim @waiting == old @waiting and @squarings == old @squarings
+
+  replace(edit @struck, [])
+}
 
 // Applies the faults that are due for this target.
 fn Machine.strike(edit self, target: Target, take x: Nat) -> Nat {
+  claim @squarings == old @squarings and @has_struck_all(target)
+
   var value = x
   for at in reverse 0..@waiting.size {
+    invariant at <= @waiting.size and is_soonest_last(@waiting) and @has_faults_of(old self)
+    invariant every i in at..@waiting.size { @waiting[i].target != target }
+    invariant every fault in @struck { fault.after <= @squarings }
+
     if @waiting[at].after > @squarings { break }
     if @waiting[at].target != target { continue }
     fault = @waiting.remove(at)

@@ -75,6 +75,11 @@ pub fn Checker.attempt(
 
   claim if result is some(kept) { Checker.accepts(end: kept) returned true }
 
+  // Each fault that comes due strikes before the verdict, so it's judged with its own stretch.
+  claim machine.squarings == (old machine).squarings + stretch.length()
+  claim machine.has_faults_of(old machine)
+  claim every fault in machine.waiting { fault.after > machine.squarings }
+
   // If the machine gets every answer right, the two sides agree, and the end is the plain answer.
   spec m = (old machine).modulus()
 
@@ -89,6 +94,9 @@ pub fn Checker.attempt(
   var value = start.value, product = start.value
   spec first = start.value.value()
   for done in 0..stretch.blocks {
+    invariant machine.squarings == (old machine).squarings + done * stretch.block
+    invariant machine.has_faults_of(old machine)
+    invariant done == 0 or (machine.has_struck_all(:value) and machine.has_struck_all(:product))
     invariant if machine.is_faultless {
       (old machine).is_faultless
         and value.value() == squared(first, done * stretch.block, m)
