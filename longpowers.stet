@@ -124,6 +124,9 @@ spec fn Run.lists_faults_since(self, earlier: Run, listed: [Fault]) -> Bool {
 // Returns how many times the value has been squared since then, whether or not that was kept.
 spec fn Run.work_since(self, earlier: Run) -> Int { @machine.squarings - earlier.machine.squarings }
 
+// Counts the faults since then: wrong answers from the arithmetic, and injected ones that struck.
+spec fn Run.faults_since(self, earlier: Run) -> Int { @machine.faults_since(earlier.machine) }
+
 // Whether this run has done no work, and is waiting for just these faults.
 spec fn Run.starts_with(self, inject: [Fault]) -> Bool {
   @machine.squarings == 0 and is_permutation(@machine.waiting, inject)
@@ -132,7 +135,7 @@ spec fn Run.starts_with(self, inject: [Fault]) -> Bool {
 pub fn Run.new(task: Task, limits: Limits = Limits {}, inject: [Fault] = []) -> Run fails Problem {
   claim fails == (task.modulus.is_zero() or not limits.is_ordered())
   claim if succeeds {
-    result.task == task and result.done() == 0 and result.machine.is_faultless
+    result.task == task and result.done() == 0 and result.machine.slips.count == 0
   }
 
   claim if succeeds {
@@ -181,7 +184,8 @@ pub fn Run.advance(edit self) -> Step fails Problem {
       and @history.rollbacks == old @history.rollbacks
   }
 
-  claim if @machine.is_faultless { old @machine.is_faultless and @follows(old self) }
+  claim @machine.is_later_than(old @machine)
+  claim if @faults_since(old self) == 0 { @follows(old self) }
 
   // A failed check loses no verified work, never lengthens the interval, and is recorded.
   claim if succeeds and result is :rolled_back(rollback) {
@@ -251,10 +255,12 @@ pub fn Run.finish(edit self, max_failures: Size? = 100) -> Outcome fails Problem
 
   claim if succeeds { @checkpoint.is_intact() and result.history == @history }
   claim @done() >= (old self).done() and @task == old @task
-  claim if @machine.is_faultless { @follows(old self) }
+  claim if @faults_since(old self) == 0 { @follows(old self) }
 
   var failures = 0
   loop {
+    invariant @machine.is_later_than(old @machine)
+
     spec before = self
     step = @advance()
     proof powers.squarings_add_up(

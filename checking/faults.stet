@@ -15,18 +15,22 @@ pub type Damage = flip_bit(Size) | zero
 // squarings that were rolled back, so a fault can strike work that's being redone.
 pub data Fault { after: Size, target: Target = :value, damage: Damage = :flip_bit(0) }
 
-// `waiting` has the soonest fault last. `is_faultless` is only for claims, and says that every
-// answer so far has been right, whether a wrong one would be injected, the hardware's or a bug.
+pub spec data Slips { count: Int }
+
+// `waiting` has the soonest fault last. `slips` is only for claims, and counts the wrong answers
+// that the arithmetic itself has given, whether through the hardware or a bug.
 pub type Machine {
   arithmetic: Arithmetic,
   pub readonly squarings: Size,
   pub readonly waiting: List<Fault>,
   pub readonly struck: List<Fault>,
-  pub readonly is_faultless: ProofOnly<Bool> = proof_only(true),
+  pub readonly slips: ProofOnly<Slips> = proof_only(Slips { count: 0 }),
 }
   claim is_soonest_last(@waiting)
+  claim every fault in @waiting { fault.target is not :value or fault.after >= @squarings }
   claim every fault in @struck { fault.after <= @squarings }
   claim every method { @modulus() == (old self).modulus() }
+  claim every method { @is_later_than(old self) }
   claim every method except [take_struck] { @has_faults_of(old self) }
 
 spec fn is_soonest_last(faults: [Fault]) -> Bool {
@@ -35,13 +39,23 @@ spec fn is_soonest_last(faults: [Fault]) -> Bool {
   }
 }
 
+pub spec fn Machine.is_later_than(self, earlier: Machine) -> Bool {
+  @slips.count >= earlier.slips.count and @waiting.size <= earlier.waiting.size
+}
+
+// Counts the faults since then, both real and injected.
+pub spec fn Machine.faults_since(self, earlier: Machine) -> Int {
+  (@slips.count - earlier.slips.count) + (earlier.waiting.size - @waiting.size)
+}
+
 // Whether the faults have only moved from `waiting` to `struck`, with none lost or made up.
 pub spec fn Machine.has_faults_of(self, earlier: Machine) -> Bool {
-  every fault: Fault {
-    @waiting.count_of(fault) <= earlier.waiting.count_of(fault)
-      and @waiting.count_of(fault) + @struck.count_of(fault)
-        == earlier.waiting.count_of(fault) + earlier.struck.count_of(fault)
-  }
+  @waiting.size + @struck.size == earlier.waiting.size + earlier.struck.size
+    and every fault: Fault {
+      @waiting.count_of(fault) <= earlier.waiting.count_of(fault)
+        and @waiting.count_of(fault) + @struck.count_of(fault)
+          == earlier.waiting.count_of(fault) + earlier.struck.count_of(fault)
+    }
 }
 
 // Whether each fault that's due for this target has struck.
@@ -55,7 +69,7 @@ pub spec fn Machine.modulus(self) -> Int { @arithmetic.modulus.value() }
 
 pub fn Machine.new(modulus: Nat, faults: [Fault]) -> Machine {
   require not modulus.is_zero()
-  claim result.is_faultless and result.modulus() == modulus.value()
+  claim result.slips.count == 0 and result.modulus() == modulus.value()
   claim is_permutation(result.waiting, faults)
     and result.struck.is_empty()
     and result.squarings == 0
@@ -68,7 +82,7 @@ pub fn Machine.new(modulus: Nat, faults: [Fault]) -> Machine {
 pub fn Machine.square_value(edit self, take x: Nat, count: Size) -> Nat {
   spec right = squared((old x).value(), count, old @modulus())
 
-  claim @is_faultless == (old @is_faultless and result.value() == right)
+  claim if @faults_since(old self) == 0 { result.value() == right }
   claim @squarings == old @squarings + count and (count == 0 or @has_struck_all(:value))
 
   end = @squarings + count
@@ -77,57 +91,92 @@ pub fn Machine.square_value(edit self, take x: Nat, count: Size) -> Nat {
     invariant @has_faults_of(old self) and @squarings <= end
     invariant @squarings == old @squarings or @has_struck_all(:value)
 
+    invariant @is_later_than(old self)
+      and @squarings >= old @squarings
+      and @modulus() == (old self).modulus()
+    invariant if @faults_since(old self) == 0 {
+      value.value() == squared((old x).value(), @squarings - old @squarings, @modulus())
+    }
+
     next = @waiting.last_where(fault => fault.target is :value)?.after else end
     pause = min(next, end)
-    value = @arithmetic.square(value, pause - @squarings)
+    proof powers.squarings_add_up(
+      (old x).value(),
+      @squarings - old @squarings,
+      pause - @squarings,
+      @modulus(),
+    )
+    value = @square(value, pause - @squarings)
     @squarings = pause
     value = @strike(:value, value)
   }
 
-  @is_faultless = proof_only(@is_faultless and value.value() == right)
   value
 }
 
 pub fn Machine.extend_product(edit self, product: Nat, value: Nat) -> Nat {
   spec right = times(product.value(), value.value(), old @modulus())
 
-  claim @is_faultless == (old @is_faultless and result.value() == right)
+  claim if @faults_since(old self) == 0 { result.value() == right }
   claim @squarings == old @squarings and @has_struck_all(:product)
 
-  extended = @strike(:product, @arithmetic.multiply(product, value))
-  @is_faultless = proof_only(@is_faultless and extended.value() == right)
-  extended
+  extended = @multiply(product, value)
+  @strike(:product, extended)
 }
 
 // Returns x^(2^count) * factor, which is the shape of both sides of the identity.
 pub fn Machine.side_of_identity(edit self, x: Nat, count: Size, factor: Nat) -> Nat {
   spec right = times(squared(x.value(), count, old @modulus()), factor.value(), old @modulus())
 
-  claim @is_faultless == (old @is_faultless and result.value() == right)
+  claim if @faults_since(old self) == 0 { result.value() == right }
   claim @squarings == old @squarings and @has_struck_all(:check)
 
-  power = @strike(:check, @arithmetic.square(x, count))
-  side = @arithmetic.multiply(power, factor)
-  @is_faultless = proof_only(@is_faultless and side.value() == right)
-  side
+  power = @square(x, count)
+  struck_power = @strike(:check, power)
+  @multiply(struck_power, factor)
+}
+
+// This and `multiply` are all that the proofs take on trust.
+fn Machine.square(edit self, take x: Nat, count: Size) -> Nat {
+  spec right = squared((old x).value(), count, old @modulus())
+
+  claim @slips.count == old @slips.count + Int(result.value() != right)
+
+  power = @arithmetic.square(x, count)
+  @slips = proof_only(Slips { count: @slips.count + Int(power.value() != right) })
+  power
+}
+
+fn Machine.multiply(edit self, a: Nat, b: Nat) -> Nat {
+  spec right = times(a.value(), b.value(), old @modulus())
+
+  claim @slips.count == old @slips.count + Int(result.value() != right)
+
+  product = @arithmetic.multiply(a, b)
+  @slips = proof_only(Slips { count: @slips.count + Int(product.value() != right) })
+  product
 }
 
 // Returns the faults that have struck since the last call.
 pub fn Machine.take_struck(edit self) -> List<Fault> {
   claim result == old @struck and @struck.is_empty()
-  claim @waiting == old @waiting and @squarings == old @squarings
+  claim @waiting == old @waiting and @squarings == old @squarings and @slips == old @slips
 
   replace(edit @struck, [])
 }
 
 // Applies the faults that are due for this target.
 fn Machine.strike(edit self, target: Target, take x: Nat) -> Nat {
-  claim @squarings == old @squarings and @has_struck_all(target)
+  claim @squarings == old @squarings and @has_struck_all(target) and @slips == old @slips
+  claim if @waiting.size == (old @waiting).size { result == old x }
 
   var value = x
   for at in reverse 0..@waiting.size {
     invariant at <= @waiting.size and is_soonest_last(@waiting) and @has_faults_of(old self)
     invariant every i in at..@waiting.size { @waiting[i].target != target }
+    invariant @waiting.size <= (old @waiting).size
+    invariant if @waiting.size == (old @waiting).size { value == old x }
+    invariant every fault in @waiting { fault.target is not :value or fault.after >= @squarings }
     invariant every fault in @struck { fault.after <= @squarings }
 
     if @waiting[at].after > @squarings { break }

@@ -83,11 +83,10 @@ pub fn Checker.attempt(
   // If the machine gets every answer right, the two sides agree, and the end is the plain answer.
   spec m = (old machine).modulus()
 
-  claim machine.modulus() == m
-  claim if machine.is_faultless { (old machine).is_faultless }
-  claim not machine.is_faultless
+  claim machine.modulus() == m and machine.is_later_than(old machine)
+  claim machine.faults_since(old machine) > 0
     or every Checker.accepts(left: one, right: other) returned _ { one == other }
-  claim if machine.is_faultless and result is some(end) {
+  claim if machine.faults_since(old machine) == 0 and result is some(end) {
     end.value.value() == squared(start.value.value(), stretch.length(), m)
   }
 
@@ -97,9 +96,9 @@ pub fn Checker.attempt(
     invariant machine.squarings == (old machine).squarings + done * stretch.block
     invariant machine.has_faults_of(old machine)
     invariant done == 0 or (machine.has_struck_all(:value) and machine.has_struck_all(:product))
-    invariant if machine.is_faultless {
-      (old machine).is_faultless
-        and value.value() == squared(first, done * stretch.block, m)
+    invariant machine.is_later_than(old machine)
+    invariant if machine.faults_since(old machine) == 0 {
+      value.value() == squared(first, done * stretch.block, m)
         and identity_holds(first, value.value(), product.value(), stretch.block, m)
     }
 
