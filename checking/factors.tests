@@ -25,3 +25,12 @@ test "with a long modulus, it's refused for a small prime, or for all the others
 }
 
 expect product_of_primes_below(30) == nat(2 * 3 * 5 * 7 * 11 * 13 * 17 * 19 * 23 * 29)
+
+// The proofs take this for granted.
+test "big's gcd agrees with Euclid's algorithm" (x: Nat, y: Nat, common: Nat, seed: Int) {
+  long = plain.random_number(seed, each(1, 64, 1500))
+  var a = x.mul(common).mul(long), b = y.add(long.shr(each(1, 70))).mul(common)
+  found = a.gcd(b)
+  while not b.is_zero() { (a, b) = (b, plain.product(a, nat(1), b)) }
+  expect found == a
+}

@@ -1,0 +1,145 @@
+// Divisors and common factors, for claims.
+
+import big { Nat }
+import ./powers { squared, times }
+
+pub spec fn divides(d: Int, n: Int) -> Bool { d > 0 and n % d == 0 }
+
+// Euclid's algorithm.
+pub spec fn gcd(a: Int, b: Int) -> Int {
+  decreases b
+
+  if a < 0 or b <= 0 { a } else { gcd(b, a % b) }
+}
+
+pub spec fn are_coprime(a: Int, b: Int) -> Bool { a >= 0 and b > 0 and gcd(a, b) == 1 }
+
+// `big` proves its products and divisions, but only tests its gcd. So a claim that rests on that
+// says so.
+pub spec fn is_gcd_right() -> Bool {
+  every a: Nat, b: Nat {
+    if a.gcd(b) returns found { found.value() == gcd(a.value(), b.value()) }
+  }
+}
+
+spec data Weights { x: Int, y: Int }
+
+// Returns Bézout's x and y, for which a * x + b * y is the gcd.
+spec fn weights(a: Int, b: Int) -> Weights {
+  decreases b
+
+  if a < 0 or b <= 0 { return Weights { x: 1, y: 0 } }
+  next = weights(b, a % b)
+  Weights { x: next.y, y: next.x - a / b * next.y }
+}
+
+proof fn weights_give_gcd(a: Int, b: Int) {
+  require a >= 0, b >= 0
+  claim a * weights(a, b).x + b * weights(a, b).y == gcd(a, b)
+  decreases b
+
+  if b > 0 { weights_give_gcd(b, a % b) }
+}
+
+pub proof fn divides_sum(d: Int, a: Int, x: Int, b: Int, y: Int) {
+  require divides(d, a), divides(d, b)
+  claim divides(d, a * x + b * y)
+
+  big.congruent_by_multiple(a * x + b * y, 0, a / d * x + b / d * y, d)
+}
+
+pub proof fn dividing_is_transitive(a: Int, b: Int, c: Int) {
+  require divides(a, b), divides(b, c)
+  claim divides(a, c)
+
+  divides_sum(a, b, c / b, 0, 0)
+}
+
+pub proof fn gcd_divides_both(a: Int, b: Int) {
+  require a >= 0, b >= 0, a + b > 0
+  claim divides(gcd(a, b), a) and divides(gcd(a, b), b)
+  decreases b
+
+  if b > 0 {
+    gcd_divides_both(b, a % b)
+    divides_sum(gcd(a, b), b, a / b, a % b, 1)
+  }
+}
+
+pub proof fn common_divisor_divides_gcd(d: Int, a: Int, b: Int) {
+  require a >= 0, b >= 0, divides(d, a), divides(d, b)
+  claim divides(d, gcd(a, b))
+
+  weights_give_gcd(a, b)
+  divides_sum(d, a, weights(a, b).x, b, weights(a, b).y)
+}
+
+pub proof fn only_one_divides_coprimes(d: Int, a: Int, b: Int) {
+  require are_coprime(a, b), divides(d, a), divides(d, b)
+  claim d == 1
+
+  common_divisor_divides_gcd(d, a, b)
+}
+
+pub proof fn coprime_to_divisor(a: Int, b: Int, d: Int) {
+  require are_coprime(a, b), divides(d, b)
+  claim are_coprime(a, d) and (d == 1 or a % d != 0)
+
+  gcd_divides_both(a, d)
+  dividing_is_transitive(gcd(a, d), d, b)
+  only_one_divides_coprimes(gcd(a, d), a, b)
+  if a % d == 0 { only_one_divides_coprimes(d, a, b) }
+}
+
+// Euclid's lemma.
+pub proof fn divides_other_factor(d: Int, a: Int, b: Int) {
+  require are_coprime(a, d), divides(d, a * b)
+  claim divides(d, b)
+
+  w = weights(a, d)
+  weights_give_gcd(a, d)
+  big.multiply_both_sides(b, a * w.x + d * w.y, 1)
+  divides_sum(d, a * b, w.x, d, b * w.y)
+}
+
+pub proof fn product_is_coprime(a: Int, b: Int, c: Int, m: Int) {
+  require are_coprime(a, c), are_coprime(b, c), divides(c, m), m > 0
+  claim are_coprime(times(a, b, m), c)
+
+  d = gcd(times(a, b, m), c)
+  gcd_divides_both(times(a, b, m), c)
+  dividing_is_transitive(d, c, m)
+  divides_sum(d, m, a * b / m, times(a, b, m), 1)
+  coprime_to_divisor(a, c, d)
+  divides_other_factor(d, a, b)
+  only_one_divides_coprimes(d, b, c)
+}
+
+pub proof fn power_is_coprime(x: Int, n: Int, c: Int, m: Int) {
+  require are_coprime(x, c), divides(c, m), m > 0
+  claim are_coprime(squared(x, n, m), c)
+
+  if n > 0 {
+    power_is_coprime(x, n - 1, c, m)
+    product_is_coprime(squared(x, n - 1, m), squared(x, n - 1, m), c, m)
+  }
+}
+
+// If squaring a part of a number finds no more of it, the rest has none of that part's primes.
+pub proof fn rest_is_coprime(number: Int, other: Int, part: Int) {
+  require number > 0, other >= 0, divides(part, number), divides(gcd(number, other), part)
+  require gcd(number, part * part) == part
+  claim are_coprime(other, number / part)
+
+  rest = number / part
+  d = gcd(other, rest)
+  gcd_divides_both(other, rest)
+  divides_sum(d, rest, part, 0, 0)
+  common_divisor_divides_gcd(d, number, other)
+  dividing_is_transitive(d, gcd(number, other), part)
+
+  // So d * part divides both the number and the square, and therefore the part.
+  big.congruent_by_multiple(number, 0, rest / d, d * part)
+  big.congruent_by_multiple(part * part, 0, part / d, d * part)
+  common_divisor_divides_gcd(d * part, number, part * part)
+}
