@@ -10,6 +10,7 @@ import big { Nat }
 import bytes { Bytes }
 import crc
 import ./arithmetic/forms { Form }
+import ./checking/divisors { is_gcd_right }
 import ./checking/faults { Machine }
 import ./checking/gerbicz { Checker, Checkpoint }
 import ./checking/pacing { Pace }
@@ -99,6 +100,7 @@ pub type Run {
 } where checkpoint.done <= task.squarings
   claim @machine.modulus() == @task.modulus.value() and @checker.modulus == @task.modulus
   claim @checkpoint.value.value() < @task.modulus.value() and @pace.limits.is_ordered()
+  claim @checker.base.value() == @task.base.value() % @task.modulus.value()
   claim @machine.struck.is_empty()
   // No method changes the value, except to one that the check has accepted.
   claim every method {
@@ -109,6 +111,14 @@ pub type Run {
 spec fn Run.follows(self, earlier: Run) -> Bool {
   @checkpoint.value.value()
     == squared(earlier.checkpoint.value.value(), @done() - earlier.done(), @task.modulus.value())
+}
+
+// Whether the run holds the plain calculation's value, undamaged.
+spec fn Run.is_right(self) -> Bool {
+  m = @task.modulus.value()
+  @checkpoint.is_intact()
+    and m > 0
+    and @checkpoint.value.value() == squared(@task.base.value() % m, @done(), m)
 }
 
 // Whether `listed` has just the injected faults that came due since then, each as many times as it
@@ -124,6 +134,9 @@ spec fn Run.lists_faults_since(self, earlier: Run, listed: [Fault]) -> Bool {
 // Returns how many times the value has been squared since then, whether or not that was kept.
 spec fn Run.work_since(self, earlier: Run) -> Int { @machine.squarings - earlier.machine.squarings }
 
+// Counts the wrong answers that the arithmetic has given since the run was made or resumed.
+pub spec fn Run.slips(self) -> Int { @machine.slips.count }
+
 // Counts the faults since then: wrong answers from the arithmetic, and injected ones that struck.
 spec fn Run.faults_since(self, earlier: Run) -> Int { @machine.faults_since(earlier.machine) }
 
@@ -135,14 +148,16 @@ spec fn Run.starts_with(self, inject: [Fault]) -> Bool {
 pub fn Run.new(task: Task, limits: Limits = Limits {}, inject: [Fault] = []) -> Run fails Problem {
   claim fails == (task.modulus.is_zero() or not limits.is_ordered())
   claim if succeeds {
-    result.task == task and result.done() == 0 and result.machine.slips.count == 0
+    result.task == task and result.done() == 0 and result.slips() == 0
   }
 
   claim if succeeds {
     result.checkpoint.value.value() == task.base.value() % task.modulus.value()
   }
 
-  claim if succeeds { result.starts_with(inject) and result.history == History {} }
+  claim if succeeds {
+    result.starts_with(inject) and result.history == History {} and result.is_right()
+  }
 
   if task.modulus.is_zero() { fail :zero_modulus }
   if not limits.is_ordered() { fail :limits_out_of_order }
@@ -187,6 +202,16 @@ pub fn Run.advance(edit self) -> Step fails Problem {
   claim @machine.is_later_than(old @machine)
   claim if @faults_since(old self) == 0 { @follows(old self) }
 
+  // A stretch without faults never rolls back. So a rollback that lists none had a real one.
+  claim if (old self).is_right() and @faults_since(old self) == 0 { @is_right() }
+  claim if is_gcd_right()
+      and (old self).is_right()
+      and succeeds
+      and result is :rolled_back(rollback) {
+    @faults_since(old self) > 0
+      and (not rollback.caught.is_empty() or @slips() > (old self).slips())
+  }
+
   // A failed check loses no verified work, never lengthens the interval, and is recorded.
   claim if succeeds and result is :rolled_back(rollback) {
     @checkpoint == old @checkpoint
@@ -223,6 +248,12 @@ pub fn Run.advance(edit self) -> Step fails Problem {
   struck = @machine.take_struck()
   end = verdict else return :rolled_back(@roll_back(stretch.length(), struck))
 
+  proof powers.squarings_add_up(
+    @checker.base.value(),
+    @done(),
+    stretch.length(),
+    @task.modulus.value(),
+  )
   @checkpoint = end
   @pace.record_pass(stretch.length())
   @history.checks_passed += 1
@@ -257,8 +288,22 @@ pub fn Run.finish(edit self, max_failures: Size? = 100) -> Outcome fails Problem
   claim @done() >= (old self).done() and @task == old @task
   claim if @faults_since(old self) == 0 { @follows(old self) }
 
+  claim (old @history.rollbacks).is_prefix_of(@history.rollbacks)
+  claim @machine.is_later_than(old @machine)
+
+  // Without faults, it ends with the plain answer and never rolls back.
+  claim if (old self).is_right() and @faults_since(old self) == 0 { @is_right() }
+  claim if is_gcd_right() and (old self).is_right() and @faults_since(old self) == 0 {
+    succeeds and @history.rollbacks == old @history.rollbacks
+  }
+
   var failures = 0
   loop {
+    invariant (old @history.rollbacks).is_prefix_of(@history.rollbacks)
+    invariant if (old self).is_right() and @faults_since(old self) == 0 {
+      @is_right() and (not is_gcd_right() or @history.rollbacks == old @history.rollbacks)
+    }
+
     invariant @machine.is_later_than(old @machine)
 
     spec before = self

@@ -125,6 +125,15 @@ pub proof fn power_is_coprime(x: Int, n: Int, c: Int, m: Int) {
   }
 }
 
+pub proof fn step_is_coprime(x: Int, n: Int, factor: Int, c: Int, m: Int) {
+  claim if are_coprime(x, c) and are_coprime(factor, c) and divides(c, m) and m > 0 {
+    are_coprime(squared(x, n, m), c) and are_coprime(times(squared(x, n, m), factor, m), c)
+  } by {
+    power_is_coprime(x, n, c, m)
+    product_is_coprime(squared(x, n, m), factor, c, m)
+  }
+}
+
 // If squaring a part of a number finds no more of it, the rest has none of that part's primes.
 pub proof fn rest_is_coprime(number: Int, other: Int, part: Int) {
   require number > 0, other >= 0, divides(part, number), divides(gcd(number, other), part)
@@ -142,4 +151,18 @@ pub proof fn rest_is_coprime(number: Int, other: Int, part: Int) {
   big.congruent_by_multiple(number, 0, rest / d, d * part)
   big.congruent_by_multiple(part * part, 0, part / d, d * part)
   common_divisor_divides_gcd(d * part, number, part * part)
+}
+
+pub proof fn squaring_modulo_a_divisor(x: Int, n: Int, m: Int, d: Int) {
+  require x >= 0, m > 0, divides(d, m)
+  claim squared(x, n, m) >= 0 and squared(x, n, m) % d == squared(x % d, n, d)
+
+  if n > 0 {
+    squaring_modulo_a_divisor(x, n - 1, m, d)
+    y = squared(x, n - 1, m)
+    big.congruent_by_multiple(y * y, y * y % m, y * y / m * (m / d), d)
+    big.same_remainder(y * y, y * y % m, d)
+    powers.reducing_early_changes_nothing(y, y, d)
+    powers.reducing_early_changes_nothing(y, y % d, d)
+  }
 }

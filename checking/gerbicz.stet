@@ -13,6 +13,7 @@ import big { Nat }
 import bytes { Bytes }
 import ../arithmetic/arithmetic { remainder }
 import ./checksums { checksum, differ_only_at }
+import ./divisors { are_coprime, is_gcd_right }
 import ./factors { Factors }
 import ./faults { Machine }
 import ./pacing { Stretch }
@@ -48,8 +49,14 @@ pub proof fn one_damaged_word_is_noticed(good: Checkpoint, bad: Checkpoint, at: 
   checksums.word_changes_checksum(good.done, good.value.limbs, bad.value.limbs, at)
 }
 
-pub type Checker { pub readonly modulus: Nat, base: Nat, factors: Factors }
+pub type Checker { pub readonly modulus: Nat, pub readonly base: Nat, factors: Factors }
   claim @base.value() < @modulus.value()
+  claim if is_gcd_right() { @factors.suit(@modulus.value(), @base.value()) }
+
+// Whether the checkpoint has the plain calculation's value.
+pub spec fn Checker.is_true(self, checkpoint: Checkpoint) -> Bool {
+  checkpoint.value.value() == squared(@base.value(), checkpoint.done, @modulus.value())
+}
 
 pub fn Checker.new(modulus: Nat, base: Nat) -> Checker {
   require not modulus.is_zero()
@@ -90,6 +97,17 @@ pub fn Checker.attempt(
     end.value.value() == squared(start.value.value(), stretch.length(), m)
   }
 
+  // Right work is always accepted.
+  spec is_well_begun =
+    is_gcd_right() and m == @modulus.value() and start.is_intact() and @is_true(start)
+
+  claim if is_well_begun and machine.faults_since(old machine) == 0 { result is not none }
+
+  spec coprime = @factors.coprime.value()
+  prove if is_well_begun { are_coprime(start.value.value(), coprime) } by {
+    divisors.power_is_coprime(@base.value(), start.done, coprime, m)
+  }
+
   var value = start.value, product = start.value
   spec first = start.value.value()
   for done in 0..stretch.blocks {
@@ -102,6 +120,11 @@ pub fn Checker.attempt(
         and identity_holds(first, value.value(), product.value(), stretch.block, m)
     }
 
+    invariant if is_well_begun and machine.faults_since(old machine) == 0 {
+      are_coprime(value.value(), coprime) and are_coprime(product.value(), coprime)
+    }
+
+    proof divisors.step_is_coprime(value.value(), stretch.block, product.value(), coprime, m)
     proof powers.squarings_add_up(first, done * stretch.block, stretch.block, m)
     proof powers.a_block_keeps_identity(first, value.value(), product.value(), stretch.block, m)
     value = machine.square_value(value, stretch.block)
@@ -112,6 +135,8 @@ pub fn Checker.attempt(
   end = Checkpoint.seal(start.done + stretch.length(), value)
   left = machine.side_of_identity(end.value, stretch.block, product)
   right = machine.side_of_identity(product, stretch.block, start.value)
+  proof divisors.step_is_coprime(end.value.value(), stretch.block, product.value(), coprime, m)
+  proof powers.squarings_add_up(@base.value(), start.done, stretch.length(), m)
   proof left.equals_by_value(right)
   if @accepts(start, end, left, right) { end } else { none }
 }
@@ -126,6 +151,28 @@ fn Checker.accepts(self, start: Checkpoint, end: Checkpoint, left: Nat, right: N
   // Two zeros never pass for agreement, unless zero is where the true values lead.
   claim if result and left.is_zero() { @factors.coprime.value() == 1 }
 
+  // It refuses nothing that right arithmetic could give it.
+  claim if is_gcd_right()
+      and left == right
+      and are_coprime(left.value(), @factors.coprime.value())
+      and @is_true(end)
+      and start.is_intact()
+      and end.is_intact() {
+    result
+  }
+
+  prove if is_gcd_right() and @is_true(end) {
+    end.value.value() % @factors.shared.value()
+      == squared(@base.value() % @factors.shared.value(), end.done, @factors.shared.value())
+  } by {
+    divisors.squaring_modulo_a_divisor(
+      @base.value(),
+      end.done,
+      @modulus.value(),
+      @factors.shared.value(),
+    )
+  }
+
   left == right
     and end.value.compare(@modulus) < 0
     and not @factors.is_any_wiped_out(left)
@@ -136,12 +183,25 @@ fn Checker.accepts(self, start: Checkpoint, end: Checkpoint, left: Nat, right: N
 
 // Works out the answer modulo `shared` from the base. It's 0 after a few dozen squarings at most.
 fn Checker.is_right_modulo_shared(self, end: Checkpoint) -> Bool {
+  spec m = @factors.shared.value()
+  spec first = @base.value() % m
+
+  claim result == (end.value.value() % m == squared(first, end.done, m))
+
   shared = @factors.shared
   var expected = remainder(@base, shared)
-  for _ in 0..end.done {
-    if expected.is_zero() { break }
+  for done in 0..end.done {
+    invariant expected.value() == squared(first, done, m)
+
+    if expected.is_zero() {
+      proof powers.zero_stays_zero(first, done, end.done, m)
+      break
+    }
+
     expected = remainder(expected.mul(expected), shared)
   }
 
-  remainder(end.value, shared) == expected
+  found = remainder(end.value, shared)
+  proof found.equals_by_value(expected)
+  found == expected
 }

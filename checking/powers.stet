@@ -1,5 +1,7 @@
 // The plain calculation, for claims, and the algebra behind the check.
 
+import big { power }
+
 // Returns x after n squarings modulo m.
 pub spec fn squared(x: Int, n: Int, m: Int) -> Int {
   if n <= 0 { x } else { times(squared(x, n - 1, m), squared(x, n - 1, m), m) }
@@ -58,4 +60,27 @@ pub proof fn a_block_keeps_identity(start: Int, value: Int, product: Int, n: Int
   next = squared(value, n, m)
   square_of_product(product, next, n, m)
   times_is_associative(squared(next, n, m), squared(product, n, m), start, m)
+}
+
+pub proof fn zero_stays_zero(x: Int, a: Int, b: Int, m: Int) {
+  require a <= b, squared(x, a, m) == 0
+  claim squared(x, b, m) == 0
+  decreases b - a
+
+  if a < b { zero_stays_zero(x, a, b - 1, m) }
+}
+
+pub proof fn squaring_gives_power(x: Int, n: Int, m: Int) {
+  require x >= 0, n >= 0, m > 0
+  claim squared(x % m, n, m) == power(x, power(2, n)) % m
+
+  if n > 0 {
+    half = power(2, n - 1)
+    root = power(x, half)
+    squaring_gives_power(x, n - 1, m)
+    big.exponents_add(x, half, half)
+    big.power_is_nonnegative(x, half)
+    reducing_early_changes_nothing(root, root, m)
+    reducing_early_changes_nothing(root, root % m, m)
+  }
 }

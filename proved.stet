@@ -1,0 +1,24 @@
+// Laws about whole runs, made with the calls that a user would make.
+
+import big { power }
+import ./checking/divisors { is_gcd_right }
+import ./checking/powers
+import ./longpowers { Limits, Outcome, Run, Task }
+
+spec fn is_answer(outcome: Outcome, task: Task) -> Bool {
+  task.modulus.value() > 0
+    and outcome.value.value()
+      == power(task.base.value(), power(2, task.squarings)) % task.modulus.value()
+}
+
+// If the arithmetic never slips, a run with no injected faults succeeds, gives base^(2^squarings)
+// modulo the modulus, and never rolls back.
+pub fn run_without_faults(task: Task, limits: Limits) -> ProofOnly<Bool> {
+  require not task.modulus.is_zero(), limits.is_ordered()
+  claim succeeds and (result or not is_gcd_right())
+
+  var run = Run.new(task, limits)
+  outcome = run.finish() catch _ { return proof_only(run.slips() > 0) }
+  proof powers.squaring_gives_power(task.base.value(), task.squarings, task.modulus.value())
+  proof_only(run.slips() > 0 or (is_answer(outcome, task) and outcome.history.rollbacks.is_empty()))
+}
