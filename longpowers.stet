@@ -212,6 +212,11 @@ pub fn Run.advance(edit self) -> Step fails Problem {
       and (not rollback.caught.is_empty() or @slips() > (old self).slips())
   }
 
+  // One fault in a stretch, real or injected, never leaves a wrong value.
+  claim if is_gcd_right() and (old self).is_right() and @faults_since(old self) <= 1 {
+    @is_right() or @checker.may_miss(@checkpoint.value)
+  }
+
   // A failed check loses no verified work, never lengthens the interval, and is recorded.
   claim if succeeds and result is :rolled_back(rollback) {
     @checkpoint == old @checkpoint

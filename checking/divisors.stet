@@ -134,11 +134,98 @@ pub proof fn step_is_coprime(x: Int, n: Int, factor: Int, c: Int, m: Int) {
   }
 }
 
+pub proof fn gcd_is_symmetric(a: Int, b: Int) {
+  require a >= 0, b >= 0
+  claim gcd(a, b) == gcd(b, a)
+}
+
+pub spec data Number { value: Int }
+
+// Whether each prime that divides `a` divides `b` too.
+pub spec fn has_only_primes_of(a: Int, b: Int) -> Bool {
+  every x: Number {
+    if x.value >= 0 and gcd(x.value, b) == 1 { are_coprime(x.value, a) }
+  }
+}
+
+pub proof fn coprime_by_primes(x: Int, a: Int, b: Int) {
+  claim if has_only_primes_of(a, b) and x >= 0 and gcd(x, b) == 1 { are_coprime(x, a) } by {
+    number = Number { value: x }
+    prove are_coprime(number.value, a)
+  }
+}
+
+pub proof fn coprime_to_product(x: Int, a: Int, b: Int) {
+  require are_coprime(x, a), are_coprime(x, b)
+  claim are_coprime(x, a * b)
+
+  d = gcd(x, a * b)
+  gcd_divides_both(x, a * b)
+  gcd_is_symmetric(x, a)
+  if x > 0 {
+    coprime_to_divisor(a, x, d)
+    divides_other_factor(d, a, b)
+    only_one_divides_coprimes(d, x, b)
+  }
+}
+
+// Whether `part` is a factor of the number that has all the primes that it shares with `other`, and
+// no more, though perhaps not their full powers.
+pub spec fn is_shared_part(part: Int, number: Int, other: Int) -> Bool {
+  part > 0
+    and divides(part, number)
+    and divides(gcd(number, other), part)
+    and has_only_primes_of(part, other)
+}
+
+pub proof fn gcd_is_shared_part(number: Int, other: Int) {
+  require number > 0, other >= 0
+  claim is_shared_part(gcd(number, other), number, other)
+
+  part = gcd(number, other)
+  gcd_divides_both(number, other)
+  prove every x: Number {
+    if x.value >= 0 and gcd(x.value, other) == 1 { are_coprime(x.value, part) }
+  } by {
+    if other > 0 { coprime_to_divisor(x.value, other, part) } else { gcd_divides_both(1, part) }
+  }
+}
+
+pub proof fn squaring_keeps_shared_part(part: Int, number: Int, other: Int) {
+  require number > 0, other >= 0
+  claim if is_shared_part(part, number, other) {
+    is_shared_part(gcd(number, part * part), number, other)
+  }
+
+  if is_shared_part(part, number, other) {
+    larger = gcd(number, part * part)
+    gcd_divides_both(number, other)
+    gcd_divides_both(number, part * part)
+    divides_sum(gcd(number, other), part, part, 0, 0)
+    common_divisor_divides_gcd(gcd(number, other), number, part * part)
+    prove every x: Number {
+      if x.value >= 0 and gcd(x.value, other) == 1 { are_coprime(x.value, larger) }
+    } by {
+      coprime_to_product(x.value, part, part)
+      coprime_to_divisor(x.value, part * part, larger)
+    }
+  }
+}
+
+// Whether the number is `part * rest`, where `part` has all that it shares with `other`.
+pub spec fn is_split(number: Int, other: Int, part: Int, rest: Int) -> Bool {
+  part * rest == number
+    and is_shared_part(part, number, other)
+    and divides(rest, number)
+    and are_coprime(other, rest)
+    and are_coprime(part, rest)
+}
+
 // If squaring a part of a number finds no more of it, the rest has none of that part's primes.
-pub proof fn rest_is_coprime(number: Int, other: Int, part: Int) {
-  require number > 0, other >= 0, divides(part, number), divides(gcd(number, other), part)
+pub proof fn a_settled_part_splits(part: Int, number: Int, other: Int) {
+  require number > 0, other >= 0, is_shared_part(part, number, other)
   require gcd(number, part * part) == part
-  claim are_coprime(other, number / part)
+  claim is_split(number, other, part, number / part)
 
   rest = number / part
   d = gcd(other, rest)
@@ -151,6 +238,12 @@ pub proof fn rest_is_coprime(number: Int, other: Int, part: Int) {
   big.congruent_by_multiple(number, 0, rest / d, d * part)
   big.congruent_by_multiple(part * part, 0, part / d, d * part)
   common_divisor_divides_gcd(d * part, number, part * part)
+  prove are_coprime(other, rest)
+
+  big.congruent_by_multiple(number, 0, part, rest)
+  gcd_is_symmetric(other, rest)
+  coprime_by_primes(rest, part, other)
+  gcd_is_symmetric(part, rest)
 }
 
 pub proof fn squaring_modulo_a_divisor(x: Int, n: Int, m: Int, d: Int) {
@@ -164,5 +257,24 @@ pub proof fn squaring_modulo_a_divisor(x: Int, n: Int, m: Int, d: Int) {
     big.same_remainder(y * y, y * y % m, d)
     powers.reducing_early_changes_nothing(y, y, d)
     powers.reducing_early_changes_nothing(y, y % d, d)
+  }
+}
+
+// A split's first part can be swapped for any factor that has the same primes.
+pub proof fn a_split_shrinks(number: Int, small: Int, part: Int, rest: Int) {
+  require number > 0, divides(small, number), is_split(number, small, part, rest)
+  claim divides(small * rest, number) and has_only_primes_of(number, small * rest)
+
+  prove gcd(number, small) == gcd(small, 0)
+
+  big.congruent_by_multiple(number, 0, part / small, small * rest)
+  big.congruent_by_multiple(small * rest, 0, rest, small)
+  big.congruent_by_multiple(small * rest, 0, small, rest)
+  prove every x: Number {
+    if x.value >= 0 and gcd(x.value, small * rest) == 1 { are_coprime(x.value, number) }
+  } by {
+    coprime_to_divisor(x.value, small * rest, small)
+    coprime_to_divisor(x.value, small * rest, rest)
+    coprime_to_product(x.value, part, rest)
   }
 }

@@ -5,9 +5,11 @@
 // makes the value a multiple of it, and the identity misses that if the fault does no lasting harm
 // modulo the rest. With a modulus of 10^n, about one flipped bit in six is like that.
 
-import big { Nat }
+import big { Nat, bit_size }
 import ../arithmetic/arithmetic { remainder }
-import ./divisors { are_coprime, divides, gcd, is_gcd_right }
+import ./divisors {
+  are_coprime, divides, has_only_primes_of, is_gcd_right, is_shared_part, is_split,
+}
 
 // A gcd takes time in the square of the length. Up to this many bits, it's less than a check takes.
 const longest_for_gcd = 8192
@@ -22,36 +24,26 @@ pub type Factors { pub readonly shared: Nat, pub readonly coprime: Nat, rough: N
   claim if is_gcd_right() {
     divides(@rough.value(), @coprime.value()) and divides(@watched.value(), @coprime.value())
   }
+  claim if is_gcd_right() and bit_size(@coprime.value()) <= longest_for_gcd {
+    has_only_primes_of(@coprime.value(), @watched.value())
+  }
 
 // Whether these are the factors of that modulus, for that base.
 pub spec fn Factors.suit(self, modulus: Int, base: Int) -> Bool {
-  divides(@shared.value(), modulus)
-    and divides(@coprime.value(), modulus)
-    and are_coprime(base, @coprime.value())
+  is_split(modulus, base, @shared.value(), @coprime.value())
 }
 
 pub fn Factors.new(modulus: Nat, base: Nat) -> Factors {
   require not modulus.is_zero()
   claim if is_gcd_right() { result.suit(modulus.value(), base.value()) }
-  claim if is_gcd_right() {
-    result.shared.value() * result.coprime.value() == modulus.value()
-  }
 
   (shared, coprime) = split(modulus, base)
   small = coprime.gcd(small_primes)
   (_smooth, rough) = split(coprime, small)
-  prove if is_gcd_right() {
-    divides(small.value(), coprime.value())
-      and divides(small.value() * rough.value(), coprime.value())
-  } by {
+  proof if is_gcd_right() {
     divisors.gcd_divides_both(coprime.value(), small_primes.value())
-    prove gcd(coprime.value(), small.value()) == gcd(small.value(), 0)
-    big.congruent_by_multiple(
-      coprime.value(),
-      0,
-      _smooth.value() / small.value(),
-      small.value() * rough.value(),
-    )
+    divisors.a_split_shrinks(coprime.value(), small.value(), _smooth.value(), rough.value())
+    big.bit_size_is_monotonic(rough.value(), coprime.value())
   }
 
   watched = if rough.bit_length() <= longest_for_gcd { small.mul(rough) } else { small }
@@ -60,42 +52,24 @@ pub fn Factors.new(modulus: Nat, base: Nat) -> Factors {
 
 // Splits a number into the factor whose primes all divide `other`, and the one with none that do.
 fn split(number: Nat, other: Nat) -> (Nat, Nat) {
-  spec n = number.value()
-  spec common = gcd(n, other.value())
-
-  claim if is_gcd_right() and n > 0 {
-    result.0.value() * result.1.value() == n
-      and divides(result.0.value(), n)
-      and divides(result.1.value(), n)
-      and divides(common, result.0.value())
-      and are_coprime(other.value(), result.1.value())
+  require not number.is_zero()
+  claim if is_gcd_right() {
+    is_split(number.value(), other.value(), result.0.value(), result.1.value())
   }
 
   var part = number.gcd(other)
-  prove if n > 0 { divides(common, n) } by { divisors.gcd_divides_both(n, other.value()) }
+  proof divisors.gcd_is_shared_part(number.value(), other.value())
   loop {
-    invariant if is_gcd_right() and n > 0 {
-      divides(part.value(), n) and divides(common, part.value())
-    }
+    invariant if is_gcd_right() { is_shared_part(part.value(), number.value(), other.value()) }
 
     larger = number.gcd(part.mul(part))
-    prove if is_gcd_right() and n > 0 {
-      divides(larger.value(), n) and divides(common, larger.value())
-    } by {
-      divisors.gcd_divides_both(n, part.value() * part.value())
-      divisors.divides_sum(common, part.value(), part.value(), 0, 0)
-      divisors.common_divisor_divides_gcd(common, n, part.value() * part.value())
-    }
-
     if larger == part { break }
+    proof divisors.squaring_keeps_shared_part(part.value(), number.value(), other.value())
     part = larger
   }
 
-  prove if is_gcd_right() and n > 0 {
-    are_coprime(other.value(), n / part.value()) and divides(n / part.value(), n)
-  } by {
-    divisors.rest_is_coprime(n, other.value(), part.value())
-    big.congruent_by_multiple(n, 0, part.value(), n / part.value())
+  proof if is_gcd_right() {
+    divisors.a_settled_part_splits(part.value(), number.value(), other.value())
   }
 
   (part, number.div_rem(part)?.quotient else panic("a factor isn't zero"))
@@ -112,6 +86,12 @@ pub fn Factors.is_any_wiped_out(self, product: Nat) -> Bool {
     @coprime.equals_by_value(Nat.from_u64(1))
     @rough.equals_by_value(Nat.from_u64(1))
     product.gcd(@watched).equals_by_value(Nat.from_u64(1))
+  }
+
+  claim if is_gcd_right() and bit_size(@coprime.value()) <= longest_for_gcd and not result {
+    are_coprime(product.value(), @coprime.value())
+  } by {
+    divisors.coprime_by_primes(product.value(), @coprime.value(), @watched.value())
   }
 
   is_wiped_out(@coprime, product)

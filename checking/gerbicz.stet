@@ -9,13 +9,14 @@
 // would save one, but with a single block the check would then repeat the very squarings that it
 // checks, and a machine that made the same slip twice would pass.
 
-import big { Nat }
+import big { Nat, bit_size }
 import bytes { Bytes }
 import ../arithmetic/arithmetic { remainder }
 import ./checksums { checksum, differ_only_at }
 import ./divisors { are_coprime, is_gcd_right }
 import ./factors { Factors }
 import ./faults { Machine }
+import ./one_fault { shows_error }
 import ./pacing { Stretch }
 import ./powers { identity_holds, squared }
 
@@ -56,6 +57,12 @@ pub type Checker { pub readonly modulus: Nat, pub readonly base: Nat, factors: F
 // Whether the checkpoint has the plain calculation's value.
 pub spec fn Checker.is_true(self, checkpoint: Checkpoint) -> Bool {
   checkpoint.value.value() == squared(@base.value(), checkpoint.done, @modulus.value())
+}
+
+// Whether the modulus is too long for all its primes to be watched, and the value is a multiple of
+// one that the base doesn't have.
+pub spec fn Checker.may_miss(self, value: Nat) -> Bool {
+  bit_size(@modulus.value()) > 8192 and not are_coprime(value.value(), @factors.coprime.value())
 }
 
 pub fn Checker.new(modulus: Nat, base: Nat) -> Checker {
@@ -103,6 +110,11 @@ pub fn Checker.attempt(
 
   claim if is_well_begun and machine.faults_since(old machine) == 0 { result is not none }
 
+  // One fault, of any kind, doesn't get a wrong value accepted.
+  claim if is_well_begun and machine.faults_since(old machine) <= 1 and result is some(end) {
+    @is_true(end) or @may_miss(end.value)
+  }
+
   spec coprime = @factors.coprime.value()
   prove if is_well_begun { are_coprime(start.value.value(), coprime) } by {
     divisors.power_is_coprime(@base.value(), start.done, coprime, m)
@@ -124,10 +136,39 @@ pub fn Checker.attempt(
       are_coprime(value.value(), coprime) and are_coprime(product.value(), coprime)
     }
 
+    invariant if is_well_begun and machine.faults_since(old machine) == 1 {
+      good = squared(first, done * stretch.block, m)
+      value.value() == good
+        or shows_error(first, value.value(), product.value(), good, stretch.block, m, coprime)
+    }
+
+    spec earlier = value.value()
+    spec good = squared(first, done * stretch.block, m)
     proof divisors.step_is_coprime(value.value(), stretch.block, product.value(), coprime, m)
     proof powers.squarings_add_up(first, done * stretch.block, stretch.block, m)
     proof powers.a_block_keeps_identity(first, value.value(), product.value(), stretch.block, m)
     value = machine.square_value(value, stretch.block)
+    proof if is_well_begun {
+      one_fault.a_wrong_block_shows(
+        first,
+        earlier,
+        product.value(),
+        value.value(),
+        stretch.block,
+        m,
+        coprime,
+      )
+      one_fault.a_right_block_hides_nothing(
+        first,
+        earlier,
+        product.value(),
+        good,
+        stretch.block,
+        m,
+        coprime,
+      )
+    }
+
     product = machine.extend_product(product, value)
   }
 
@@ -138,7 +179,22 @@ pub fn Checker.attempt(
   proof divisors.step_is_coprime(end.value.value(), stretch.block, product.value(), coprime, m)
   proof powers.squarings_add_up(@base.value(), start.done, stretch.length(), m)
   proof left.equals_by_value(right)
-  if @accepts(start, end, left, right) { end } else { none }
+  if not @accepts(start, end, left, right) { return none }
+
+  proof if is_well_begun {
+    big.bit_size_is_monotonic(coprime, m)
+    one_fault.equal_sides_decide(
+      first,
+      end.value.value(),
+      product.value(),
+      squared(first, stretch.length(), m),
+      stretch.block,
+      @factors.shared.value(),
+      coprime,
+    )
+  }
+
+  end
 }
 
 // Judges a stretch by the two sides of the identity.
@@ -151,6 +207,13 @@ fn Checker.accepts(self, start: Checkpoint, end: Checkpoint, left: Nat, right: N
   // Two zeros never pass for agreement, unless zero is where the true values lead.
   claim if result and left.is_zero() { @factors.coprime.value() == 1 }
 
+  claim if is_gcd_right() and result {
+    end.value.value() % @factors.shared.value()
+        == squared(@base.value(), end.done, @modulus.value()) % @factors.shared.value()
+      and (bit_size(@factors.coprime.value()) > 8192
+        or are_coprime(left.value(), @factors.coprime.value()))
+  }
+
   // It refuses nothing that right arithmetic could give it.
   claim if is_gcd_right()
       and left == right
@@ -161,10 +224,7 @@ fn Checker.accepts(self, start: Checkpoint, end: Checkpoint, left: Nat, right: N
     result
   }
 
-  prove if is_gcd_right() and @is_true(end) {
-    end.value.value() % @factors.shared.value()
-      == squared(@base.value() % @factors.shared.value(), end.done, @factors.shared.value())
-  } by {
+  proof if is_gcd_right() {
     divisors.squaring_modulo_a_divisor(
       @base.value(),
       end.done,

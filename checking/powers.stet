@@ -4,6 +4,9 @@ import big { power }
 
 // Returns x after n squarings modulo m.
 pub spec fn squared(x: Int, n: Int, m: Int) -> Int {
+  claim if x >= 0 { result >= 0 }
+  claim if 0 <= x < m { result < m }
+
   if n <= 0 { x } else { times(squared(x, n - 1, m), squared(x, n - 1, m), m) }
 }
 
@@ -23,7 +26,7 @@ pub proof fn reducing_early_changes_nothing(x: Int, y: Int, m: Int) {
   claim x % m * y % m == x * y % m
 }
 
-proof fn times_is_associative(a: Int, b: Int, c: Int, m: Int) {
+pub proof fn times_is_associative(a: Int, b: Int, c: Int, m: Int) {
   require a >= 0, b >= 0, c >= 0, m > 0
   claim times(times(a, b, m), c, m) == times(a, times(b, c, m), m)
 
@@ -31,7 +34,7 @@ proof fn times_is_associative(a: Int, b: Int, c: Int, m: Int) {
   reducing_early_changes_nothing(b * c, a, m)  // So both sides are a * b * c % m.
 }
 
-proof fn square_of_product(a: Int, b: Int, n: Int, m: Int) {
+pub proof fn square_of_product(a: Int, b: Int, n: Int, m: Int) {
   require a >= 0, b >= 0, m > 0
   claim squared(a, n, m) >= 0 and squared(b, n, m) >= 0
   claim squared(times(a, b, m), n, m) == times(squared(a, n, m), squared(b, n, m), m)

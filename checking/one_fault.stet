@@ -1,0 +1,183 @@
+// Why the identity shows one wrong block, modulo a factor c of the modulus m.
+//
+// If a block gives `bad` in place of `good`, the two sides become x * bad and x * good. Each later
+// block multiplies both by one number. So if they're equal and coprime to c, those numbers cancel,
+// and `bad` was `good` modulo c.
+
+import big
+import ./divisors { are_coprime, divides }
+import ./powers { identity_holds, squared, times }
+
+pub spec fn left_side(value: Int, product: Int, n: Int, m: Int) -> Int {
+  times(squared(value, n, m), product, m)
+}
+
+pub spec fn right_side(start: Int, product: Int, n: Int, m: Int) -> Int {
+  times(squared(product, n, m), start, m)
+}
+
+// Whether the two sides would show that `value` isn't `good`, unless it has a factor of c.
+pub spec fn shows_error(
+  start: Int,
+  value: Int,
+  product: Int,
+  good: Int,
+  n: Int,
+  m: Int,
+  c: Int,
+) -> Bool {
+  opaque
+  left = left_side(value, product, n, m)
+  (not are_coprime(value, c) or are_coprime(left, c))
+    and (not are_coprime(left, c)
+      or left % c != right_side(start, product, n, m) % c
+      or value % c == good % c)
+}
+
+pub proof fn a_wrong_block_shows(
+  start: Int,
+  value: Int,
+  product: Int,
+  bad: Int,
+  n: Int,
+  m: Int,
+  c: Int,
+) {
+  require start >= 0, value >= 0, bad >= 0, m > 0, divides(c, m)
+  claim if are_coprime(product, c) and identity_holds(start, value, product, n, m) {
+    shows_error(start, bad, times(product, bad, m), squared(value, n, m), n, m, c)
+  } by {
+    good = squared(value, n, m)
+    raised = squared(bad, n, m)
+    x = times(raised, product, m)
+    powers.square_of_product(value, value, n, m)
+    extending_multiplies_right_side(start, product, bad, n, m)
+    powers.times_is_associative(raised, product, bad, m)
+    powers.times_is_associative(raised, product, good, m)
+    prove left_side(bad, times(product, bad, m), n, m) == times(x, bad, m)
+    prove right_side(start, times(product, bad, m), n, m) == times(x, good, m)
+    cancel(x, bad, good, m, c)
+    divisors.step_is_coprime(bad, 0, product, c, m)
+    divisors.step_is_coprime(bad, n, times(product, bad, m), c, m)
+  }
+}
+
+pub proof fn a_right_block_hides_nothing(
+  start: Int,
+  value: Int,
+  product: Int,
+  good: Int,
+  n: Int,
+  m: Int,
+  c: Int,
+) {
+  require start >= 0, value >= 0, product >= 0, good >= 0, m > 0, divides(c, m)
+
+  spec next = squared(value, n, m)
+
+  claim if shows_error(start, value, product, good, n, m, c) {
+    shows_error(start, next, times(product, next, m), squared(good, n, m), n, m, c)
+  } by {
+    left = left_side(value, product, n, m)
+    x = squared(next, n, m)
+    divisors.squaring_modulo_a_divisor(value, n, m, c)
+    divisors.squaring_modulo_a_divisor(good, n, m, c)
+    extending_multiplies_right_side(start, product, next, n, m)
+    prove left_side(next, times(product, next, m), n, m) == times(x, left, m)
+    cancel(x, left, right_side(start, product, n, m), m, c)
+    root_is_coprime(value, n, m, c)
+    divisors.step_is_coprime(next, n, left, c, m)
+  }
+}
+
+// If the sides are equal, a value that's right modulo the other factor is right altogether.
+pub proof fn equal_sides_decide(
+  start: Int,
+  value: Int,
+  product: Int,
+  good: Int,
+  n: Int,
+  shared: Int,
+  c: Int,
+) {
+  require shared > 0, are_coprime(shared, c)
+
+  spec m = shared * c
+
+  claim if shows_error(start, value, product, good, n, m, c)
+      and identity_holds(start, value, product, n, m)
+      and (are_coprime(value, c) or are_coprime(left_side(value, product, n, m), c))
+      and 0 <= value < m
+      and 0 <= good < m
+      and value % shared == good % shared {
+    value == good
+  } by {
+    remainders_decide(value, good, shared, c)
+  }
+}
+
+proof fn extending_multiplies_right_side(start: Int, product: Int, value: Int, n: Int, m: Int) {
+  require start >= 0, product >= 0, value >= 0, m > 0
+  claim squared(value, n, m) >= 0
+  claim right_side(start, times(product, value, m), n, m)
+    == times(squared(value, n, m), right_side(start, product, n, m), m)
+
+  powers.square_of_product(product, value, n, m)
+  powers.times_is_associative(squared(value, n, m), squared(product, n, m), start, m)
+}
+
+proof fn factor_is_coprime(a: Int, b: Int, m: Int, c: Int) {
+  require a >= 0, b >= 0, m > 0, divides(c, m), are_coprime(times(a, b, m), c)
+  claim are_coprime(a, c)
+
+  d = divisors.gcd(a, c)
+  divisors.gcd_divides_both(a, c)
+  divisors.dividing_is_transitive(d, c, m)
+  divisors.divides_sum(d, a, b, m, -(a * b / m))
+  divisors.only_one_divides_coprimes(d, times(a, b, m), c)
+}
+
+proof fn root_is_coprime(x: Int, n: Int, m: Int, c: Int) {
+  require x >= 0, m > 0, divides(c, m)
+  claim if are_coprime(squared(x, n, m), c) { are_coprime(x, c) }
+
+  if n > 0 and are_coprime(squared(x, n, m), c) {
+    divisors.squaring_modulo_a_divisor(x, n - 1, m, c)
+    factor_is_coprime(squared(x, n - 1, m), squared(x, n - 1, m), m, c)
+    root_is_coprime(x, n - 1, m, c)
+  }
+}
+
+proof fn cancel(x: Int, a: Int, b: Int, m: Int, c: Int) {
+  require x >= 0, a >= 0, b >= 0, m > 0, divides(c, m)
+  claim if are_coprime(times(x, a, m), c) and times(x, a, m) % c == times(x, b, m) % c {
+    are_coprime(a, c) and a % c == b % c
+  }
+
+  if are_coprime(times(x, a, m), c) and times(x, a, m) % c == times(x, b, m) % c {
+    factor_is_coprime(x, a, m, c)
+    factor_is_coprime(a, x, m, c)
+    divisors.squaring_modulo_a_divisor(x, 0, m, c)
+    big.congruent_by_multiple(
+      times(x, a, m),
+      times(x, b, m),
+      times(x, a, m) / c - times(x, b, m) / c,
+      c,
+    )
+    divisors.divides_sum(c, times(x, a, m) - times(x, b, m), 1, m, x * a / m - x * b / m)
+    divisors.divides_other_factor(c, x, a - b)
+    big.same_remainder(a, b, c)
+  }
+}
+
+// The Chinese remainder theorem.
+proof fn remainders_decide(x: Int, y: Int, a: Int, b: Int) {
+  require a > 0, are_coprime(a, b), 0 <= x < a * b, 0 <= y < a * b, x % a == y % a, x % b == y % b
+  claim x == y
+
+  k = x / a - y / a
+  prove x - y == a * k
+  big.congruent_by_multiple(x, y, x / b - y / b, b)
+  divisors.divides_other_factor(b, a, k)
+  prove -b < k < b
+}
