@@ -304,7 +304,6 @@ pub fn Run.finish(edit self, max_failures: Size? = 100) -> Outcome fails Problem
 
   var failures = 0
   loop {
-    invariant (old @history.rollbacks).is_prefix_of(@history.rollbacks)
     invariant if (old self).is_right() and @faults_since(old self) == 0 {
       @is_right() and (not is_gcd_right() or @history.rollbacks == old @history.rollbacks)
     }

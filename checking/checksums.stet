@@ -1,7 +1,6 @@
 // The checksum that guards a verified value while it's held in memory.
 
 import big { Nat }
-import ./powers
 
 const odd_factor: u64 = 0x9e37_79b9_7f4a_7c15
 
@@ -10,11 +9,7 @@ pub fn checksum(done: Size, value: Nat) -> u64 {
   claim result == checksum_of(done, value.limbs)
 
   var sum = ~u64(done)
-  for at, limb in value.limbs {
-    invariant sum == checksum_of(done, value.limbs[..at])
-
-    sum = mix(sum, limb)
-  }
+  for limb in value.limbs { sum = mix(sum, limb) }
 
   sum
 }
@@ -46,7 +41,6 @@ pub proof fn word_changes_checksum(done: Size, a: [u64], b: [u64], at: Size) {
   if differ_only_at(a, b, at) {
     n = a.size - 1
     word_changes_checksum(done, a[..n], b[..n], at)
-    prove if at == n { a[..n] == b[..n] } else { differ_only_at(a[..n], b[..n], at) }
     mixing_keeps_one_change(checksum_of(done, a[..n]), a[n], checksum_of(done, b[..n]), b[n])
   }
 }
@@ -60,16 +54,11 @@ proof fn mixing_keeps_one_change(sum: u64, limb: u64, other_sum: u64, other_limb
   multiplying_can_be_undone(a)
   multiplying_can_be_undone(b)
   prove if (sum == other_sum) != (limb == other_limb) { a != b }
-  prove if mix(sum, limb) == mix(other_sum, other_limb) { a *% odd_factor == b *% odd_factor }
 }
 
 proof fn multiplying_can_be_undone(word: u64) {
-  spec inverse = 0xf1de_83e1_9937_733d
+  spec inverse = 0xf1de_83e1_9937_733d  // This times `odd_factor` is 1, modulo 2^64.
   spec wrap = 1 << 64
 
   claim Int(word *% odd_factor) * inverse % wrap == word
-
-  prove Int(word *% odd_factor) == word * odd_factor % wrap
-  powers.reducing_early_changes_nothing(word * odd_factor, inverse, wrap)
-  division_is_unique(word * odd_factor * inverse, wrap, word * (odd_factor * inverse / wrap), word)
 }

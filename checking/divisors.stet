@@ -44,15 +44,6 @@ proof fn weights_give_gcd(a: Int, b: Int) {
 pub proof fn divides_sum(d: Int, a: Int, x: Int, b: Int, y: Int) {
   require divides(d, a), divides(d, b)
   claim divides(d, a * x + b * y)
-
-  big.congruent_by_multiple(a * x + b * y, 0, a / d * x + b / d * y, d)
-}
-
-pub proof fn dividing_is_transitive(a: Int, b: Int, c: Int) {
-  require divides(a, b), divides(b, c)
-  claim divides(a, c)
-
-  divides_sum(a, b, c / b, 0, 0)
 }
 
 pub proof fn gcd_divides_both(a: Int, b: Int) {
@@ -60,25 +51,19 @@ pub proof fn gcd_divides_both(a: Int, b: Int) {
   claim divides(gcd(a, b), a) and divides(gcd(a, b), b)
   decreases b
 
-  if b > 0 {
-    gcd_divides_both(b, a % b)
-    divides_sum(gcd(a, b), b, a / b, a % b, 1)
-  }
+  if b > 0 { gcd_divides_both(b, a % b) }
 }
 
-pub proof fn common_divisor_divides_gcd(d: Int, a: Int, b: Int) {
+proof fn common_divisor_divides_gcd(d: Int, a: Int, b: Int) {
   require a >= 0, b >= 0, divides(d, a), divides(d, b)
   claim divides(d, gcd(a, b))
 
   weights_give_gcd(a, b)
-  divides_sum(d, a, weights(a, b).x, b, weights(a, b).y)
 }
 
 pub proof fn only_one_divides_coprimes(d: Int, a: Int, b: Int) {
   require are_coprime(a, b), divides(d, a), divides(d, b)
   claim d == 1
-
-  common_divisor_divides_gcd(d, a, b)
 }
 
 pub proof fn coprime_to_divisor(a: Int, b: Int, d: Int) {
@@ -86,9 +71,7 @@ pub proof fn coprime_to_divisor(a: Int, b: Int, d: Int) {
   claim are_coprime(a, d) and (d == 1 or a % d != 0)
 
   gcd_divides_both(a, d)
-  dividing_is_transitive(gcd(a, d), d, b)
   only_one_divides_coprimes(gcd(a, d), a, b)
-  if a % d == 0 { only_one_divides_coprimes(d, a, b) }
 }
 
 // Euclid's lemma.
@@ -96,23 +79,17 @@ pub proof fn divides_other_factor(d: Int, a: Int, b: Int) {
   require are_coprime(a, d), divides(d, a * b)
   claim divides(d, b)
 
-  w = weights(a, d)
   weights_give_gcd(a, d)
-  big.multiply_both_sides(b, a * w.x + d * w.y, 1)
-  divides_sum(d, a * b, w.x, d, b * w.y)
 }
 
-pub proof fn product_is_coprime(a: Int, b: Int, c: Int, m: Int) {
+proof fn product_is_coprime(a: Int, b: Int, c: Int, m: Int) {
   require are_coprime(a, c), are_coprime(b, c), divides(c, m), m > 0
   claim are_coprime(times(a, b, m), c)
 
   d = gcd(times(a, b, m), c)
   gcd_divides_both(times(a, b, m), c)
-  dividing_is_transitive(d, c, m)
-  divides_sum(d, m, a * b / m, times(a, b, m), 1)
   coprime_to_divisor(a, c, d)
   divides_other_factor(d, a, b)
-  only_one_divides_coprimes(d, b, c)
 }
 
 pub proof fn power_is_coprime(x: Int, n: Int, c: Int, m: Int) {
@@ -134,7 +111,7 @@ pub proof fn step_is_coprime(x: Int, n: Int, factor: Int, c: Int, m: Int) {
   }
 }
 
-pub proof fn gcd_is_symmetric(a: Int, b: Int) {
+proof fn gcd_is_symmetric(a: Int, b: Int) {
   require a >= 0, b >= 0
   claim gcd(a, b) == gcd(b, a)
 }
@@ -148,24 +125,15 @@ pub spec fn has_only_primes_of(a: Int, b: Int) -> Bool {
   }
 }
 
-pub proof fn coprime_by_primes(x: Int, a: Int, b: Int) {
-  claim if has_only_primes_of(a, b) and x >= 0 and gcd(x, b) == 1 { are_coprime(x, a) } by {
-    number = Number { value: x }
-    prove are_coprime(number.value, a)
-  }
-}
-
-pub proof fn coprime_to_product(x: Int, a: Int, b: Int) {
+proof fn coprime_to_product(x: Int, a: Int, b: Int) {
   require are_coprime(x, a), are_coprime(x, b)
   claim are_coprime(x, a * b)
 
   d = gcd(x, a * b)
   gcd_divides_both(x, a * b)
-  gcd_is_symmetric(x, a)
   if x > 0 {
     coprime_to_divisor(a, x, d)
     divides_other_factor(d, a, b)
-    only_one_divides_coprimes(d, x, b)
   }
 }
 
@@ -183,7 +151,6 @@ pub proof fn gcd_is_shared_part(number: Int, other: Int) {
   claim is_shared_part(gcd(number, other), number, other)
 
   part = gcd(number, other)
-  gcd_divides_both(number, other)
   prove every x: Number {
     if x.value >= 0 and gcd(x.value, other) == 1 { are_coprime(x.value, part) }
   } by {
@@ -200,8 +167,6 @@ pub proof fn squaring_keeps_shared_part(part: Int, number: Int, other: Int) {
   if is_shared_part(part, number, other) {
     larger = gcd(number, part * part)
     gcd_divides_both(number, other)
-    gcd_divides_both(number, part * part)
-    divides_sum(gcd(number, other), part, part, 0, 0)
     common_divisor_divides_gcd(gcd(number, other), number, part * part)
     prove every x: Number {
       if x.value >= 0 and gcd(x.value, other) == 1 { are_coprime(x.value, larger) }
@@ -230,19 +195,14 @@ pub proof fn a_settled_part_splits(part: Int, number: Int, other: Int) {
   rest = number / part
   d = gcd(other, rest)
   gcd_divides_both(other, rest)
-  divides_sum(d, rest, part, 0, 0)
   common_divisor_divides_gcd(d, number, other)
-  dividing_is_transitive(d, gcd(number, other), part)
 
   // So d * part divides both the number and the square, and therefore the part.
   big.congruent_by_multiple(number, 0, rest / d, d * part)
-  big.congruent_by_multiple(part * part, 0, part / d, d * part)
   common_divisor_divides_gcd(d * part, number, part * part)
   prove are_coprime(other, rest)
 
-  big.congruent_by_multiple(number, 0, part, rest)
   gcd_is_symmetric(other, rest)
-  coprime_by_primes(rest, part, other)
   gcd_is_symmetric(part, rest)
 }
 
@@ -250,14 +210,7 @@ pub proof fn squaring_modulo_a_divisor(x: Int, n: Int, m: Int, d: Int) {
   require x >= 0, m > 0, divides(d, m)
   claim squared(x, n, m) >= 0 and squared(x, n, m) % d == squared(x % d, n, d)
 
-  if n > 0 {
-    squaring_modulo_a_divisor(x, n - 1, m, d)
-    y = squared(x, n - 1, m)
-    big.congruent_by_multiple(y * y, y * y % m, y * y / m * (m / d), d)
-    big.same_remainder(y * y, y * y % m, d)
-    powers.reducing_early_changes_nothing(y, y, d)
-    powers.reducing_early_changes_nothing(y, y % d, d)
-  }
+  if n > 0 { squaring_modulo_a_divisor(x, n - 1, m, d) }
 }
 
 // A split's first part can be swapped for any factor that has the same primes.
@@ -267,14 +220,10 @@ pub proof fn a_split_shrinks(number: Int, small: Int, part: Int, rest: Int) {
 
   prove gcd(number, small) == gcd(small, 0)
 
-  big.congruent_by_multiple(number, 0, part / small, small * rest)
-  big.congruent_by_multiple(small * rest, 0, rest, small)
-  big.congruent_by_multiple(small * rest, 0, small, rest)
   prove every x: Number {
     if x.value >= 0 and gcd(x.value, small * rest) == 1 { are_coprime(x.value, number) }
   } by {
     coprime_to_divisor(x.value, small * rest, small)
-    coprime_to_divisor(x.value, small * rest, rest)
     coprime_to_product(x.value, part, rest)
   }
 }

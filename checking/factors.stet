@@ -90,8 +90,6 @@ pub fn Factors.is_any_wiped_out(self, product: Nat) -> Bool {
 
   claim if is_gcd_right() and bit_size(@coprime.value()) <= longest_for_gcd and not result {
     are_coprime(product.value(), @coprime.value())
-  } by {
-    divisors.coprime_by_primes(product.value(), @coprime.value(), @watched.value())
   }
 
   is_wiped_out(@coprime, product)

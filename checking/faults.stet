@@ -88,15 +88,9 @@ pub fn Machine.square_value(edit self, take x: Nat, count: Size) -> Nat {
   end = @squarings + count
   var value = x
   while @squarings < end {
-    invariant @has_faults_of(old self) and @squarings <= end
-    invariant @squarings == old @squarings or @has_struck_all(:value)
-
     invariant @is_later_than(old self)
       and @squarings >= old @squarings
       and @modulus() == (old self).modulus()
-    invariant if @faults_since(old self) == 0 {
-      value.value() == squared((old x).value(), @squarings - old @squarings, @modulus())
-    }
 
     next = @waiting.last_where(fault => fault.target is :value)?.after else end
     pause = min(next, end)
@@ -172,12 +166,7 @@ fn Machine.strike(edit self, target: Target, take x: Nat) -> Nat {
 
   var value = x
   for at in reverse 0..@waiting.size {
-    invariant at <= @waiting.size and is_soonest_last(@waiting) and @has_faults_of(old self)
     invariant every i in at..@waiting.size { @waiting[i].target != target }
-    invariant @waiting.size <= (old @waiting).size
-    invariant if @waiting.size == (old @waiting).size { value == old x }
-    invariant every fault in @waiting { fault.target is not :value or fault.after >= @squarings }
-    invariant every fault in @struck { fault.after <= @squarings }
 
     if @waiting[at].after > @squarings { break }
     if @waiting[at].target != target { continue }

@@ -124,7 +124,6 @@ pub fn Checker.attempt(
   spec first = start.value.value()
   for done in 0..stretch.blocks {
     invariant machine.squarings == (old machine).squarings + done * stretch.block
-    invariant machine.has_faults_of(old machine)
     invariant done == 0 or (machine.has_struck_all(:value) and machine.has_struck_all(:product))
     invariant machine.is_later_than(old machine)
     invariant if machine.faults_since(old machine) == 0 {

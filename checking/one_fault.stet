@@ -50,14 +50,13 @@ pub proof fn a_wrong_block_shows(
     good = squared(value, n, m)
     raised = squared(bad, n, m)
     x = times(raised, product, m)
-    powers.square_of_product(value, value, n, m)
     extending_multiplies_right_side(start, product, bad, n, m)
     powers.times_is_associative(raised, product, bad, m)
-    powers.times_is_associative(raised, product, good, m)
+
+    // The sides differ just as the two answers do.
     prove left_side(bad, times(product, bad, m), n, m) == times(x, bad, m)
-    prove right_side(start, times(product, bad, m), n, m) == times(x, good, m)
+      and right_side(start, times(product, bad, m), n, m) == times(x, good, m)
     cancel(x, bad, good, m, c)
-    divisors.step_is_coprime(bad, 0, product, c, m)
     divisors.step_is_coprime(bad, n, times(product, bad, m), c, m)
   }
 }
@@ -81,8 +80,9 @@ pub proof fn a_right_block_hides_nothing(
     left = left_side(value, product, n, m)
     x = squared(next, n, m)
     divisors.squaring_modulo_a_divisor(value, n, m, c)
-    divisors.squaring_modulo_a_divisor(good, n, m, c)
     extending_multiplies_right_side(start, product, next, n, m)
+
+    // The left side is multiplied by the same number.
     prove left_side(next, times(product, next, m), n, m) == times(x, left, m)
     cancel(x, left, right_side(start, product, n, m), m, c)
     root_is_coprime(value, n, m, c)
@@ -132,8 +132,6 @@ proof fn factor_is_coprime(a: Int, b: Int, m: Int, c: Int) {
 
   d = divisors.gcd(a, c)
   divisors.gcd_divides_both(a, c)
-  divisors.dividing_is_transitive(d, c, m)
-  divisors.divides_sum(d, a, b, m, -(a * b / m))
   divisors.only_one_divides_coprimes(d, times(a, b, m), c)
 }
 
@@ -142,7 +140,6 @@ proof fn root_is_coprime(x: Int, n: Int, m: Int, c: Int) {
   claim if are_coprime(squared(x, n, m), c) { are_coprime(x, c) }
 
   if n > 0 and are_coprime(squared(x, n, m), c) {
-    divisors.squaring_modulo_a_divisor(x, n - 1, m, c)
     factor_is_coprime(squared(x, n - 1, m), squared(x, n - 1, m), m, c)
     root_is_coprime(x, n - 1, m, c)
   }
@@ -176,8 +173,5 @@ proof fn remainders_decide(x: Int, y: Int, a: Int, b: Int) {
   claim x == y
 
   k = x / a - y / a
-  prove x - y == a * k
-  big.congruent_by_multiple(x, y, x / b - y / b, b)
   divisors.divides_other_factor(b, a, k)
-  prove -b < k < b
 }

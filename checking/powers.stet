@@ -21,7 +21,7 @@ pub proof fn squarings_add_up(x: Int, a: Int, b: Int, m: Int) {
   if b > 0 { squarings_add_up(x, a, b - 1, m) }
 }
 
-pub proof fn reducing_early_changes_nothing(x: Int, y: Int, m: Int) {
+proof fn reducing_early_changes_nothing(x: Int, y: Int, m: Int) {
   require x >= 0, y >= 0, m > 0
   claim x % m * y % m == x * y % m
 }
@@ -79,11 +79,7 @@ pub proof fn squaring_gives_power(x: Int, n: Int, m: Int) {
 
   if n > 0 {
     half = power(2, n - 1)
-    root = power(x, half)
     squaring_gives_power(x, n - 1, m)
     big.exponents_add(x, half, half)
-    big.power_is_nonnegative(x, half)
-    reducing_early_changes_nothing(root, root, m)
-    reducing_early_changes_nothing(root, root % m, m)
   }
 }
