@@ -6,7 +6,7 @@
 
 pub module
 
-import big { Nat }
+import big { Nat, power }
 import bytes { Bytes }
 import crc
 import ./arithmetic/forms { Form }
@@ -20,11 +20,16 @@ import ./checking/powers { squared }
 pub data Task { modulus: Nat, base: Nat, squarings: Size }
 
 // Returns 2^p - 1.
-pub fn mersenne(p: Size) -> Nat { riesel(1, p) }
+pub fn mersenne(p: Size) -> Nat {
+  claim result.value() == power(2, p) - 1
+
+  riesel(1, p)
+}
 
 // Returns k * 2^n + 1.
 pub fn proth(k: u64, n: Size) -> Nat {
   require k > 0
+  claim result.value() == k * power(2, n) + 1
 
   Form { k, n, ending: :plus_one }.number()
 }
@@ -32,6 +37,7 @@ pub fn proth(k: u64, n: Size) -> Nat {
 // Returns k * 2^n - 1.
 pub fn riesel(k: u64, n: Size) -> Nat {
   require k > 0
+  claim result.value() == k * power(2, n) - 1
 
   Form { k, n, ending: :minus_one }.number()
 }

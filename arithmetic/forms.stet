@@ -1,7 +1,7 @@
 // Moduli of the form k * 2^n + 1 and k * 2^n - 1, which are the ones that prime hunters test. A
 // number can be reduced by one of them in linear time.
 
-import big { Integer, Nat }
+import big { Integer, Nat, is_congruent, power }
 
 pub table Ending | wrap: Int {
   // `wrap` is what k * 2^n is worth, modulo the number.
@@ -10,6 +10,8 @@ pub table Ending | wrap: Int {
 }
 
 pub data Form { k: u64, n: Size, ending: Ending } where k > 0
+
+pub spec fn Form.value(self) -> Int { @k * power(2, @n) - @ending.wrap }
 
 // Returns the form with the smallest k, or none if no k fits in a word.
 pub fn Form.of(modulus: Nat) -> Form? {
@@ -26,12 +28,18 @@ fn factor_out_twos(number: Nat, ending: Ending) -> Form? {
 
 // Returns the number that has this form.
 pub fn Form.number(self) -> Nat {
+  claim result.value() == @value()
+
   Nat.from_u64(@k).shl(@n).to_integer().sub_int(@ending.wrap).magnitude
 }
 
 // Returns a number that's congruent to x. If x is a product of two residues, it's at most a few
 // bits longer than the modulus.
 pub fn Form.fold(self, x: Nat) -> Integer {
+  claim if @value() > 0 { is_congruent(result.value(), x.value(), @value()) } by {
+    big.congruent_by_multiple(result.value(), x.value(), -(x.value() / power(2, @n) / @k), @value())
+  }
+
   high = x.shr(@n).div_rem(Nat.from_u64(@k)) else panic("k is positive")
   kept = high.remainder.shl(@n).add(x.low_bits(@n))
   wrapped = Integer.from_sign_and_magnitude(@ending is :plus_one, high.quotient)
@@ -41,6 +49,8 @@ pub fn Form.fold(self, x: Nat) -> Integer {
 // Returns x modulo the modulus. It takes linear time if x isn't much longer than the modulus.
 pub fn residue(x: Integer, modulus: Nat) -> Nat {
   require not modulus.is_zero()
+  claim result.value() < modulus.value()
+    and is_congruent(result.value(), x.value(), modulus.value())
 
   division = x.magnitude.long_div_rem(modulus) else panic("the modulus isn't zero")
   if not x.negative or division.remainder.is_zero() { return division.remainder }
