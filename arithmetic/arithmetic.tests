@@ -85,6 +85,23 @@ test "a value that defeats the padded transform still gives the plain answers" {
   expect arithmetic.multiply(x, x) == plain.squared(x, 1, modulus)
 }
 
+test "a product that defeats Barrett's transforms is still reduced" {
+  n = transform.capacity(Shape { leaf: 14, levels: 1 }, 1) / 2 * 2
+  bits = (n - 4) / 2
+  worst = worst_digits(n, 840)
+
+  // The modulus is chosen to give its reciprocal the worst digits too.
+  reciprocal = worst.low_bits(bits).add(nat(1).shl(bits))
+  modulus = nat(1).shl(2 * bits).div_rem(reciprocal)?.quotient else panic("it isn't zero")
+  product = worst.low_bits(bits - 1).shl(bits - 1)
+  var barrett = Barrett.new(modulus) else panic("it's long enough")
+  expect barrett.shorten(product) is none
+
+  var arithmetic = Arithmetic.new(modulus)
+  expect arithmetic.reduction is :barrett(_)
+  expect arithmetic.reduce(product) == plain.product(product, nat(1), modulus)
+}
+
 test "each modulus gets the fastest method that it allows" {
   expect Arithmetic.new(special(10223, 5000, 1)).direct is not none
   large_k = Arithmetic.new(special((1 << 40) + 1, 9000, 1))

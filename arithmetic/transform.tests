@@ -74,9 +74,16 @@ test "a transform that's shared between cores gives the plain answer" {
   rotated = fourth.shl(4 * turn).low_bits(n).add(fourth.shr(n - 4 * turn))
   expect transform.square(x.shl(turn), 2) == :exact(rotated)
 
+  // Damage is reported whichever core's part it's in.
   transform.load(x)
-  transform.rows[3000].re[1] += 1e20
-  expect not transform.carry()
+  transform.fft.square(edit transform.rows)
+  for part in 0..fft.parts {
+    var damaged = copy transform
+    damaged.rows[(part * shape.size() + shape.size() / 2) / fft.parts].re[1] += 1e20
+    expect not damaged.carry()
+  }
+
+  expect transform.carry()
 }
 
 test "a damaged table is reported, and rebuilding mends it" {
@@ -112,4 +119,12 @@ test "a full transform of any size rounds with half of the safe error to spare" 
   // The last of these is the size that 2^136279841 - 1 needs.
   (leaf, levels) = each((4, 1), (14, 2), (5, 3), (12, 4), (6, 5), (10, 6), (7, 7), (8, 8))
   expect worst_error(Shape { leaf, levels }, each(1, 1001)) < 0.2
+}
+
+test "a full transform with a large k needs no fallback" {
+  k: u64 = each(10_223, 50_001, 700_001)
+  form = Form { k, n: capacity(fft.smallest, k), ending: each(Ending.all) }
+  var transform = transform_for(form)
+  x = plain.random_residue(1, transform.modulus)
+  expect transform.square(x, 300) == :exact(plain.squared(x, 300, transform.modulus))
 }
