@@ -42,21 +42,43 @@ k·2^n ± 1 with k up to some tens of thousands is squared by a weighted floatin
 | 10223·2^1000000 + 1 | 0.19 ms | 2.1 ms |
 | 10^300000 + 7 | 2.2 ms | 15 ms |
 
-Starting or resuming takes the gcd of the base and the modulus. That's instant for a small base, but takes half a second for one of a million bits, and grows with the square of its length.
+Starting or resuming takes the gcd of the base and the modulus. That's quick for a small base, but takes half a second for one of a million bits, and grows with the square of its length. It also looks for the modulus's small primes, which takes 0.3 s at 136 million bits. With a modulus of up to 8,192 bits, each check takes a gcd too, which costs up to about 70 squarings.
 
 ## What's proved
-- Advancing only ever changes the value to one that the check accepted, and the check only accepts if the two sides of the identity are equal. `finish` returns that value only when every squaring is verified, including the last partial stretch.
-- A failed check leaves the verified value as it was, is added to the history, and never lengthens the interval.
-- If every multiplication and squaring comes out right, the value is exactly the plain calculation's, and the two sides of the identity are equal.
+A *fault* here is an injected one, or any wrong answer from the multiword arithmetic, whether the hardware or a bug caused it.
+
+- **A run without faults** succeeds, gives exactly base^(2^squarings) modulo the modulus, and never rolls back (proved.stet). A stretch without faults that starts from the right value always passes, whatever was rolled back before it.
+- **One fault in a stretch** that starts from the right value never gets a wrong value accepted, if the modulus has up to 8,192 bits. With a longer one, it could only be accepted if it had a prime factor in common with the modulus, and one that the base lacks.
+- **Only verified values are given out.** A run's value starts as the reduced base, or as what a save holds, and only changes to one that the check accepted. `value`, `save` and `finish` give that value, and fail if its checksum is wrong. `finish` only returns once every squaring is verified, including the last partial stretch.
+- **Saving.** `save` succeeds if the checksum is right, and its bytes resume with the same value, count, pace and history, and only for the same task. No bytes are resumed unless their CRC and checksum are right, the value is below the modulus and the count is within the task.
+- **A failed check** leaves the verified value as it was, never lengthens the interval, and is added to the history with the right counts and intervals.
+- **A rollback lists** exactly the injected faults that came due in its stretch. Those of a stretch that passed go in `unnoticed`. If a rollback from the right value lists none, the arithmetic gave a wrong answer in that stretch.
+- **The checksum** notices damage to any one word of the verified value, to its count, or to the checksum itself.
+- `mersenne`, `proth` and `riesel` return the numbers that they name.
+
+### Where the proofs stop
+- They don't say that the multiword arithmetic is right. They count each wrong answer from it as a fault.
+- The first two points, and the last sentence about rollbacks, suppose that `big`'s gcd returns and is right, which `big` only tests. Its products and divisions come with their own proofs.
+- The check's own remainders, gcds and comparisons are taken to run as written.
+- A resumed value is only as right as its save. The CRC finds damage, and not forgery.
+- They're about calls that return, and don't rule out a panic or a call that never ends.
 
 ## What's checked at run time
 - Every FFT product is watched for rounding error, and one that looks unsafe is redone in whole numbers. The limits for that come from measurement.
-- The verified value has a checksum, which is tested whenever it's used. A save is read back before it's returned, and has a CRC.
+- The verified value's checksum is tested whenever it's used, and a save is read back before it's returned.
 
 ## What's only tested
-- That the multiword arithmetic is right. It's compared with `big`, on values that include ones made to defeat the rounding. slow/large.stet does so at up to 136 million bits, and confirms known primes.
-- That a run without faults never rolls back. Beyond the identity, that rests on the arithmetic, and on the extra tests for zeroed values and for factors that the base shares with the modulus.
-- That faults are caught and listed, that the interval follows the fault rate, and that a saved run resumes as it was.
+- That the multiword arithmetic is right. It's compared with `big`, on values that include ones made to defeat the rounding, and full transforms of up to 136 million bits are tested for their rounding margin. slow/large.stet compares answers at those sizes, and confirms known primes.
+- That `big`'s gcd agrees with Euclid's algorithm.
+- That several faults in one stretch are caught, with prime and composite moduli and each kind of transform.
+- That with a long modulus, the check still refuses a value that has one of its primes below 4,096, or is a multiple of all the rest of it.
+- That an injected fault does the damage that it names, and the order in which `history.caught()` lists faults.
+- That the interval follows the fault rate.
+- That a save with a flipped bit, or one that's cut short, is refused, and that a save from the first release still resumes.
 
 ## What the check can't see
-It misses two faults in one stretch whose effects are exact inverses, and a fault that's only wrong modulo a factor which it also wipes out. By chance, either is vanishingly rare unless the modulus is tiny. If they were injected, they're listed in `history.unnoticed`. Nor does it guard the modulus, the loop counters or the program's own code. The CRC finds damage, and not forgery.
+- **Faults in one stretch whose effects cancel in the identity.** That's vanishingly rare if the modulus has a large odd part, but not if it's tiny or nearly a power of two.
+- **With a modulus of over 8,192 bits, a fault that makes the value a multiple of one of its primes above 4,096, and does no lasting harm modulo another.** Only a contrived modulus makes that likely enough to matter, such as 65537 · 4099^1000, where about one fault in 4,000 would do it.
+- **Damage to the modulus, its factors, the loop counters or the program's own code.**
+
+Injected faults that pass a check are listed in `history.unnoticed`.

@@ -11,7 +11,7 @@ import ./divisors {
   are_coprime, divides, has_only_primes_of, is_gcd_right, is_shared_part, is_split,
 }
 
-// A gcd takes time in the square of the length. Up to this many bits, it's less than a check takes.
+// A gcd takes time in the square of the length. At this many bits, it's worth about 70 squarings.
 const longest_for_gcd = 8192
 
 const small_primes = product_of_primes_below(4096)
