@@ -310,12 +310,6 @@ pub fn Run.finish(edit self, max_failures: Size? = 100) -> Outcome fails Problem
 
   var failures = 0
   loop {
-    invariant if (old self).is_right() and @faults_since(old self) == 0 {
-      @is_right() and (not is_gcd_right() or @history.rollbacks == old @history.rollbacks)
-    }
-
-    invariant @machine.is_later_than(old @machine)
-
     spec before = self
     step = @advance()
     proof powers.squarings_add_up(

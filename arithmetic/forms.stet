@@ -36,9 +36,7 @@ pub fn Form.number(self) -> Nat {
 // Returns a number that's congruent to x. If x is a product of two residues, it's at most a few
 // bits longer than the modulus.
 pub fn Form.fold(self, x: Nat) -> Integer {
-  claim if @value() > 0 { is_congruent(result.value(), x.value(), @value()) } by {
-    big.congruent_by_multiple(result.value(), x.value(), -(x.value() / power(2, @n) / @k), @value())
-  }
+  claim if @value() > 0 { is_congruent(result.value(), x.value(), @value()) }
 
   high = x.shr(@n).div_rem(Nat.from_u64(@k)) else panic("k is positive")
   kept = high.remainder.shl(@n).add(x.low_bits(@n))

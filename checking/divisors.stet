@@ -41,11 +41,6 @@ proof fn weights_give_gcd(a: Int, b: Int) {
   if b > 0 { weights_give_gcd(b, a % b) }
 }
 
-pub proof fn divides_sum(d: Int, a: Int, x: Int, b: Int, y: Int) {
-  require divides(d, a), divides(d, b)
-  claim divides(d, a * x + b * y)
-}
-
 pub proof fn gcd_divides_both(a: Int, b: Int) {
   require a >= 0, b >= 0, a + b > 0
   claim divides(gcd(a, b), a) and divides(gcd(a, b), b)
@@ -167,7 +162,6 @@ pub proof fn squaring_keeps_shared_part(part: Int, number: Int, other: Int) {
   if is_shared_part(part, number, other) {
     larger = gcd(number, part * part)
     gcd_divides_both(number, other)
-    common_divisor_divides_gcd(gcd(number, other), number, part * part)
     prove every x: Number {
       if x.value >= 0 and gcd(x.value, other) == 1 { are_coprime(x.value, larger) }
     } by {
@@ -200,7 +194,6 @@ pub proof fn a_settled_part_splits(part: Int, number: Int, other: Int) {
   // So d * part divides both the number and the square, and therefore the part.
   big.congruent_by_multiple(number, 0, rest / d, d * part)
   common_divisor_divides_gcd(d * part, number, part * part)
-  prove are_coprime(other, rest)
 
   gcd_is_symmetric(other, rest)
   gcd_is_symmetric(part, rest)

@@ -4,7 +4,6 @@
 // block multiplies both by one number. So if they're equal and coprime to c, those numbers cancel,
 // and `bad` was `good` modulo c.
 
-import big
 import ./divisors { are_coprime, divides }
 import ./powers { identity_holds, squared, times }
 
@@ -152,18 +151,11 @@ proof fn cancel(x: Int, a: Int, b: Int, m: Int, c: Int) {
   }
 
   if are_coprime(times(x, a, m), c) and times(x, a, m) % c == times(x, b, m) % c {
-    factor_is_coprime(x, a, m, c)
     factor_is_coprime(a, x, m, c)
-    divisors.squaring_modulo_a_divisor(x, 0, m, c)
-    big.congruent_by_multiple(
-      times(x, a, m),
-      times(x, b, m),
-      times(x, a, m) / c - times(x, b, m) / c,
-      c,
-    )
-    divisors.divides_sum(c, times(x, a, m) - times(x, b, m), 1, m, x * a / m - x * b / m)
+
+    // c divides x * (a - b), and has no factor in common with x.
+    factor_is_coprime(x, a, m, c)
     divisors.divides_other_factor(c, x, a - b)
-    big.same_remainder(a, b, c)
   }
 }
 
