@@ -42,6 +42,14 @@ test "it finds the Mersenne primes below 2^130" {
   expect found == [3, 5, 7, 13, 17, 19, 31, 61, 89, 107, 127]
 }
 
+// Once a power of 2 has wrapped around, its bits repeat like those of 1/7.
+test "a run whose value has a repeating pattern doesn't roll back" {
+  task = Task { modulus: proth(7, 54_927), base: nat(2), squarings: 20 }
+  var run = Run.new(task)
+  expect run.advance() == :verified
+  expect run.finish(0).value == plain_answer(task)
+}
+
 test "no squarings give the base, reduced" {
   expect finished(Task { modulus: nat(7), base: nat(10), squarings: 0 })
     == Outcome { value: nat(3), history: History {} }
