@@ -51,6 +51,52 @@ test "digits that are too wide are reported, and not rounded wrongly" {
   }
 }
 
+// Returns the residue whose first `count` digits are as large as they can be, and all of one sign.
+fn Transform.with_worst_digits(self, count: Size) -> Nat {
+  var x = nat(0)
+  for j in 1..=count {
+    x = x.add(nat(1).shl((@form.n * j).ceil_div(columns * @rows.size) - 1))
+  }
+
+  plain.product(x, nat(@form.k), @modulus)
+}
+
+// Squares x, and returns what the rounded digits add up to, whether or not that was safe.
+fn Transform.rounded_square(edit self, x: Nat, edit strain: Strain) -> Nat {
+  @load(x)
+  @fft.square(edit @rows)
+  var sum = Integer.from_int(0)
+  for i, place in @layout.places {
+    found = @layout.digits_of(@rows[i], place, edit strain)
+    for slot in slot_of_column {
+      digit = Integer.from_float(found[slot]) else panic("a digit is finite")
+      sum = sum.add(digit.shl(place.start + @layout.patterns[place.pattern].starts[slot]))
+    }
+  }
+
+  forms.residue(sum.mul_int(Int(@form.k)), @modulus)
+}
+
+type ShapeNumber = Int where 0 <= it < 6
+
+// An error of 0.9 looks like one of 0.1, so by bad luck a wrong product may show no large error.
+test "a product that's rounded wrongly is refused, even if none of its errors shows" (
+  k: SmallK,
+  number: ShapeNumber,
+  ending: Ending,
+) {
+  var shape = fft.smallest
+  for _ in 0..number { shape = shape.next() }
+  var transform = Transform.new(Form { k, n: capacity(shape, k), ending }, shape)
+  for full_columns in 1..=columns {
+    x = transform.with_worst_digits(full_columns * shape.size())
+    var strain = Strain {}
+    found = transform.rounded_square(x, edit strain)
+    strain.error = no_slots
+    expect not strain.is_safe() or found == plain.squared(x, 1, transform.modulus)
+  }
+}
+
 test "values that aren't numbers are reported, and cause no panic" {
   var transform = transform_for(Form { k: 3, n: 2000, ending: :plus_one })
   transform.load(nat(5))
