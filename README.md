@@ -64,7 +64,7 @@ A *fault* here is an injected one, or any wrong answer from the multiword arithm
 - They're about calls that return, and don't rule out a panic or a call that never ends.
 
 ## What's checked at run time
-- Every FFT product is watched for rounding error, and one that looks unsafe is redone in whole numbers. The limits for that come from measurement.
+- Every FFT product is watched for rounding error, and for digits that are large enough to hide one. A product that looks unsafe is redone in whole numbers. The limits for that come from measurement. An error that got past them would fail the check, but might do so on every retry.
 - The verified value's checksum is tested whenever it's used, and a save is read back before it's returned.
 
 ## What's only tested

@@ -38,6 +38,7 @@ pub data Place { weight: F64, unweight: F64, start: Size, pattern: u8 }
 // `to_values[j]` has the powers j of the eight roots, and `to_digits[lane]` has that lane's share
 // of each digit.
 pub data Layout {
+  k: u64,
   to_values: [Row; lanes],
   to_digits: [Row; lanes],
   patterns: List<Pattern>,
@@ -69,7 +70,7 @@ pub fn Layout.new(form: Form, row_count: Size, gain: Size) -> Layout {
   stride = form.n / row_count
   patterns = List.filled_by(2 * columns, i => Pattern.new(form, i / 2, stride + i % 2))
   places = List.filled_by(row_count, row => Place.new(form, row, row_count))
-  Layout { to_values, to_digits, patterns, places }
+  Layout { k: form.k, to_values, to_digits, patterns, places }
 }
 
 // A row's digit in a column starts at bit ceil((n * column + offset) / 15), where the row's offset
@@ -142,14 +143,29 @@ pub inline fn Layout.values_of(self, digits: Slots, place: Place) -> Row {
   out
 }
 
-// The worst that was seen while digits were rounded, in each slot.
-pub data Strain { error: Slots = no_slots, size: Slots = no_slots }
+// What was seen while some rows were rounded. Each slot has its worst error, its largest digit, and
+// the sum of the squares of its weighted digits.
+pub data Strain {
+  rows: Size = 0,
+  error: Slots = no_slots,
+  size: Slots = no_slots,
+  energy: Slots = no_slots,
+}
 
-// An error of 0.6 would look like one of 0.4, and go to the wrong digit. Errors are spread widely
-// enough that some would then be over this limit. The exception is a lone digit that's too large
-// for a float to hold its fraction, so size has a limit too.
-pub fn Strain.is_safe(self) -> Bool {
-  @error.all(error => error < 0.4) and @size.all(size => size < F64(1 << 49))
+// An error of 0.7 looks like one of 0.3, and goes to the wrong digit. So it isn't enough to watch
+// the errors, and what causes them has limits too:
+//
+// - A lone digit may be too large for a float to hold its fraction.
+// - Each digit's error grows with the root mean square of all the weighted digits, and unweighting
+//   multiplies it by up to k^2. That product is about 2^46 for a random number in a full transform,
+//   but far more for one with a repeating pattern. No digit was seen to go wrong below 2^47.8.
+pub fn Layout.is_safe(self, strain: Strain) -> Bool {
+  var energy = 0.0
+  for slot in slot_of_column { energy += strain.energy[slot] }
+  loudness = (energy / F64(columns * strain.rows)).sqrt() * F64(@k) * F64(@k)
+  strain.error.all(error => error < 0.4)
+    and strain.size.all(size => size < F64(1 << 49))
+    and loudness < F64(1 << 47)
 }
 
 // Adding this and subtracting it again rounds a float below 2^51 to a whole number.
@@ -177,8 +193,10 @@ pub inline fn Layout.digits_of(self, row: Row, place: Place, edit strain: Strain
     error = weighted[k].mul_add(unweight, -out[k]).abs()
     strain.error[k] = if strain.error[k] > error { strain.error[k] } else { error }
     strain.size[k] = if strain.size[k] > out[k].abs() { strain.size[k] } else { out[k].abs() }
+    strain.energy[k] = weighted[k].mul_add(weighted[k], strain.energy[k])
   }
 
+  strain.rows += 1
   out
 }
 

@@ -29,7 +29,7 @@ test "a row's digits come back from its values, times k" (n: Bits, ending: Endin
     for slot, digit in digits { expect found[slot] == digit * F64(k) }
   }
 
-  expect strain.is_safe()
+  expect layout.is_safe(strain)
 }
 
 test "a digit that's far from whole, or too large to tell, isn't safe" {
@@ -38,5 +38,5 @@ test "a digit that's far from whole, or too large to tell, isn't safe" {
   var digits = no_slots, strain = Strain {}
   digits[slot_of_column[each(0..columns)]] = each(7.45, -7.45, F64(-3 << 51), F64(5 << 47))
   _ = layout.digits_of(layout.values_of(digits, place), place, edit strain)
-  expect not strain.is_safe()
+  expect not layout.is_safe(strain)
 }

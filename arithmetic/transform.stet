@@ -187,7 +187,7 @@ simd fn carry_rows(layout: Layout, places: [Place], edit rows: [Row]) -> (Slots,
 
   rows[rows.size - 1] = layout.values_of(ready, places[rows.size - 1])
 
-  (carries, strain.is_safe() and carries.all(carry => carry.is_finite()))
+  (carries, layout.is_safe(strain) and carries.all(carry => carry.is_finite()))
 }
 
 // Takes each column's carry to the top of the next column. The last column's is worth 2^n: whole
@@ -263,7 +263,7 @@ simd fn store_rows(layout: Layout, rows: [Row], edit limbs: [u64]) -> [Int; slot
     }
   }
 
-  if not strain.is_safe() { return none }
+  if not layout.is_safe(strain) { return none }
   var out = [0; slots]
   for k in 0..slots { out[k] = try carries[k].to_int() }
   out

@@ -93,7 +93,7 @@ test "a product that's rounded wrongly is refused, even if none of its errors sh
     var strain = Strain {}
     found = transform.rounded_square(x, edit strain)
     strain.error = no_slots
-    expect not strain.is_safe() or found == plain.squared(x, 1, transform.modulus)
+    expect not transform.layout.is_safe(strain) or found == plain.squared(x, 1, transform.modulus)
   }
 }
 
@@ -151,7 +151,7 @@ fn worst_error(shape: Shape, k: u64) -> F64 {
     _ = transform.layout.digits_of(transform.rows[i], place, edit strain)
   }
 
-  expect strain.is_safe()
+  expect transform.layout.is_safe(strain)
   var worst = 0.0
   for error in strain.error { worst = max(worst, error) }
   worst
