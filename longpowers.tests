@@ -382,3 +382,21 @@ test "a value that was damaged in memory is never returned, saved or built on" {
   expect run.advance() fails :damaged_memory
   expect run.finish() fails :damaged_memory
 }
+
+fn flipped(x: Nat, bit: Size) -> Nat {
+  x.to_integer().bit_xor(nat(1).shl(bit).to_integer()).magnitude
+}
+
+test "a modulus that was damaged in memory isn't saved" {
+  var run = Run.new(prime_task(100), tight)
+  _ = run.advance()
+  run.task.modulus = flipped(run.task.modulus, 5)
+  expect run.save() fails :damaged_memory
+}
+
+test "a number of squarings that was damaged in memory doesn't end the run early" {
+  var run = Run.new(prime_task(100), tight)
+  _ = run.advance()
+  run.task.squarings ^= 64
+  expect run.finish() fails :damaged_memory
+}
