@@ -400,3 +400,29 @@ test "a number of squarings that was damaged in memory doesn't end the run early
   run.task.squarings ^= 64
   expect run.finish() fails :damaged_memory
 }
+
+// The numbers that a run can't work out again.
+type Held = verified_value | modulus | base | squarings
+
+fn Run.damage(edit self, held: Held, bit: Size) {
+  match held {
+    :verified_value => @checkpoint = with_value(@checkpoint, flipped(@checkpoint.value, bit))
+    :modulus => @task.modulus = flipped(@task.modulus, bit)
+    :base => @task.base = flipped(@task.base, bit)
+    :squarings => @task.squarings = max(@task.squarings ^ (1 << (bit % 40)), @done())
+  }
+}
+
+test "nothing is given out or built on, whichever of a run's numbers is damaged, and whenever" (
+  bit: u8,
+  steps: Short,
+) {
+  var run = Run.new(task_of(each(Kind.all), 40), Limits { shortest: 1, first: 4 })
+  for _ in 0..steps % 4 { _ = run.advance() }
+  run.damage(each(Held.all), Int(bit))
+
+  expect run.value() fails :damaged_memory
+  expect run.save() fails :damaged_memory
+  expect run.advance() fails :damaged_memory
+  expect run.finish() fails :damaged_memory
+}
