@@ -49,8 +49,8 @@ A *fault* here is an injected one, or any wrong answer from the multiword arithm
 
 - **A run without faults** succeeds, gives exactly base^(2^squarings) modulo the modulus, and never rolls back (proved.stet). A stretch without faults that starts from the right value always passes, whatever was rolled back before it.
 - **One fault in a stretch** that starts from the right value never gets a wrong value accepted, if the modulus has up to 8,192 bits. With a longer one, it could only be accepted if it had a prime factor in common with the modulus, and one that the base lacks.
-- **Only verified values are given out.** A run's value starts as the reduced base, or as what a save holds, and only changes to one that the check accepted. `value`, `save` and `finish` give that value, and fail if its checksum is wrong. `finish` only returns once every squaring is verified, including the last partial stretch.
-- **Saving.** `save` succeeds if the checksum is right, and its bytes resume with the same value, count, pace and history, and only for the same task. No bytes are resumed unless their CRC and checksum are right, the value is below the modulus and the count is within the task.
+- **Only verified values are given out.** A run's value starts as the reduced base, or as what a save holds, and only changes to one that the check accepted. `value`, `save` and `finish` give that value, and fail if its checksum or the task's is wrong. `finish` only returns once every squaring is verified, including the last partial stretch.
+- **Saving.** `save` succeeds if those checksums are right, and its bytes resume with the same value, count, pace and history, and only for the same task. No bytes are resumed unless their CRC and checksum are right, the value is below the modulus and the count is within the task.
 - **A failed check** leaves the verified value as it was, never lengthens the interval, and is added to the history with the right counts and intervals.
 - **A rollback lists** exactly the injected faults that came due in its stretch. Those of a stretch that passed go in `unnoticed`. If a rollback from the right value lists none, the arithmetic gave a wrong answer in that stretch.
 - **The checksum** notices damage to any one word of the verified value, to its count, or to the checksum itself.
@@ -65,7 +65,7 @@ A *fault* here is an injected one, or any wrong answer from the multiword arithm
 
 ## What's checked at run time
 - Every FFT product is watched for rounding error, and for digits that are large enough to hide one. A product that looks unsafe is redone in whole numbers. The limits for that come from measurement. An error that got past them would fail the check, but might do so on every retry.
-- The verified value's checksum is tested whenever it's used, and a save is read back before it's returned.
+- The checksums of the task and the verified value are tested whenever the value is used, and a save is read back before it's returned.
 
 ## What's only tested
 - That the multiword arithmetic is right. It's compared with `big`, on values that include ones made to defeat the rounding, and full transforms of up to 136 million bits are tested for their rounding margin. slow/large.stet compares answers at those sizes, and confirms known primes.
@@ -74,11 +74,12 @@ A *fault* here is an injected one, or any wrong answer from the multiword arithm
 - That with a long modulus, the check still refuses a value that has one of its primes below 4,096, or is a multiple of all the rest of it.
 - That an injected fault does the damage that it names, and the order in which `history.caught()` lists faults.
 - That the interval follows the fault rate.
+- That the task's checksums notice a flipped bit in its modulus, base or number of squarings.
 - That a save with a flipped bit, or one that's cut short, is refused, and that a save from the first release still resumes.
 
 ## What the check can't see
 - **Faults in one stretch whose effects cancel in the identity.** That's vanishingly rare if the modulus has a large odd part, but not if it's tiny or nearly a power of two.
 - **With a modulus of over 8,192 bits, a fault that makes the value a multiple of one of its primes above 4,096, and does no lasting harm modulo another.** Only a contrived modulus makes that likely enough to matter, such as 65537 · 4099^1000, where about one fault in 4,000 would do it.
-- **Damage to the modulus, its factors, the loop counters or the program's own code.**
+- **Damage to the arithmetic's copy of the modulus, its factors, the loop counters or the program's own code.**
 
 Injected faults that pass a check are listed in `history.unnoticed`.

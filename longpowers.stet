@@ -10,6 +10,7 @@ import big { Nat, power }
 import bytes { Bytes }
 import crc
 import ./arithmetic/forms { Form }
+import ./checking/checksums { checksum }
 import ./checking/divisors { is_gcd_right }
 import ./checking/faults { Machine }
 import ./checking/gerbicz { Checker, Checkpoint }
@@ -18,6 +19,8 @@ import ./checking/powers { squared }
 
 // Asks for base^(2^squarings) modulo `modulus`.
 pub data Task { modulus: Nat, base: Nat, squarings: Size }
+
+fn Task.checksums(self) -> (u64, u64) { (checksum(@squarings, @modulus), checksum(0, @base)) }
 
 // Returns 2^p - 1.
 pub fn mersenne(p: Size) -> Nat {
@@ -87,7 +90,7 @@ Problem is Shown {
     match self {
       :zero_modulus => "the modulus is 0"
       :limits_out_of_order => "the limits don't have shortest <= first <= longest"
-      :damaged_memory => "the last verified value was damaged in memory"
+      :damaged_memory => "the task or the last verified value was damaged in memory"
       :too_many_failures => "more checks failed in a row than max_failures allows"
       :damaged_save => "the saved run is damaged, or isn't a saved run"
       :different_task => "the saved run has another modulus, base or number of squarings"
@@ -99,6 +102,7 @@ Problem is Shown {
 pub type Run {
   pub readonly task: Task,
   pub readonly history: History,
+  task_checksums: (u64, u64),
   checkpoint: Checkpoint,
   pace: Pace,
   checker: Checker,
@@ -113,6 +117,11 @@ pub type Run {
     @checkpoint == old @checkpoint or any Checker.attempt returned found { found == @checkpoint }
   }
 
+// Whether the numbers that a run can't work out again still have their checksums.
+fn Run.is_intact(self) -> Bool {
+  @checkpoint.is_intact() and @task.checksums() == @task_checksums
+}
+
 // Whether this run's value is what the plain calculation gets by going on from an earlier one's.
 spec fn Run.follows(self, earlier: Run) -> Bool {
   @checkpoint.value.value()
@@ -122,7 +131,7 @@ spec fn Run.follows(self, earlier: Run) -> Bool {
 // Whether the run holds the plain calculation's value, undamaged.
 spec fn Run.is_right(self) -> Bool {
   m = @task.modulus.value()
-  @checkpoint.is_intact()
+  @is_intact()
     and m > 0
     and @checkpoint.value.value() == squared(@task.base.value() % m, @done(), m)
 }
@@ -171,7 +180,15 @@ pub fn Run.new(task: Task, limits: Limits = Limits {}, inject: [Fault] = []) -> 
   checker = Checker.new(task.modulus, task.base)
   checkpoint = checker.first_checkpoint()
   machine = Machine.new(task.modulus, inject)
-  Run { task, history: History {}, checkpoint, pace: Pace.new(limits), checker, machine }
+  Run {
+    task_checksums: task.checksums(),
+    task,
+    history: History {},
+    checkpoint,
+    pace: Pace.new(limits),
+    checker,
+    machine,
+  }
 }
 
 // Returns how many squarings have been verified.
@@ -184,19 +201,15 @@ pub fn Run.interval(self) -> Size { @pace.interval }
 
 // Returns the value after `done()` squarings.
 pub fn Run.value(self) -> Nat fails Problem {
-  claim if @checkpoint.is_intact() {
-    succeeds and result == @checkpoint.value
-  } else {
-    fails :damaged_memory
-  }
+  claim if @is_intact() { succeeds and result == @checkpoint.value } else { fails :damaged_memory }
 
-  if not @checkpoint.is_intact() { fail :damaged_memory }
+  if not @is_intact() { fail :damaged_memory }
   @checkpoint.value
 }
 
 // Does one stretch of squarings and checks it, and then either keeps it or drops it.
 pub fn Run.advance(edit self) -> Step fails Problem {
-  claim fails == not (old @checkpoint).is_intact()
+  claim fails == not (old self).is_intact()
   claim if succeeds { (result is :finished) == (old self).is_finished() }
   claim @task == old @task
 
@@ -251,7 +264,7 @@ pub fn Run.advance(edit self) -> Step fails Problem {
 
   claim if fails or result is :finished { identical(self, old self) }
 
-  if not @checkpoint.is_intact() { fail :damaged_memory }
+  if not @is_intact() { fail :damaged_memory }
   if @is_finished() { return :finished }
 
   stretch = @pace.next_stretch(@task.squarings - @done())
@@ -295,7 +308,7 @@ pub fn Run.finish(edit self, max_failures: Size? = 100) -> Outcome fails Problem
     @done() == @task.squarings and result.value == @checkpoint.value
   }
 
-  claim if succeeds { @checkpoint.is_intact() and result.history == @history }
+  claim if succeeds { @is_intact() and result.history == @history }
   claim @done() >= (old self).done() and @task == old @task
   claim if @faults_since(old self) == 0 { @follows(old self) }
 
@@ -355,18 +368,14 @@ spec fn Run.state(self) -> Saved {
 
 // Returns bytes that `resume` can go on from: the last verified value, the pace and the history.
 pub fn Run.save(self) -> List<u8> fails Problem {
-  claim if @checkpoint.is_intact() {
-    succeeds and is_save_of(result, @state())
-  } else {
-    fails :damaged_memory
-  }
+  claim if @is_intact() { succeeds and is_save_of(result, @state()) } else { fails :damaged_memory }
 
   saved = Saved { task: @task, checkpoint: @checkpoint, pace: @pace, history: @history }
   var out = bytes.encode(saved)
   out.put_le64(crc.crc64(0, out))
 
   // Reading it back catches damage from before the CRC was taken.
-  if read_saved(out) != saved { fail :damaged_memory }
+  if read_saved(out) != saved or saved.task.checksums() != @task_checksums { fail :damaged_memory }
   out
 }
 
@@ -375,7 +384,7 @@ pub fn Run.save(self) -> List<u8> fails Problem {
 pub fn Run.resume(task: Task, saved: [u8], inject: [Fault] = []) -> Run fails Problem {
   // Whatever the bytes are, a run only starts from what they hold, with both checksums right.
   claim if succeeds {
-    result.task == task and read_saved(saved) == result.state() and result.checkpoint.is_intact()
+    result.task == task and read_saved(saved) == result.state() and result.is_intact()
   }
 
   claim if succeeds { result.starts_with(inject) }
