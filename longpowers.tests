@@ -1,5 +1,5 @@
 import codec
-import ./plain { nat }
+import ./plain { flipped, nat }
 
 type Short = Int where 1 <= it <= 40
 type Count = Int where 0 <= it <= 300
@@ -383,10 +383,6 @@ test "a value that was damaged in memory is never returned, saved or built on" {
   expect run.finish() fails :damaged_memory
 }
 
-fn flipped(x: Nat, bit: Size) -> Nat {
-  x.to_integer().bit_xor(nat(1).shl(bit).to_integer()).magnitude
-}
-
 test "a modulus that was damaged in memory isn't saved" {
   var run = Run.new(prime_task(100), tight)
   _ = run.advance()
@@ -425,4 +421,18 @@ test "nothing is given out or built on, whichever of a run's numbers is damaged,
   expect run.save() fails :damaged_memory
   expect run.advance() fails :damaged_memory
   expect run.finish() fails :damaged_memory
+}
+
+test "a damaged copy of the modulus doesn't give the answer modulo another number" {
+  task = task_of(:two_primes, 40)
+  var run = Run.new(task, tight)
+  faults.damage_modulus(edit run.machine, 100)
+  expect run.finish().value == plain_answer(task)
+}
+
+test "a run gets over damage to its transform" {
+  task = task_of(:weighted_with_k, 40)
+  var run = Run.new(task, tight)
+  faults.damage_transforms(edit run.machine, 100)
+  expect run.finish().value == plain_answer(task)
 }

@@ -29,3 +29,7 @@ pub fn random_number(seed: Int, bits: Size) -> Nat {
 pub fn random_residue(seed: Int, modulus: Nat) -> Nat {
   product(random_number(seed, modulus.bit_length() + 64), nat(1), modulus)
 }
+
+pub fn flipped(x: Nat, bit: Size) -> Nat {
+  x.to_integer().bit_xor(nat(1).shl(bit).to_integer()).magnitude
+}

@@ -109,3 +109,13 @@ test "each modulus gets the fastest method that it allows" {
   general = Arithmetic.new(plain.random_number(1, 9000))
   expect general.padded is not none and general.reduction is :barrett(_)
 }
+
+// These damage the arithmetic as faulty memory would, for the tests of whole runs.
+pub fn damage_modulus(edit arithmetic: Arithmetic, bit: Size) {
+  arithmetic.modulus = plain.flipped(arithmetic.modulus, bit)
+}
+
+pub fn damage_transforms(edit arithmetic: Arithmetic, bit: Size) {
+  if edit arithmetic.direct is some(direct) { transform.damage_modulus(edit direct, bit) }
+  if edit arithmetic.padded is some(padded) { transform.damage_modulus(edit padded, bit) }
+}

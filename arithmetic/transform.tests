@@ -174,3 +174,8 @@ test "a full transform with a large k needs no fallback" {
   x = plain.random_residue(1, transform.modulus)
   expect transform.square(x, 300) == :exact(plain.squared(x, 300, transform.modulus))
 }
+
+// Damages a transform as faulty memory would, in a way that doesn't show in its rounding.
+pub fn damage_modulus(edit transform: Transform, bit: Size) {
+  transform.modulus = plain.flipped(transform.modulus, bit)
+}

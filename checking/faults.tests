@@ -37,3 +37,12 @@ test "a fault strikes its own target, at its own time, and once" {
   expect machine.side_of_identity(nat(2), 3, nat(5)) == nat(5 * power)
   expect machine.take_struck() == [fault] and machine.waiting.is_empty()
 }
+
+// These damage a machine as faulty memory would, for the tests of whole runs.
+pub fn damage_modulus(edit machine: Machine, bit: Size) {
+  arithmetic.damage_modulus(edit machine.arithmetic, bit)
+}
+
+pub fn damage_transforms(edit machine: Machine, bit: Size) {
+  arithmetic.damage_transforms(edit machine.arithmetic, bit)
+}
