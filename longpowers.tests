@@ -436,3 +436,29 @@ test "a run gets over damage to its transform" {
   faults.damage_transforms(edit run.machine, 100)
   expect run.finish().value == plain_answer(task)
 }
+
+// The numbers that a run has worked out from its task.
+type Derived = arithmetic_modulus | transforms | barrett | checker_modulus | checker_base | factors
+
+test "a run ends with the plain answer, whatever is damaged that it can work out again" (
+  bit: u8,
+  steps: Short,
+) {
+  task = task_of(each(Kind.all), 20)
+  var run = Run.new(task, Limits { shortest: 1, first: 4 })
+  for _ in 0..steps % 3 { _ = run.advance() }
+  match each(Derived.all) {
+    :arithmetic_modulus => faults.damage_modulus(edit run.machine, Int(bit))
+    :transforms => faults.damage_transforms(edit run.machine, Int(bit))
+    :barrett => faults.damage_barrett(edit run.machine, Int(bit))
+    :checker_modulus => gerbicz.damage_modulus(edit run.checker, Int(bit))
+    :checker_base => gerbicz.damage_base(edit run.checker, Int(bit))
+    :factors => gerbicz.damage_factors(edit run.checker, Int(bit) + 1)
+  }
+
+  while not run.is_finished() {
+    _ = run.advance()
+    expect run.value() == plain_answer(Task { ..task, squarings: run.done() })
+    expect run.history.rollbacks.size <= 2
+  }
+}

@@ -119,3 +119,7 @@ pub fn damage_transforms(edit arithmetic: Arithmetic, bit: Size) {
   if edit arithmetic.direct is some(direct) { transform.damage_modulus(edit direct, bit) }
   if edit arithmetic.padded is some(padded) { transform.damage_modulus(edit padded, bit) }
 }
+
+pub fn damage_barrett(edit arithmetic: Arithmetic, bit: Size) {
+  if edit arithmetic.reduction is :barrett(found) { barrett.damage(edit found, bit) }
+}

@@ -12,3 +12,8 @@ test "what's left is congruent, and below three times the modulus" (bits: Bits, 
     expect plain.product(left, nat(1), modulus) == plain.product(x, last, modulus)
   }
 }
+
+// Damages the reduction as faulty memory would, in a way that doesn't show in its rounding.
+pub fn damage(edit barrett: Barrett, bit: Size) {
+  transform.damage_modulus(edit barrett.narrow, bit)
+}

@@ -34,3 +34,9 @@ test "big's gcd agrees with Euclid's algorithm" (x: Nat, y: Nat, common: Nat, se
   while not b.is_zero() { (a, b) = (b, plain.product(a, nat(1), b)) }
   expect found == a
 }
+
+// Damages the factors as faulty memory would, for the tests of whole runs.
+pub fn damage(edit factors: Factors, bit: Size) {
+  factors.shared = plain.flipped(factors.shared, bit)
+  factors.watched = plain.flipped(factors.watched, bit)
+}

@@ -46,3 +46,7 @@ pub fn damage_modulus(edit machine: Machine, bit: Size) {
 pub fn damage_transforms(edit machine: Machine, bit: Size) {
   arithmetic.damage_transforms(edit machine.arithmetic, bit)
 }
+
+pub fn damage_barrett(edit machine: Machine, bit: Size) {
+  arithmetic.damage_barrett(edit machine.arithmetic, bit)
+}

@@ -89,6 +89,9 @@ pub fn Checker.attempt(
 
   claim if result is some(kept) { Checker.accepts(end: kept) returned true }
 
+  // The identity holds modulo any number, so it can't show that the machine has the wrong one.
+  claim if result is not none { machine.modulus() == @modulus.value() }
+
   // Each fault that comes due strikes before the verdict, so it's judged with its own stretch.
   claim machine.squarings == (old machine).squarings + stretch.length()
   claim machine.has_faults_of(old machine)

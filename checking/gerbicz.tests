@@ -58,3 +58,16 @@ test "the checksum notices any flipped bit, and any word that's lost or moved" {
     expect not Checkpoint { ..sealed, done: 77 ^ (1 << bit) }.is_intact()
   }
 }
+
+// These damage a checker as faulty memory would, for the tests of whole runs.
+pub fn damage_modulus(edit checker: Checker, bit: Size) {
+  checker.modulus = plain.flipped(checker.modulus, bit)
+}
+
+pub fn damage_base(edit checker: Checker, bit: Size) {
+  checker.base = plain.flipped(checker.base, bit)
+}
+
+pub fn damage_factors(edit checker: Checker, bit: Size) {
+  factors.damage(edit checker.factors, bit)
+}
