@@ -26,9 +26,12 @@ pub fn random_number(seed: Int, bits: Size) -> Nat {
   Nat.from_bytes(rng.bytes(bits / 8 + 1)).low_bits(bits - 1).add(nat(1).shl(bits - 1))
 }
 
+// The seed is changed, since the modulus may have been drawn with it too.
 pub fn random_residue(seed: Int, modulus: Nat) -> Nat {
-  product(random_number(seed, modulus.bit_length() + 64), nat(1), modulus)
+  product(random_number(~seed, modulus.bit_length() + 64), nat(1), modulus)
 }
+
+expect random_residue(1, random_number(1, 8300)).bit_length() > 8250
 
 pub fn flipped(x: Nat, bit: Size) -> Nat {
   x.to_integer().bit_xor(nat(1).shl(bit).to_integer()).magnitude
