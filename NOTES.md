@@ -22,5 +22,6 @@
 - A rollback lists every injected fault that struck its stretch. One that lists none was caused by a real fault. A fault that does no lasting harm may pass its check, and is then listed as unnoticed.
 - `finish` fails with `too_many_failures` after more than 100 failed checks in a row, by default. The run can still be saved or continued.
 - If the task or the verified value is damaged in memory, `advance`, `finish`, `value` and `save` fail with `damaged_memory`. The way on is to resume from the last save.
+- After a failed check, whatever was worked out from the task is restored too, so one lasting fault in memory doesn't fail every later check.
 - A save only resumes with the same modulus, base and number of squarings. It brings its own limits, interval and history. One that no run could have made is refused with `damaged_save`, even if its CRC is right.
 - A base that's not below the modulus is reduced first. A modulus of 0, and limits that are out of order, are refused.

@@ -51,6 +51,7 @@ A *fault* here is an injected one, or any wrong answer from the multiword arithm
 - **One fault in a stretch** that starts from the right value never gets a wrong value accepted, if the modulus has up to 8,192 bits. With a longer one, it could only be accepted if it had a prime factor in common with the modulus, and one that the base lacks.
 - **Only verified values are given out.** A run's value starts as the reduced base, or as what a save holds, and only changes to one that the check accepted. `value`, `save` and `finish` give that value, and fail if its checksum or the task's is wrong. `finish` only returns once every squaring is verified, including the last partial stretch.
 - **Saving.** `save` succeeds if those checksums are right, and its bytes resume with the same value, count, pace and history, and only for the same task. No bytes are resumed unless their CRC and checksum are right, the value is below the modulus and the count is within the task.
+- **Work is only kept** if the arithmetic's copy of the modulus still matches the check's.
 - **A failed check** leaves the verified value as it was, never lengthens the interval, and is added to the history with the right counts and intervals.
 - **A rollback lists** exactly the injected faults that came due in its stretch. Those of a stretch that passed go in `unnoticed`. If a rollback from the right value lists none, the arithmetic gave a wrong answer in that stretch.
 - **The checksum** notices damage to any one word of the verified value, to its count, or to the checksum itself.
@@ -73,6 +74,7 @@ A *fault* here is an injected one, or any wrong answer from the multiword arithm
 - That several faults in one stretch are caught, with prime and composite moduli and each kind of transform.
 - That with a long modulus, the check still refuses a value that has one of its primes below 4,096, or is a multiple of all the rest of it.
 - That an injected fault does the damage that it names, and the order in which `history.caught()` lists faults.
+- That a run gets over damage to what it has worked out from its task, such as its tables and the modulus's factors, with one rollback at most.
 - That the interval follows the fault rate.
 - That the task's checksums notice a flipped bit in its modulus, base or number of squarings.
 - That a save with a flipped bit, or one that's cut short, is refused, and that a save from the first release still resumes.
@@ -80,6 +82,6 @@ A *fault* here is an injected one, or any wrong answer from the multiword arithm
 ## What the check can't see
 - **Faults in one stretch whose effects cancel in the identity.** That's vanishingly rare if the modulus has a large odd part, but not if it's tiny or nearly a power of two.
 - **With a modulus of over 8,192 bits, a fault that makes the value a multiple of one of its primes above 4,096, and does no lasting harm modulo another.** Only a contrived modulus makes that likely enough to matter, such as 65537 · 4099^1000, where about one fault in 4,000 would do it.
-- **Damage to the arithmetic's copy of the modulus, its factors, the loop counters or the program's own code.**
+- **Damage to the loop counters, the history or the program's own code.** Damage to a length or an index may cause a panic.
 
 Injected faults that pass a check are listed in `history.unnoticed`.

@@ -285,8 +285,13 @@ pub fn Run.advance(edit self) -> Step fails Problem {
   :verified
 }
 
-// The checkpoint was never changed, so there's only the pace and the history to bring up to date.
+// The checkpoint was never changed, so there's no value to restore.
 fn Run.roll_back(edit self, length: Size, take caught: List<Fault>) -> Rollback {
+  // The cause may be lasting damage to something that was worked out from the task. A new checker
+  // can take a long gcd, so it's only made if it's needed.
+  @machine.rebuild(@task.modulus)
+  if not @checker.is_intact() { @checker = Checker.new(@task.modulus, @task.base) }
+
   interval_before = @interval()
   @pace.record_failure(length)
   rollback = Rollback {

@@ -444,6 +444,8 @@ test "a run ends with the plain answer, whatever is damaged that it can work out
   bit: u8,
   steps: Short,
 ) {
+  set_time_limit(120s)
+
   task = task_of(each(Kind.all), 20)
   var run = Run.new(task, Limits { shortest: 1, first: 4 })
   for _ in 0..steps % 3 { _ = run.advance() }
@@ -459,6 +461,6 @@ test "a run ends with the plain answer, whatever is damaged that it can work out
   while not run.is_finished() {
     _ = run.advance()
     expect run.value() == plain_answer(Task { ..task, squarings: run.done() })
-    expect run.history.rollbacks.size <= 2
+    expect run.history.rollbacks.size <= 1
   }
 }

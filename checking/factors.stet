@@ -7,6 +7,7 @@
 
 import big { Nat, bit_size }
 import ../arithmetic/arithmetic { remainder }
+import ./checksums { checksum }
 import ./divisors {
   are_coprime, divides, has_only_primes_of, is_gcd_right, is_shared_part, is_split,
 }
@@ -48,6 +49,10 @@ pub fn Factors.new(modulus: Nat, base: Nat) -> Factors {
 
   watched = if rough.bit_length() <= longest_for_gcd { small.mul(rough) } else { small }
   Factors { shared, coprime, rough, watched }
+}
+
+pub fn Factors.checksums(self) -> List<u64> {
+  [checksum(0, @shared), checksum(0, @coprime), checksum(0, @rough), checksum(0, @watched)]
 }
 
 // Splits a number into the factor whose primes all divide `other`, and the one with none that do.

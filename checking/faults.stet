@@ -29,7 +29,7 @@ pub type Machine {
   claim is_soonest_last(@waiting)
   claim every fault in @waiting { fault.target is not :value or fault.after >= @squarings }
   claim every fault in @struck { fault.after <= @squarings }
-  claim every method { @modulus() == (old self).modulus() }
+  claim every method except [rebuild] { @modulus() == (old self).modulus() }
   claim every method { @is_later_than(old self) }
   claim every method except [take_struck] { @has_faults_of(old self) }
 
@@ -76,6 +76,21 @@ pub fn Machine.new(modulus: Nat, faults: [Fault]) -> Machine {
 
   waiting = faults.sorted_by(fault => fault.after).reversed()
   Machine { arithmetic: Arithmetic.new(modulus), squarings: 0, waiting, struck: [] }
+}
+
+pub fn Machine.works_modulo(self, modulus: Nat) -> Bool {
+  claim result == (@modulus() == modulus.value())
+
+  proof modulus.equals_by_value(@arithmetic.modulus)
+  @arithmetic.modulus == modulus
+}
+
+// Sets the arithmetic up afresh, and keeps the faults and the count that times them.
+pub fn Machine.rebuild(edit self, modulus: Nat) {
+  require not modulus.is_zero()
+  claim @modulus() == modulus.value()
+
+  @arithmetic = Arithmetic.new(modulus)
 }
 
 // Squares the value `count` times, and pauses wherever a fault is due.

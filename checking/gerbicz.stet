@@ -50,7 +50,12 @@ pub proof fn one_damaged_word_is_noticed(good: Checkpoint, bad: Checkpoint, at: 
   checksums.word_changes_checksum(good.done, good.value.limbs, bad.value.limbs, at)
 }
 
-pub type Checker { pub readonly modulus: Nat, pub readonly base: Nat, factors: Factors }
+pub type Checker {
+  pub readonly modulus: Nat,
+  pub readonly base: Nat,
+  factors: Factors,
+  checksums: List<u64>,
+}
   claim @base.value() < @modulus.value()
   claim if is_gcd_right() { @factors.suit(@modulus.value(), @base.value()) }
 
@@ -69,8 +74,15 @@ pub fn Checker.new(modulus: Nat, base: Nat) -> Checker {
   require not modulus.is_zero()
 
   reduced = remainder(base, modulus)
-  Checker { modulus, base: reduced, factors: Factors.new(modulus, reduced) }
+  factors = Factors.new(modulus, reduced)
+  Checker { checksums: checksums_of(modulus, reduced, factors), modulus, base: reduced, factors }
 }
+
+fn checksums_of(modulus: Nat, base: Nat, factors: Factors) -> List<u64> {
+  [checksum(0, modulus), checksum(0, base)] + factors.checksums()
+}
+
+pub fn Checker.is_intact(self) -> Bool { @checksums == checksums_of(@modulus, @base, @factors) }
 
 pub fn Checker.first_checkpoint(self) -> Checkpoint { Checkpoint.seal(0, @base) }
 
@@ -181,7 +193,7 @@ pub fn Checker.attempt(
   proof divisors.step_is_coprime(end.value.value(), stretch.block, product.value(), coprime, m)
   proof powers.squarings_add_up(@base.value(), start.done, stretch.length(), m)
   proof left.equals_by_value(right)
-  if not @accepts(start, end, left, right) { return none }
+  if not @accepts(start, end, left, right) or not machine.works_modulo(@modulus) { return none }
 
   proof if is_well_begun {
     big.bit_size_is_monotonic(coprime, m)
