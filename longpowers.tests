@@ -443,10 +443,11 @@ type Derived = arithmetic_modulus | transforms | barrett | checker_modulus | che
 test "a run ends with the plain answer, whatever is damaged that it can work out again" (
   bit: u8,
   steps: Short,
+  kind: Kind,
 ) {
   set_time_limit(120s)
 
-  task = task_of(each(Kind.all), 20)
+  task = task_of(kind, 20)
   var run = Run.new(task, Limits { shortest: 1, first: 4 })
   for _ in 0..steps % 3 { _ = run.advance() }
   match each(Derived.all) {

@@ -59,6 +59,17 @@ test "the checksum notices any flipped bit, and any word that's lost or moved" {
   }
 }
 
+test "a checker's checksums notice a flipped bit, even the same one in two of its numbers" {
+  damage = each(damage_modulus, damage_base, damage_factors)
+  good = Checker.new(special(1, 127, -1), nat(3))
+  expect good.is_intact()
+  for bit in 1..130 {
+    var checker = copy good
+    damage(edit checker, bit)
+    expect not checker.is_intact()
+  }
+}
+
 // These damage a checker as faulty memory would, for the tests of whole runs.
 pub fn damage_modulus(edit checker: Checker, bit: Size) {
   checker.modulus = plain.flipped(checker.modulus, bit)
