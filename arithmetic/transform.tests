@@ -97,6 +97,25 @@ test "a product that's rounded wrongly is refused, even if none of its errors sh
   }
 }
 
+fn Transform.strain_of_square(edit self, x: Nat) -> Strain {
+  @load(x)
+  @fft.square(edit @rows)
+  var strain = Strain {}
+  for i, place in @layout.places { _ = @layout.digits_of(@rows[i], place, edit strain) }
+  strain
+}
+
+test "a pattern that's trusted for the size of its digits isn't even close to rounding wrongly" {
+  shape = Shape { leaf: each(6, 14), levels: 3 }
+  k: u64 = each(11, 359, 3417)
+  var transform = Transform.new(Form { k, n: capacity(shape, k), ending: each(Ending.all) }, shape)
+  for count in 20..400 by 20 {
+    strain = transform.strain_of_square(transform.with_worst_digits(count))
+    is_trusted = transform.layout.is_safe(Strain { ..strain, error: no_slots })
+    expect not is_trusted or strain.error.all(error => error < 0.3)
+  }
+}
+
 test "values that aren't numbers are reported, and cause no panic" {
   var transform = transform_for(Form { k: 3, n: 2000, ending: :plus_one })
   transform.load(nat(5))
@@ -144,13 +163,8 @@ test "a damaged table is reported, and rebuilding mends it" {
 // Returns the worst rounding error in the square of a random residue that fills this shape.
 fn worst_error(shape: Shape, k: u64) -> F64 {
   form = Form { k, n: capacity(shape, k), ending: :minus_one }
-  var transform = Transform.new(form, shape), strain = Strain {}
-  transform.load(plain.random_number(1, transform.modulus.bit_length() - 1))
-  transform.fft.square(edit transform.rows)
-  for i, place in transform.layout.places {
-    _ = transform.layout.digits_of(transform.rows[i], place, edit strain)
-  }
-
+  var transform = Transform.new(form, shape)
+  strain = transform.strain_of_square(plain.random_number(1, transform.modulus.bit_length() - 1))
   expect transform.layout.is_safe(strain)
   var worst = 0.0
   for error in strain.error { worst = max(worst, error) }
