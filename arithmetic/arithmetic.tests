@@ -102,6 +102,26 @@ test "a product that defeats Barrett's transforms is still reduced" {
   expect arithmetic.reduce(product) == plain.product(product, nat(1), modulus)
 }
 
+// Whether a product of random residues needs no fallback.
+fn Arithmetic.is_fast(edit self) -> Bool {
+  x = plain.random_residue(2, @modulus)
+  if edit @reduction is :barrett(found) and found.shorten(x.mul(x)) is none { return false }
+  product_by(edit @direct, x, x) is not none or product_by(edit @padded, x, x) is not none
+}
+
+test "a damaged table doesn't slow the rest of the run, whichever transform it's in" {
+  modulus = each(special(3, 9000, 1), special((1 << 40) + 1, 9000, 1), plain.random_number(1, 9000))
+  var arithmetic = Arithmetic.new(modulus)
+  if edit arithmetic.direct is some(direct) { transform.damage_table(edit direct) }
+  if edit arithmetic.padded is some(padded) { transform.damage_table(edit padded) }
+  if edit arithmetic.reduction is :barrett(found) { barrett.damage_table(edit found) }
+  expect not arithmetic.is_fast()
+
+  x = plain.random_residue(1, modulus)
+  expect arithmetic.square(x, 2) == plain.squared(x, 2, modulus)
+  expect arithmetic.is_fast()
+}
+
 test "each modulus gets the fastest method that it allows" {
   expect Arithmetic.new(special(10223, 5000, 1)).direct is not none
   large_k = Arithmetic.new(special((1 << 40) + 1, 9000, 1))
@@ -121,5 +141,5 @@ pub fn damage_transforms(edit arithmetic: Arithmetic, bit: Size) {
 }
 
 pub fn damage_barrett(edit arithmetic: Arithmetic, bit: Size) {
-  if edit arithmetic.reduction is :barrett(found) { barrett.damage(edit found, bit) }
+  if edit arithmetic.reduction is :barrett(found) { barrett.damage_modulus(edit found, bit) }
 }

@@ -14,6 +14,9 @@ test "what's left is congruent, and below three times the modulus" (bits: Bits, 
 }
 
 // Damages the reduction as faulty memory would, in a way that doesn't show in its rounding.
-pub fn damage(edit barrett: Barrett, bit: Size) {
+pub fn damage_modulus(edit barrett: Barrett, bit: Size) {
   transform.damage_modulus(edit barrett.narrow, bit)
 }
+
+// Damages it in a way that does show.
+pub fn damage_table(edit barrett: Barrett) { transform.damage_table(edit barrett.wide) }

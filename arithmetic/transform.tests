@@ -154,7 +154,7 @@ test "a transform that's shared between cores gives the plain answer" {
 test "a damaged table is reported, and rebuilding mends it" {
   var transform = transform_for(Form { k: 1, n: 4423, ending: :minus_one })
   x = plain.random_residue(1, transform.modulus)
-  transform.layout.places[3].weight *= 1.0001
+  damage_table(edit transform)
   expect transform.square(x, 5) == :unsafe_after(0)
   transform.rebuild()
   expect transform.square(x, 5) == :exact(plain.squared(x, 5, transform.modulus))
@@ -193,3 +193,6 @@ test "a full transform with a large k needs no fallback" {
 pub fn damage_modulus(edit transform: Transform, bit: Size) {
   transform.modulus = plain.flipped(transform.modulus, bit)
 }
+
+// Damages it in a way that does show.
+pub fn damage_table(edit transform: Transform) { transform.layout.places[3].weight *= 1.0001 }
