@@ -13,7 +13,8 @@ type Reduction = fold(Form) | barrett(Barrett) | divide
 
 // `direct` multiplies and reduces in one step, if the modulus allows. Otherwise the whole product
 // is worked out, by `padded` if it's long, and then reduced. Whenever a transform can't round
-// safely, whole-number arithmetic does that step in its place.
+// safely, whole-number arithmetic does that step in its place. A squaring also rebuilds it, since
+// the cause may be a damaged table, which would otherwise slow the rest of the run.
 pub type Arithmetic {
   pub readonly modulus: Nat,
   direct: Transform? = none,
@@ -77,7 +78,6 @@ fn square_while_safe(edit direct: Transform, edit value: Nat, count: Size) -> Si
       :unsafe_after(good) => safe = good
     }
 
-    // The cause may be a damaged table, which would otherwise slow the rest of the run.
     direct.rebuild()
   }
 
@@ -85,14 +85,22 @@ fn square_while_safe(edit direct: Transform, edit value: Nat, count: Size) -> Si
 }
 
 fn Arithmetic.whole_square(edit self, x: Nat) -> Nat {
-  if edit @padded is some(padded) and padded.square(x, 1) is :exact(square) { return square }
+  if edit @padded is some(padded) {
+    if padded.square(x, 1) is :exact(square) { return square }
+    padded.rebuild()
+  }
+
   x.mul(x)
 }
 
 fn Arithmetic.reduce(edit self, product: Nat) -> Nat {
   match edit @reduction {
     :fold(form) => forms.residue(form.fold(product), @modulus)
-    :barrett(barrett) => remainder(barrett.shorten(product) else product, @modulus)
+    :barrett(barrett) => {
+      if barrett.shorten(product) is some(short) { return remainder(short, @modulus) }
+      barrett = Barrett.new(@modulus) else panic("it was made from this modulus before")
+      remainder(product, @modulus)
+    }
     :divide => remainder(product, @modulus)
   }
 }
