@@ -5,6 +5,8 @@
 - **What is "saved"?** We take it to mean both the state that a run rolls back to, and bytes that a later process can resume from. The package opens no files itself.
 - **Should a run ever give up?** SPEC.md only speaks of rolling back. On a machine that's always wrong that would never end, so `finish` stops after a number of failed checks in a row, which the caller can change or turn off.
 - **Should every check take a full gcd with a long modulus?** That would close the one gap in rule 7, but costs half a second a check at a million bits, and hours at a hundred million. So above 8,192 bits, the check only looks for primes below 4,096 and for all the others at once. README.md says what that can miss.
+- **Should a retry use other arithmetic?** It uses the same kind, since whole numbers are hundreds of times slower. The FFT's limits on rounding are measured and not proved, so a value that got past them could fail every retry.
+- **Are faster saves worth a new format?** Saves hold their numbers in decimal, which takes 24 s at 136 million bits. Binary would be far quicker and smaller, but an earlier release couldn't resume it.
 
 ## Rules that must always hold
 1. A run without faults gives exactly the plain calculation's answer.
@@ -23,5 +25,5 @@
 - `finish` fails with `too_many_failures` after more than 100 failed checks in a row, by default. The run can still be saved or continued.
 - If the task or the verified value is damaged in memory, `advance`, `finish`, `value` and `save` fail with `damaged_memory`. The way on is to resume from the last save.
 - After a failed check, whatever was worked out from the task is restored too, so one lasting fault in memory doesn't fail every later check.
-- A save only resumes with the same modulus, base and number of squarings. It brings its own limits, interval and history. One that no run could have made is refused with `damaged_save`, even if its CRC is right.
+- A save only resumes with the same modulus, base and number of squarings. It brings its own limits, interval and history. Even if its CRC is right, it's refused with `damaged_save` if its value has a wrong checksum or isn't below the modulus, its count is beyond the task, or its limits are out of order. The rest is taken on trust, so a forged save can give a wrong answer or a panic.
 - A base that's not below the modulus is reduced first. A modulus of 0, and limits that are out of order, are refused.

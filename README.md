@@ -44,8 +44,10 @@ k·2^n ± 1 with k up to some tens of thousands is squared by a weighted floatin
 
 Starting or resuming takes the gcd of the base and the modulus. That's quick for a small base, but takes half a second for one of a million bits, and grows with the square of its length. It also looks for the modulus's small primes, which takes 0.3 s at 136 million bits. With a modulus of up to 8,192 bits, each check takes a gcd too, which costs up to about 70 squarings.
 
+Saving takes about 1 s at 13 million bits, and 24 s at 136 million, which is as long as 1,000 squarings.
+
 ## What's proved
-A *fault* here is an injected one, or any wrong answer from the multiword arithmetic, whether the hardware or a bug caused it.
+A *fault* here is an injected one, or any wrong answer from the multiword arithmetic, whether the hardware or a bug caused it. So the proofs don't rule out a rollback on a sound machine, if the arithmetic has a bug.
 
 - **A run without faults** succeeds, gives exactly base^(2^squarings) modulo the modulus, and never rolls back (proved.stet). A stretch without faults that starts from the right value always passes, whatever was rolled back before it.
 - **One fault in a stretch** that starts from the right value never gets a wrong value accepted, if the modulus has up to 8,192 bits. With a longer one, it could only be accepted if it had a prime factor in common with the modulus, and one that the base lacks.
@@ -60,7 +62,7 @@ A *fault* here is an injected one, or any wrong answer from the multiword arithm
 ### Where the proofs stop
 - They don't say that the multiword arithmetic is right. They count each wrong answer from it as a fault.
 - The first two points, and the last sentence about rollbacks, suppose that `big`'s gcd returns and is right, which `big` only tests. Its products and divisions come with their own proofs.
-- The check's own remainders, gcds and comparisons are taken to run as written.
+- The check's own remainders, gcds and comparisons are taken to run as written, and memory to hold what was put there.
 - A resumed value is only as right as its save. The CRC finds damage, and not forgery.
 - They're about calls that return, and don't rule out a panic or a call that never ends.
 
@@ -80,8 +82,8 @@ A *fault* here is an injected one, or any wrong answer from the multiword arithm
 - That a save with a flipped bit, or one that's cut short, is refused, and that a save from the first release still resumes.
 
 ## What the check can't see
-- **Faults in one stretch whose effects cancel in the identity.** That's vanishingly rare if the modulus has a large odd part, but not if it's tiny or nearly a power of two.
-- **With a modulus of over 8,192 bits, a fault that makes the value a multiple of one of its primes above 4,096, and does no lasting harm modulo another.** Only a contrived modulus makes that likely enough to matter, such as 65537 · 4099^1000, where about one fault in 4,000 would do it.
+- **Faults in one stretch whose effects cancel in the identity.** That's vanishingly rare once the value fills a large odd modulus. It isn't if the modulus is tiny or mostly factors of 2, or while the value is tiny, as in a stretch of just the first squaring of 3.
+- **With a modulus of over 8,192 bits, a fault that makes the value a multiple of one of its primes above 4,096, and does no lasting harm modulo another.** That can't happen with a prime, and is only likely enough to matter with a contrived task. One is 2^16384 - 1 with base 2 and 64 squarings, where flipping bit 8192 after 17 of them gives a wrong answer. Another is 65537 · 4099^1000, where about one fault in 4,000 would do it.
 - **Damage to the loop counters, the history or the program's own code.** Damage to a length or an index may cause a panic.
 
 Injected faults that pass a check are listed in `history.unnoticed`.

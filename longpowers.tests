@@ -353,7 +353,7 @@ fn pace_with(limits: Limits) -> Pace {
   bytes.try_decode<Pace>(bytes.encode(forged)) else panic("same fields")
 }
 
-test "a save whose CRC is right is still refused if no run could have made it" {
+test "a save whose CRC is right is still refused if its value, count or limits are impossible" {
   var run = Run.new(prime_task(100), tight)
   _ = run.advance()
   good = read_saved(run.save()) else panic("it was just saved")
