@@ -18,6 +18,24 @@ pub fn squared(base: Nat, count: Size, modulus: Nat) -> Nat {
   value
 }
 
+// Returns x^(2^count) * base^bits, where `bits` is below 2^count.
+pub fn raised(x: Nat, base: Nat, bits: Nat, count: Size, modulus: Nat) -> Nat {
+  product(squared(x, count, modulus), power(base, bits, modulus), modulus)
+}
+
+// This goes from the exponent's lowest bit up, where the package goes down.
+pub fn power(base: Nat, exponent: Nat, modulus: Nat) -> Nat {
+  var value = product(nat(1), nat(1), modulus), square = copy base
+  for bit in 0..exponent.bit_length() {
+    if exponent.has_bit(bit) { value = product(value, square, modulus) }
+    square = product(square, square, modulus)
+  }
+
+  value
+}
+
+expect power(nat(3), nat(13), nat(1_000_003)) == nat(594_320)
+
 // Returns a random number of exactly that many bits.
 pub fn random_number(seed: Int, bits: Size) -> Nat {
   require bits > 0

@@ -2,6 +2,7 @@
 
 import big { Nat }
 import ./barrett { Barrett }
+import ./bits { Bits }
 import ./forms { Form }
 import ./transform { Transform }
 
@@ -53,26 +54,30 @@ fn product_by(edit slot: Transform?, a: Nat, b: Nat) -> Nat? {
   chosen.multiply(a, factor)
 }
 
-// Squares a residue `count` times.
-pub fn Arithmetic.square(edit self, take x: Nat, count: Size) -> Nat {
-  var value = x, left = count
-  while left > 0 {
-    if edit @direct is some(direct) { left -= square_while_safe(edit direct, edit value, left) }
-    if left == 0 { break }
+// Squares a residue once for each bit, and multiplies it by the base after each 1.
+pub fn Arithmetic.raise(edit self, take x: Nat, base: Nat, bits: Bits) -> Nat {
+  var value = x, done = 0
+  while done < bits.count {
+    if edit @direct is some(direct) {
+      done += raise_while_safe(edit direct, edit value, base, bits.slice(done, bits.count))
+    }
+
+    if done == bits.count { break }
     value = @reduce(@whole_square(value))
-    left -= 1
+    if bits.is_set(done) { value = @times_base(value, base) }
+    done += 1
   }
 
   value
 }
 
-// Squares the value up to `count` times, and returns how many it did.
-fn square_while_safe(edit direct: Transform, edit value: Nat, count: Size) -> Size {
-  var safe = count
+// Does the work of as many of the bits as it can, and returns how many that was.
+fn raise_while_safe(edit direct: Transform, edit value: Nat, base: Nat, bits: Bits) -> Size {
+  var safe = bits.count
   while safe > 0 {
-    match take direct.square(value, safe) {
-      :exact(squared) => {
-        value = squared
+    match take direct.raise(value, base, bits.slice(0, safe)) {
+      :exact(raised) => {
+        value = raised
         break
       }
       :unsafe_after(good) => safe = good
@@ -82,6 +87,11 @@ fn square_while_safe(edit direct: Transform, edit value: Nat, count: Size) -> Si
   }
 
   safe
+}
+
+// A base of one word needs no transform, since its product and remainder take linear time.
+fn Arithmetic.times_base(edit self, x: Nat, base: Nat) -> Nat {
+  if base.limbs.size <= 1 { remainder(x.mul(base), @modulus) } else { @multiply(x, base) }
 }
 
 fn Arithmetic.whole_square(edit self, x: Nat) -> Nat {

@@ -2,6 +2,13 @@ import ../plain { nat, special }
 import ./fft { Shape }
 import ./forms { Ending }
 
+fn Arithmetic.square(edit self, x: Nat, count: Size) -> Nat { @raise(x, nat(0), Bits.zeros(count)) }
+
+fn Arithmetic.raises_plainly(edit self, x: Nat, base: Nat, bits: u64, count: Size) -> Bool {
+  @raise(x, base, Bits { count, number: nat(bits) })
+    == plain.raised(x, base, nat(bits), count, @modulus)
+}
+
 fn expect_plain_answers(modulus: Nat, seed: Int) {
   var arithmetic = Arithmetic.new(modulus)
   a = plain.random_residue(seed, modulus)
@@ -9,6 +16,9 @@ fn expect_plain_answers(modulus: Nat, seed: Int) {
   expect arithmetic.multiply(a, b) == plain.product(a, b, modulus)
   expect arithmetic.square(a, 3) == plain.squared(a, 3, modulus)
   expect arithmetic.square(a, 0) == a
+  for base in [nat(3), nat(u64.max_value()), b] {
+    expect arithmetic.raises_plainly(a, plain.product(base, nat(1), modulus), 0b101, 3)
+  }
 }
 
 test "every tiny modulus gives the plain answers" {
@@ -43,6 +53,7 @@ test "a value that's made to defeat the rounding still gives the plain answers" 
 
   var arithmetic = Arithmetic.new(modulus)
   expect arithmetic.square(x, 3) == plain.squared(x, 3, modulus)
+  expect arithmetic.raises_plainly(x, each(nat(3), x), 0b110, 3)
   expect arithmetic.multiply(x, x) == plain.squared(x, 1, modulus)
 }
 
@@ -56,6 +67,7 @@ test "squarings that become unsafe partway are picked up from the last safe one"
 
   arithmetic.direct = overfull
   expect arithmetic.square(nat(3), 20) == plain.squared(nat(3), 20, form.number())
+  expect arithmetic.raises_plainly(nat(3), nat(each(3, 17)), 0b1011_0111_0010_1100_1101, 20)
 }
 
 type Period = Int where 1 <= it <= 200
@@ -67,6 +79,8 @@ test "values with a repeating pattern give the plain answers" (word: u64, period
   x = plain.product(x, nat(1), modulus)
   var arithmetic = Arithmetic.new(modulus)
   expect arithmetic.square(x, 2) == plain.squared(x, 2, modulus)
+  expect arithmetic.raises_plainly(x, nat(15), 0b11, 2)
+  expect arithmetic.raises_plainly(nat(1), x, 0b111, 3)
 }
 
 type LongBits = Int where shortest_padded - 2 <= it <= 20_000

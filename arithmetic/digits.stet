@@ -200,13 +200,20 @@ pub inline fn Layout.digits_of(self, row: Row, place: Place, edit strain: Strain
   out
 }
 
-// Adds the carries to a row of digits, and carries out enough that each is within half its base of
-// 0. Digits of both signs mostly cancel in a product, which keeps its rounding errors small.
-pub inline fn Layout.balanced(self, digits: Slots, place: Place, edit carries: Slots) -> Slots {
+// Scales a row of digits, adds the carries, and carries out enough that each is within half its
+// base of 0. Digits of both signs mostly cancel in a product, which keeps its rounding errors
+// small.
+pub inline fn Layout.balanced(
+  self,
+  digits: Slots,
+  scale: F64,
+  place: Place,
+  edit carries: Slots,
+) -> Slots {
   pattern = @patterns[place.pattern]
   var out = no_slots
   for k in 0..slots {
-    sum = digits[k] + carries[k]
+    sum = digits[k].mul_add(scale, carries[k])
     carries[k] = sum.mul_add(pattern.inverse_bases[k], rounder) - rounder
     out[k] = (-carries[k]).mul_add(pattern.bases[k], sum)
   }

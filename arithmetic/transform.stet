@@ -8,6 +8,7 @@
 
 import big { Integer, Nat }
 import parallel
+import ./bits { Bits }
 import ./digits { Layout, Place, Slots, Strain, columns, no_slots, slot_of_column, slots }
 import ./fft { Fft, Shape }
 import ./forms { Form }
@@ -15,6 +16,13 @@ import ./rows { Row, zero }
 
 // With fewer bits in a digit, a carry could outlast the 16 rows of the smallest transform.
 const narrowest_digit = 4
+
+// A product's digits are below 2^49, and their carries are no larger. So this many times a digit,
+// plus a carry, still fits in a float.
+const largest_scale = 15
+
+// A number that a product is multiplied by as it's carried, at no cost.
+type Scale = Int where 0 <= it <= largest_scale
 
 const last_slot = slot_of_column[columns - 1]
 
@@ -79,16 +87,52 @@ pub type Squared = exact(Nat) | unsafe_after(Size)
 // Squares a residue `count` times.
 pub fn Transform.square(edit self, x: Nat, count: Size) -> Squared {
   require count > 0
-  claim if result is :unsafe_after(good) { good < count }
 
+  @raise(x, Nat.zero(), Bits.zeros(count))
+}
+
+// Squares a residue once for each bit, and multiplies it by the base after each 1.
+pub fn Transform.raise(edit self, x: Nat, base: Nat, bits: Bits) -> Squared {
+  require bits.count > 0
+  claim if result is :unsafe_after(good) { good < bits.count }
+
+  multiplier = if bits.number.is_zero() { Multiplier.small(1) } else { @multiplier_for(base) }
   @load(x)
-  for done in 0..count - 1 {
-    @fft.square(edit @rows)
-    if not @carry() { return :unsafe_after(done) }
+  for done in 0..bits.count - 1 {
+    scale = @step(multiplier, bits.is_set(done)) else return :unsafe_after(done)
+    if not @carry(scale) { return :unsafe_after(done) }
   }
 
+  last = bits.count - 1
+  scale = @step(multiplier, bits.is_set(last)) else return :unsafe_after(last)
+  if @store(scale) is some(value) { :exact(value) } else { :unsafe_after(last) }
+}
+
+// A base is prepared afresh for each call. If it were kept, damage to it could reach a stretch and
+// its check alike.
+type Multiplier = small(Scale) | large(Factor)
+
+fn Transform.multiplier_for(edit self, base: Nat) -> Multiplier {
+  if base.to_u64() is some(n) and n <= largest_scale {
+    :small(Int(n))
+  } else {
+    :large(@prepare(base))
+  }
+}
+
+// Does the work of one bit, up to its last carry. Returns the scale for that, or none if an earlier
+// carry wasn't safe.
+fn Transform.step(edit self, multiplier: Multiplier, is_set: Bool) -> Scale? {
   @fft.square(edit @rows)
-  if @store() is some(value) { :exact(value) } else { :unsafe_after(count - 1) }
+  if not is_set { return 1 }
+  match multiplier {
+    :small(scale) => scale
+    :large(factor) => {
+      if not @carry(1) { return none }
+      @fft.multiply(edit @rows, factor.rows)
+      1
+    }
+  }
 }
 
 // A residue that's ready to be multiplied by, any number of times.
@@ -104,14 +148,14 @@ pub fn Transform.prepare(edit self, x: Nat) -> Factor {
 pub fn Transform.multiply(edit self, x: Nat, factor: Factor) -> Nat? {
   @load(x)
   @fft.multiply(edit @rows, factor.rows)
-  @store()
+  @store(1)
 }
 
 fn Transform.load(edit self, x: Nat) {
   // Dividing by k is multiplying by ±2^n.
   scaled = if @form.k == 1 { x } else { @divided_by_k(x) }
-  bits = ([u64(0)] + scaled.low_limbs(@form.n / 64 + 2))
-  load_rows(@layout, @layout.places, bits, edit @rows)
+  words = ([u64(0)] + scaled.low_limbs(@form.n / 64 + 2))
+  load_rows(@layout, @layout.places, words, edit @rows)
 
   // The last digit's top bit counted as negative, and there may be bits above it.
   top = scaled.shr(@form.n - 1).to_u64() else panic("a residue is at most k * 2^n")
@@ -126,10 +170,10 @@ fn Transform.divided_by_k(self, x: Nat) -> Nat {
   forms.residue(rest.add(division.quotient.to_integer()), @modulus)
 }
 
-// `bits` is the number with a word of zeros on each side. A digit is read as a signed field, plus
+// `words` is the number with a word of zeros on each side. A digit is read as a signed field, plus
 // the bit below it, which the digit before counted as negative. So they're balanced with no
 // carries.
-simd fn load_rows(layout: Layout, places: [Place], bits: [u64], edit rows: [Row]) {
+simd fn load_rows(layout: Layout, places: [Place], words: [u64], edit rows: [Row]) {
   require places.size == rows.size
 
   for i, place in places {
@@ -137,7 +181,8 @@ simd fn load_rows(layout: Layout, places: [Place], bits: [u64], edit rows: [Row]
     var windows = [u64(0); slots], found = no_slots
     for k in 0..slots {
       at = place.start + pattern.starts[k] + 63
-      windows[k] = (bits[at >> 6] >> (at & 63)) | ((bits[(at >> 6) + 1] <<% 1) <<% (63 - (at & 63)))
+      windows[k] =
+        (words[at >> 6] >> (at & 63)) | ((words[(at >> 6) + 1] <<% 1) <<% (63 - (at & 63)))
     }
 
     for k in 0..slots {
@@ -150,15 +195,17 @@ simd fn load_rows(layout: Layout, places: [Place], bits: [u64], edit rows: [Row]
   }
 }
 
-// Turns a product's values into those of balanced digits. Returns false if that wasn't safe.
-fn Transform.carry(edit self) -> Bool {
+// Scales a product, and turns its values into those of balanced digits. Returns false if that
+// wasn't safe.
+fn Transform.carry(edit self, scale: Scale) -> Bool {
   parts = if @rows.size < fft.rows_worth_sharing { 1 } else { fft.parts }
   n = @rows.size / parts
   var carries = [no_slots; fft.parts], are_safe = [true; fft.parts]
   edit rows = @rows
   layout = @layout
   parallel.each_index(parts, k => {
-    (carries[k], are_safe[k]) = carry_rows(layout, layout.places.chunk(k, n), edit rows.chunk(k, n))
+    (carries[k], are_safe[k]) =
+      carry_rows(layout, layout.places.chunk(k, n), F64(scale), edit rows.chunk(k, n))
   })
 
   // Each part began with no carries, so it's given those of the part before.
@@ -171,18 +218,22 @@ fn Transform.carry(edit self) -> Bool {
 }
 
 // Returns the carries out of the last row, and whether the rounding was safe.
-simd fn carry_rows(layout: Layout, places: [Place], edit rows: [Row]) -> (Slots, Bool) {
+simd fn carry_rows(layout: Layout, places: [Place], scale: F64, edit rows: [Row]) -> (Slots, Bool) {
   require places.size == rows.size, rows.size > 0
 
   var carries = no_slots, strain = Strain {}
-  var ready =
-    layout.balanced(layout.digits_of(rows[0], places[0], edit strain), places[0], edit carries)
+  var ready = layout.balanced(
+    layout.digits_of(rows[0], places[0], edit strain),
+    scale,
+    places[0],
+    edit carries,
+  )
 
   // Each pass starts one row and finishes the one before, so the processor can overlap the two.
   for i in 1..rows.size {
     whole = layout.digits_of(rows[i], places[i], edit strain)
     rows[i - 1] = layout.values_of(ready, places[i - 1])
-    ready = layout.balanced(whole, places[i], edit carries)
+    ready = layout.balanced(whole, scale, places[i], edit carries)
   }
 
   rows[rows.size - 1] = layout.values_of(ready, places[rows.size - 1])
@@ -218,12 +269,14 @@ simd fn add_carries(layout: Layout, places: [Place], incoming: Slots, edit rows:
   var carries = incoming
   for i, place in places {
     if not carries.any(carry => carry.abs() >= 1.0) { break }
-    rows[i] = rows[i].plus(layout.values_of(layout.balanced(no_slots, place, edit carries), place))
+    rows[i] =
+      rows[i].plus(layout.values_of(layout.balanced(no_slots, 1.0, place, edit carries), place))
   }
 }
 
-// Returns the residue that a product's values stand for, or none if rounding them wasn't safe.
-fn Transform.store(self) -> Nat? {
+// Returns the residue that a product's values stand for, scaled, or none if rounding them wasn't
+// safe.
+fn Transform.store(self, scale: Scale) -> Nat? {
   var limbs = List.filled(@form.n / 64 + 2, u64(0))
   carries = try store_rows(@layout, @rows, edit limbs)
 
@@ -239,7 +292,7 @@ fn Transform.store(self) -> Nat? {
     .add(Nat.from_limbs(above))
     .to_integer()
     .sub(Nat.from_limbs(below).to_integer())
-  forms.residue(sum.mul_int(Int(@form.k)), @modulus)
+  forms.residue(sum.mul_int(Int(@form.k) * scale), @modulus)
 }
 
 // Writes the digits as bits, and returns the carry out of each column.

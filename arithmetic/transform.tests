@@ -11,12 +11,16 @@ fn expect_plain_answers(edit transform: Transform, a: Nat, b: Nat) {
   expect transform.square(a, 4) == :exact(plain.squared(a, 4, modulus))
   factor = transform.prepare(b)
   expect transform.multiply(a, factor) == plain.product(a, b, modulus)
+  for base in [nat(3), nat(largest_scale), b] {
+    expect transform.raise(a, base, Bits { count: 4, number: nat(0b1101) })
+      == :exact(plain.raised(a, base, nat(0b1101), 4, modulus))
+  }
 }
 
-type Bits = Int where 1000 <= it <= 9000
+type Length = Int where 1000 <= it <= 9000
 type SmallK = u64 where 1 <= it <= 2000
 
-test "random residues give the plain answers" (k: SmallK, n: Bits, ending: Ending, seed: Int) {
+test "random residues give the plain answers" (k: SmallK, n: Length, ending: Ending, seed: Int) {
   var transform = transform_for(Form { k, n, ending })
   a = plain.random_residue(seed, transform.modulus)
   expect_plain_answers(edit transform, a, plain.random_residue(seed +% 1, transform.modulus))
@@ -120,7 +124,7 @@ test "values that aren't numbers are reported, and cause no panic" {
   var transform = transform_for(Form { k: 3, n: 2000, ending: :plus_one })
   transform.load(nat(5))
   transform.rows[7].im[2] = each(F64.nan(), F64.infinity(), 1e300)
-  expect transform.store() is none and not transform.carry()
+  expect transform.store(1) is none and not transform.carry(1)
 }
 
 expect shape_for(Form { k: 1, n: 959, ending: :minus_one }) is none
@@ -139,16 +143,21 @@ test "a transform that's shared between cores gives the plain answer" {
   rotated = fourth.shl(4 * turn).low_bits(n).add(fourth.shr(n - 4 * turn))
   expect transform.square(x.shl(turn), 2) == :exact(rotated)
 
+  // A small base is multiplied in by the carries, which cross from each core's part to the next.
+  y = x.shr(16)
+  expect transform.raise(y, nat(3), Bits { count: 2, number: nat(0b11) })
+    == :exact(y.mul(y).pow(2).mul(nat(27)))
+
   // Damage is reported whichever core's part it's in.
   transform.load(x)
   transform.fft.square(edit transform.rows)
   for part in 0..fft.parts {
     var damaged = copy transform
     damaged.rows[(part * shape.size() + shape.size() / 2) / fft.parts].re[1] += 1e20
-    expect not damaged.carry()
+    expect not damaged.carry(1)
   }
 
-  expect transform.carry()
+  expect transform.carry(1)
 }
 
 test "a damaged table is reported, and rebuilding mends it" {
@@ -187,6 +196,18 @@ test "a full transform with a large k needs no fallback" {
   var transform = transform_for(form)
   x = plain.random_residue(1, transform.modulus)
   expect transform.square(x, 300) == :exact(plain.squared(x, 300, transform.modulus))
+}
+
+test "a full transform needs no fallback for an exponent of all ones, whatever the base's size" {
+  k: u64 = each(1, 3, 10_223, 700_001)
+  form = Form { k, n: capacity(fft.smallest, k), ending: each(Ending.all) }
+  var transform = transform_for(form)
+  x = plain.random_residue(1, transform.modulus)
+  ones = plain.special(1, 100, -1)
+  for base in [nat(0), nat(3), nat(15), nat(16), plain.random_residue(2, transform.modulus)] {
+    expect transform.raise(x, base, Bits { count: 100, number: ones })
+      == :exact(plain.raised(x, base, ones, 100, transform.modulus))
+  }
 }
 
 // Damages a transform as faulty memory would, in a way that doesn't show in its rounding.

@@ -2,6 +2,7 @@
 
 import big { Nat }
 import ../arithmetic/arithmetic { Arithmetic, remainder }
+import ../arithmetic/bits { Bits }
 import ./powers { squared, times }
 
 // What a fault strikes: the value that's being squared, the running product at its next
@@ -151,7 +152,7 @@ fn Machine.square(edit self, take x: Nat, count: Size) -> Nat {
 
   claim @slips.count == old @slips.count + Int(result.value() != right)
 
-  power = @arithmetic.square(x, count)
+  power = @arithmetic.raise(x, Nat.zero(), Bits.zeros(count))
   @slips = proof_only(Slips { count: @slips.count + Int(power.value() != right) })
   power
 }
