@@ -12,6 +12,7 @@ import crc
 import ./arithmetic/forms { Form }
 import ./checking/checksums { checksum }
 import ./checking/divisors { is_gcd_right }
+import ./checking/exponents { Exponent }
 import ./checking/faults { Machine }
 import ./checking/gerbicz { Checker, Checkpoint }
 import ./checking/pacing { Pace }
@@ -178,7 +179,7 @@ pub fn Run.new(task: Task, limits: Limits = Limits {}, inject: [Fault] = []) -> 
   if not limits.is_ordered() { fail :limits_out_of_order }
 
   checker = Checker.new(task.modulus, task.base)
-  checkpoint = checker.first_checkpoint()
+  checkpoint = checker.first_checkpoint(Exponent.two_to_the(task.squarings))
   machine = Machine.new(task.modulus, inject)
   Run {
     task_checksums: task.checksums(),
@@ -268,7 +269,8 @@ pub fn Run.advance(edit self) -> Step fails Problem {
   if @is_finished() { return :finished }
 
   stretch = @pace.next_stretch(@task.squarings - @done())
-  verdict = @checker.attempt(edit @machine, @checkpoint, stretch)
+  verdict =
+    @checker.attempt(edit @machine, Exponent.two_to_the(@task.squarings), @checkpoint, stretch)
   struck = @machine.take_struck()
   end = verdict else return :rolled_back(@roll_back(stretch.length(), struck))
 

@@ -1,10 +1,15 @@
 // A run of an exponent's bits. From the highest down, each calls for a squaring, and each 1 for a
 // multiplication by the base after it.
 
-import big { Nat }
+import big { Nat, power }
 
 // These are the lowest `count` bits of the number.
 pub data Bits { count: Size, number: Nat }
+
+// Returns them with the highest first.
+pub spec fn Bits.list(self) -> [Bool] {
+  range_list(0, @count).map(i => @number.value() / power(2, @count - 1 - i) % 2 == 1)
+}
 
 pub fn Bits.zeros(count: Size) -> Bits { Bits { count, number: Nat.zero() } }
 

@@ -1,9 +1,10 @@
 // Arithmetic that goes wrong on purpose, to show what the check catches.
 
-import big { Nat }
+import big { Nat, power }
 import ../arithmetic/arithmetic { Arithmetic, remainder }
 import ../arithmetic/bits { Bits }
-import ./powers { squared, times }
+import ./exponents { Exponent }
+import ./powers { raised, squared, times }
 
 // What a fault strikes: the value that's being squared, the running product at its next
 // multiplication, or the check's own squarings.
@@ -94,14 +95,16 @@ pub fn Machine.rebuild(edit self, modulus: Nat) {
   @arithmetic = Arithmetic.new(modulus)
 }
 
-// Squares the value `count` times, and pauses wherever a fault is due.
-pub fn Machine.square_value(edit self, take x: Nat, count: Size) -> Nat {
-  spec right = squared((old x).value(), count, old @modulus())
+// Does the squarings and multiplications that the bits call for, and pauses wherever a fault is
+// due.
+pub fn Machine.raise_value(edit self, take x: Nat, base: Nat, bits: Bits) -> Nat {
+  spec right = raised((old x).value(), base.value(), bits.list(), old @modulus())
 
   claim if @faults_since(old self) == 0 { result.value() == right }
-  claim @squarings == old @squarings + count and (count == 0 or @has_struck_all(:value))
+  claim @squarings == old @squarings + bits.count and (bits.count == 0 or @has_struck_all(:value))
 
-  end = @squarings + count
+  start = @squarings
+  end = start + bits.count
   var value = x
   while @squarings < end {
     invariant @is_later_than(old self)
@@ -116,7 +119,7 @@ pub fn Machine.square_value(edit self, take x: Nat, count: Size) -> Nat {
       pause - @squarings,
       @modulus(),
     )
-    value = @square(value, pause - @squarings)
+    value = @raise(value, base, bits.slice(@squarings - start, pause - start))
     @squarings = pause
     value = @strike(:value, value)
   }
@@ -134,27 +137,44 @@ pub fn Machine.extend_product(edit self, product: Nat, value: Nat) -> Nat {
   @strike(:product, extended)
 }
 
-// Returns x^(2^count) * factor, which is the shape of both sides of the identity.
-pub fn Machine.side_of_identity(edit self, x: Nat, count: Size, factor: Nat) -> Nat {
-  spec right = times(squared(x.value(), count, old @modulus()), factor.value(), old @modulus())
+// Returns x^(2^count) * base^sum * factor, which is the shape of both sides of the identity.
+pub fn Machine.side_of_identity(
+  edit self,
+  x: Nat,
+  count: Size,
+  base: Nat,
+  sum: Nat,
+  factor: Nat,
+) -> Nat {
+  spec m = old @modulus()
+  spec right =
+    times(squared(x.value(), count, m), power(base.value(), sum.value()) * factor.value(), m)
 
   claim if @faults_since(old self) == 0 { result.value() == right }
   claim @squarings == old @squarings and @has_struck_all(:check)
 
-  power = @square(x, count)
-  struck_power = @strike(:check, power)
-  @multiply(struck_power, factor)
+  // The sum's lowest bits share x's squarings. The few above them have to be multiplied in first.
+  high = Exponent.of(sum.shr(count))
+  var value = copy x
+  if not high.is_zero {
+    head_start = @raise(base, base, high.rest)
+    value = @multiply(value, head_start)
+  }
+
+  value = @raise(value, base, Bits { count, number: sum.low_bits(count) })
+  value = @strike(:check, value)
+  @multiply(value, factor)
 }
 
 // This and `multiply` are all that the proofs take on trust.
-fn Machine.square(edit self, take x: Nat, count: Size) -> Nat {
-  spec right = squared((old x).value(), count, old @modulus())
+fn Machine.raise(edit self, take x: Nat, base: Nat, bits: Bits) -> Nat {
+  spec right = raised((old x).value(), base.value(), bits.list(), old @modulus())
 
   claim @slips.count == old @slips.count + Int(result.value() != right)
 
-  power = @arithmetic.raise(x, Nat.zero(), Bits.zeros(count))
-  @slips = proof_only(Slips { count: @slips.count + Int(power.value() != right) })
-  power
+  value = @arithmetic.raise(x, base, bits)
+  @slips = proof_only(Slips { count: @slips.count + Int(value.value() != right) })
+  value
 }
 
 fn Machine.multiply(edit self, a: Nat, b: Nat) -> Nat {

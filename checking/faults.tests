@@ -20,12 +20,16 @@ test "a flip reaches the top bit of a modulus of real size" {
 expect damaged(nat(7), :flip_bit(3), nat(11)) == nat(4)
 expect damaged(nat(7), :zero, nat(11)) == nat(0)
 
+fn Machine.square_value(edit self, x: Nat, count: Size) -> Nat {
+  @raise_value(x, nat(0), Bits.zeros(count))
+}
+
 test "a fault strikes its own target, at its own time, and once" {
   fault = Fault { after: 2, target: each(Target.all), damage: :flip_bit(20) }
   var machine = Machine.new(special(1, 127, -1), [fault])
   expect machine.square_value(nat(2), 1) == nat(4)
   expect machine.extend_product(nat(2), nat(3)) == nat(6)
-  expect machine.side_of_identity(nat(2), 3, nat(5)) == nat(5 * 256)
+  expect machine.side_of_identity(nat(2), 3, nat(0), nat(0), nat(5)) == nat(5 * 256)
   expect machine.take_struck().is_empty()
 
   error: u64 = 1 << 20
@@ -33,9 +37,25 @@ test "a fault strikes its own target, at its own time, and once" {
   expect machine.square_value(nat(4), 2) == nat(value * value)
   product = if fault.target is :product { 6 + error } else { 6 }
   expect machine.extend_product(nat(2), nat(3)) == nat(product)
-  power = if fault.target is :check { 256 + error } else { 256 }
-  expect machine.side_of_identity(nat(2), 3, nat(5)) == nat(5 * power)
+  check = if fault.target is :check { 256 + error } else { 256 }
+  expect machine.side_of_identity(nat(2), 3, nat(0), nat(0), nat(5)) == nat(5 * check)
   expect machine.take_struck() == [fault] and machine.waiting.is_empty()
+}
+
+test "a fault strikes after its squaring's multiplication, and the other bits follow" {
+  var machine = Machine.new(special(1, 127, -1), [Fault { after: 1, damage: :flip_bit(2) }])
+  struck: u64 = (2 * 2 * 3) ^ 4
+  expect machine.raise_value(nat(2), nat(3), Bits { count: 3, number: nat(0b101) })
+    == nat(struck.pow(4) * 3)
+}
+
+test "a side of the identity takes a sum that's longer than its squarings" {
+  modulus = special(1, 127, -1)
+  var machine = Machine.new(modulus, [])
+  for sum in 0..70 {
+    expect machine.side_of_identity(nat(2), 3, nat(3), nat(u64(sum)), nat(5))
+      == plain.product(nat(5 * 256), nat(3).pow(sum), modulus)
+  }
 }
 
 // These damage a machine as faulty memory would, for the tests of whole runs.

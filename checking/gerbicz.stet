@@ -1,27 +1,32 @@
 // The Gerbicz check, and the checkpoints that have passed it.
 //
-// Let u(0) be a verified value, and u(i) the value after i blocks of L squarings. Then each u(i) is
-// u(i - 1)^(2^L), so for the running product d = u(0) * … * u(n),
+// Let u(0) be a verified value, and u(i) the value after i blocks of L squarings. If a block's bits
+// of the exponent make the number c(i), then u(i) is u(i - 1)^(2^L) * base^c(i). So for the running
+// product d = u(0) * … * u(n), and the sum s = c(1) + … + c(n),
 //
-//     d * u(n)^(2^L) = u(0) * d^(2^L)
+//     d * u(n)^(2^L) = u(0) * d^(2^L) * base^s
 //
-// A slip in any block breaks that identity, and testing it costs two blocks. Leaving u(n) out of d
-// would save one, but with a single block the check would then repeat the very squarings that it
-// checks, and a machine that made the same slip twice would pass.
+// That's Li's form of the identity. With plain squarings, s is 0.
+//
+// A slip in any block breaks it, and testing it costs two blocks. Leaving u(n) out of d would save
+// one, but with a single block the check would then repeat the very squarings that it checks, and a
+// machine that made the same slip twice would pass.
 
 import big { Nat, bit_size }
 import bytes { Bytes }
 import ../arithmetic/arithmetic { remainder }
+import ../arithmetic/bits { Bits }
 import ./checksums { checksum, differ_only_at }
 import ./divisors { are_coprime, is_gcd_right }
+import ./exponents { Exponent }
 import ./factors { Factors }
 import ./faults { Machine }
 import ./one_fault { shows_error }
 import ./pacing { Stretch }
-import ./powers { identity_holds, squared }
+import ./powers { identity_holds, raised, squared }
 
 // The value after `done` squarings. Only this module can make a new one, and it does so only for
-// the base and for a value that has passed the check.
+// the start of a run and for a value that has passed the check.
 //
 // The identity takes its starting value on trust, so the checksum guards that while it's held.
 pub type Checkpoint { pub readonly done: Size, pub readonly value: Nat, checksum: u64 }
@@ -54,14 +59,15 @@ pub type Checker {
   pub readonly modulus: Nat,
   pub readonly base: Nat,
   factors: Factors,
+  base_checksum: u64,
   checksums: List<u64>,
 }
   claim @base.value() < @modulus.value()
   claim if is_gcd_right() { @factors.suit(@modulus.value(), @base.value()) }
 
 // Whether the checkpoint has the plain calculation's value.
-pub spec fn Checker.is_true(self, checkpoint: Checkpoint) -> Bool {
-  checkpoint.value.value() == squared(@base.value(), checkpoint.done, @modulus.value())
+pub spec fn Checker.is_true(self, exponent: Exponent, checkpoint: Checkpoint) -> Bool {
+  checkpoint.value.value() == exponent.value_after(checkpoint.done, @base.value(), @modulus.value())
 }
 
 // Whether the modulus is too long for all its primes to be watched, and the value is a multiple of
@@ -75,24 +81,38 @@ pub fn Checker.new(modulus: Nat, base: Nat) -> Checker {
 
   reduced = remainder(base, modulus)
   factors = Factors.new(modulus, reduced)
-  Checker { checksums: checksums_of(modulus, reduced, factors), modulus, base: reduced, factors }
+  Checker {
+    base_checksum: checksum(0, reduced),
+    checksums: checksums_of(modulus, factors),
+    modulus,
+    base: reduced,
+    factors,
+  }
 }
 
-fn checksums_of(modulus: Nat, base: Nat, factors: Factors) -> List<u64> {
-  [checksum(0, modulus), checksum(0, base)] + factors.checksums()
+fn checksums_of(modulus: Nat, factors: Factors) -> List<u64> {
+  [checksum(0, modulus)] + factors.checksums()
 }
 
-pub fn Checker.is_intact(self) -> Bool { @checksums == checksums_of(@modulus, @base, @factors) }
+pub fn Checker.is_intact(self) -> Bool {
+  @is_base_intact() and @checksums == checksums_of(@modulus, @factors)
+}
 
-pub fn Checker.first_checkpoint(self) -> Checkpoint { Checkpoint.seal(0, @base) }
+fn Checker.is_base_intact(self) -> Bool { @base_checksum == checksum(0, @base) }
+
+pub fn Checker.first_checkpoint(self, exponent: Exponent) -> Checkpoint {
+  Checkpoint.seal(0, if exponent.is_zero { remainder(Nat.from_u64(1), @modulus) } else { @base })
+}
 
 // Does a stretch of squarings. Returns the checkpoint at its end, or none if the check fails.
 pub fn Checker.attempt(
   self,
   edit machine: Machine,
+  exponent: Exponent,
   start: Checkpoint,
   stretch: Stretch,
 ) -> Checkpoint? {
+  require start.done + stretch.length() <= exponent.rest.count
   claim if result is some(end) {
     end.done == start.done + stretch.length()
       and end.is_intact()
@@ -116,18 +136,19 @@ pub fn Checker.attempt(
   claim machine.faults_since(old machine) > 0
     or every Checker.accepts(left: one, right: other) returned _ { one == other }
   claim if machine.faults_since(old machine) == 0 and result is some(end) {
-    end.value.value() == squared(start.value.value(), stretch.length(), m)
+    end.value.value()
+      == raised(start.value.value(), @base.value(), exponent.rest.list()[start.done..end.done], m)
   }
 
   // Right work is always accepted.
   spec is_well_begun =
-    is_gcd_right() and m == @modulus.value() and start.is_intact() and @is_true(start)
+    is_gcd_right() and m == @modulus.value() and start.is_intact() and @is_true(exponent, start)
 
   claim if is_well_begun and machine.faults_since(old machine) == 0 { result is not none }
 
   // One fault, of any kind, doesn't get a wrong value accepted.
   claim if is_well_begun and machine.faults_since(old machine) <= 1 and result is some(end) {
-    @is_true(end) or @may_miss(end.value)
+    @is_true(exponent, end) or @may_miss(end.value)
   }
 
   spec coprime = @factors.coprime.value()
@@ -135,6 +156,8 @@ pub fn Checker.attempt(
     divisors.power_is_coprime(@base.value(), start.done, coprime, m)
   }
 
+  reached = start.done + stretch.length()
+  bits = exponent.rest.slice(start.done, reached)
   var value = start.value, product = start.value
   spec first = start.value.value()
   for done in 0..stretch.blocks {
@@ -161,7 +184,7 @@ pub fn Checker.attempt(
     proof divisors.step_is_coprime(value.value(), stretch.block, product.value(), coprime, m)
     proof powers.squarings_add_up(first, done * stretch.block, stretch.block, m)
     proof powers.a_block_keeps_identity(first, value.value(), product.value(), stretch.block, m)
-    value = machine.square_value(value, stretch.block)
+    value = machine.raise_value(value, @base, block_of(bits, stretch, done))
     proof if is_well_begun {
       one_fault.a_wrong_block_shows(
         first,
@@ -187,13 +210,18 @@ pub fn Checker.attempt(
   }
 
   // The end is sealed before it's checked, so that there's no moment when neither guards it.
-  end = Checkpoint.seal(start.done + stretch.length(), value)
-  left = machine.side_of_identity(end.value, stretch.block, product)
-  right = machine.side_of_identity(product, stretch.block, start.value)
+  end = Checkpoint.seal(reached, value)
+
+  // The exponent is read afresh, or a misreading would reach both the work and its check.
+  sum = sum_of_blocks(exponent.rest.slice(start.done, reached), stretch)
+  left = machine.side_of_identity(end.value, stretch.block, @base, Nat.zero(), product)
+  right = machine.side_of_identity(product, stretch.block, @base, sum, start.value)
   proof divisors.step_is_coprime(end.value.value(), stretch.block, product.value(), coprime, m)
   proof powers.squarings_add_up(@base.value(), start.done, stretch.length(), m)
   proof left.equals_by_value(right)
-  if not @accepts(start, end, left, right) or not machine.works_modulo(@modulus) { return none }
+  if not @accepts(exponent, start, end, left, right) or not machine.works_modulo(@modulus) {
+    return none
+  }
 
   proof if is_well_begun {
     big.bit_size_is_monotonic(coprime, m)
@@ -211,9 +239,30 @@ pub fn Checker.attempt(
   end
 }
 
+fn block_of(bits: Bits, stretch: Stretch, index: Size) -> Bits {
+  bits.slice(index * stretch.block, (index + 1) * stretch.block)
+}
+
+fn sum_of_blocks(bits: Bits, stretch: Stretch) -> Nat {
+  var sum = Nat.zero()
+  for index in 0..stretch.blocks { sum = sum.add(block_of(bits, stretch, index).number) }
+  sum
+}
+
 // Judges a stretch by the two sides of the identity.
-fn Checker.accepts(self, start: Checkpoint, end: Checkpoint, left: Nat, right: Nat) -> Bool {
+fn Checker.accepts(
+  self,
+  exponent: Exponent,
+  start: Checkpoint,
+  end: Checkpoint,
+  left: Nat,
+  right: Nat,
+) -> Bool {
+  require 0 < end.done <= exponent.rest.count
   claim if result { left == right and start.is_intact() and end.is_intact() }
+
+  // The identity holds for any base, so it can't show that the work had the wrong one.
+  claim if result { @is_base_intact() }
 
   // The identity can't tell a value from one that's too large by a multiple of the modulus.
   claim if result { end.value.value() < @modulus.value() }
@@ -223,7 +272,7 @@ fn Checker.accepts(self, start: Checkpoint, end: Checkpoint, left: Nat, right: N
 
   claim if is_gcd_right() and result {
     end.value.value() % @factors.shared.value()
-        == squared(@base.value(), end.done, @modulus.value()) % @factors.shared.value()
+        == exponent.value_after(end.done, @base.value(), @modulus.value()) % @factors.shared.value()
       and (bit_size(@factors.coprime.value()) > 8192
         or are_coprime(left.value(), @factors.coprime.value()))
   }
@@ -232,7 +281,7 @@ fn Checker.accepts(self, start: Checkpoint, end: Checkpoint, left: Nat, right: N
   claim if is_gcd_right()
       and left == right
       and are_coprime(left.value(), @factors.coprime.value())
-      and @is_true(end)
+      and @is_true(exponent, end)
       and start.is_intact()
       and end.is_intact() {
     result
@@ -250,22 +299,26 @@ fn Checker.accepts(self, start: Checkpoint, end: Checkpoint, left: Nat, right: N
   left == right
     and end.value.compare(@modulus) < 0
     and not @factors.is_any_wiped_out(left)
-    and @is_right_modulo_shared(end)
+    and @is_right_modulo_shared(exponent.rest, end)
+    and @is_base_intact()
     and start.is_intact()
     and end.is_intact()
 }
 
 // Works out the answer modulo `shared` from the base. It's 0 after a few dozen squarings at most.
-fn Checker.is_right_modulo_shared(self, end: Checkpoint) -> Bool {
+fn Checker.is_right_modulo_shared(self, bits: Bits, end: Checkpoint) -> Bool {
+  require end.done <= bits.count
+
   spec m = @factors.shared.value()
   spec first = @base.value() % m
 
-  claim result == (end.value.value() % m == squared(first, end.done, m))
+  claim result == (end.value.value() % m == raised(first, first, bits.list()[..end.done], m))
 
   shared = @factors.shared
-  var expected = remainder(@base, shared)
+  base = remainder(@base, shared)
+  var expected = copy base
   for done in 0..end.done {
-    invariant expected.value() == squared(first, done, m)
+    invariant expected.value() == raised(first, first, bits.list()[..done], m)
 
     if expected.is_zero() {
       proof powers.zero_stays_zero(first, done, end.done, m)
@@ -273,6 +326,7 @@ fn Checker.is_right_modulo_shared(self, end: Checkpoint) -> Bool {
     }
 
     expected = remainder(expected.mul(expected), shared)
+    if bits.is_set(done) { expected = remainder(expected.mul(base), shared) }
   }
 
   found = remainder(end.value, shared)

@@ -1,40 +1,76 @@
 import ../plain { nat, special }
 
+const squarings = Exponent.two_to_the(100)
+
 test "every tiny modulus and base passes, with the plain answer" {
+  number = nat(each(0b1000_0000, 0b1111_1111, 0b1011_0110, 0b1100_1001))
+  exponent = Exponent.of(number)
   for modulus in 1..50 {
     for base in 0..modulus + 2 {
       checker = Checker.new(nat(u64(modulus)), nat(u64(base)))
-      var machine = Machine.new(nat(u64(modulus)), []), checkpoint = checker.first_checkpoint()
+      var machine = Machine.new(nat(u64(modulus)), [])
+      var checkpoint = checker.first_checkpoint(exponent)
       for stretch in [Stretch { block: 1, blocks: 1 }, Stretch { block: 2, blocks: 3 }] {
-        checkpoint =
-          checker.attempt(edit machine, checkpoint, stretch) else panic("the check failed")
+        checkpoint = checker.attempt(edit machine, exponent, checkpoint, stretch)
+          else panic("the check failed")
       }
 
       expect checkpoint.done == 7
-      expect checkpoint.value == plain.squared(nat(u64(base)), 7, nat(u64(modulus)))
+      expect checkpoint.value == plain.power(nat(u64(base)), number, nat(u64(modulus)))
     }
   }
 }
 
 test "two sides that agree aren't enough" {
   checker = Checker.new(nat(9 * 101), nat(3))
-  start = checker.first_checkpoint()
+  start = checker.first_checkpoint(squarings)
   end = Checkpoint.seal(2, nat(81))
-  expect checker.accepts(start, end, nat(243), nat(243))
-  expect not checker.accepts(start, end, nat(243), nat(252))
-  expect not checker.accepts(start, end, nat(0), nat(0))
-  expect not checker.accepts(start, end, nat(101), nat(101))
-  expect not checker.accepts(start, Checkpoint.seal(2, nat(81 + 101)), nat(243), nat(243))
-  expect not checker.accepts(start, Checkpoint.seal(2, nat(81 + 909)), nat(243), nat(243))
-  expect not checker.accepts(start, Checkpoint { ..end, value: nat(90) }, nat(243), nat(243))
+  expect checker.accepts(squarings, start, end, nat(243), nat(243))
+  expect not checker.accepts(squarings, start, end, nat(243), nat(252))
+  expect not checker.accepts(squarings, start, end, nat(0), nat(0))
+  expect not checker.accepts(squarings, start, end, nat(101), nat(101))
+  for wrong in [
+    Checkpoint.seal(2, nat(81 + 101)),
+    Checkpoint.seal(2, nat(81 + 909)),
+    Checkpoint { ..end, value: nat(90) },
+  ] {
+    expect not checker.accepts(squarings, start, wrong, nat(243), nat(243))
+  }
 }
 
 test "nothing is built on a checkpoint that was damaged while it was held" {
   var machine = Machine.new(special(1, 127, -1), [])
   checker = Checker.new(special(1, 127, -1), nat(3))
-  start = checker.first_checkpoint()
+  start = checker.first_checkpoint(squarings)
   damaged = each(Checkpoint { ..start, value: nat(7) }, Checkpoint { ..start, done: 1 })
-  expect checker.attempt(edit machine, damaged, Stretch { block: 4, blocks: 4 }) is none
+  expect checker.attempt(edit machine, squarings, damaged, Stretch { block: 4, blocks: 4 }) is none
+}
+
+test "work that was multiplied by a damaged base is refused, though the identity holds for it" {
+  exponent = Exponent.of(special(1, 17, -1))
+  var machine = Machine.new(special(1, 127, -1), [])
+  var checker = Checker.new(special(1, 127, -1), nat(3))
+  start = checker.first_checkpoint(exponent)
+  damage_base(edit checker, 2)
+  expect checker.attempt(edit machine, exponent, start, Stretch { block: 4, blocks: 4 }) is none
+}
+
+test "a multiplication that's skipped or added at any bit breaks the identity" {
+  (modulus, base, stretch) = (special(1, 127, -1), nat(3), Stretch { block: 4, blocks: 3 })
+  bits = Bits { count: 12, number: nat(0b1111_0110_1001) }
+  for slip in 0..=12 {
+    // Bit 12 is beyond the stretch, so that work is right.
+    done = Bits { ..bits, number: plain.flipped(bits.number, slip) }
+    var machine = Machine.new(modulus, []), value = copy base, product = copy base
+    for index in 0..3 {
+      value = machine.raise_value(value, base, block_of(done, stretch, index))
+      product = machine.extend_product(product, value)
+    }
+
+    left = machine.side_of_identity(value, 4, base, nat(0), product)
+    right = machine.side_of_identity(product, 4, base, sum_of_blocks(bits, stretch), base)
+    expect (left == right) == (slip == 12)
+  }
 }
 
 test "the checksum notices any flipped bit, and any word that's lost or moved" {

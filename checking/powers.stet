@@ -10,6 +10,13 @@ pub spec fn squared(x: Int, n: Int, m: Int) -> Int {
   if n <= 0 { x } else { times(squared(x, n - 1, m), squared(x, n - 1, m), m) }
 }
 
+// Returns x after a squaring for each bit, and a multiplication by the base after each 1.
+pub spec fn raised(x: Int, base: Int, bits: [Bool], m: Int) -> Int {
+  is_set = bits.last() else return x
+  square = squared(raised(x, base, bits[..bits.size - 1], m), 1, m)
+  if is_set { times(square, base, m) } else { square }
+}
+
 pub spec fn times(a: Int, b: Int, m: Int) -> Int {
   if m > 0 { a * b % m } else { 0 }
 }
