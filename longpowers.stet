@@ -14,7 +14,7 @@ import ./checking/checksums { checksum }
 import ./checking/divisors { is_gcd_right }
 import ./checking/exponents { Exponent }
 import ./checking/faults { Machine }
-import ./checking/gerbicz { Checker, Checkpoint }
+import ./checking/gerbicz { BinaryCheckpoint, Checker, Checkpoint, Limbs }
 import ./checking/pacing { Pace }
 import ./checking/powers { squared }
 
@@ -348,10 +348,38 @@ pub fn Run.finish(edit self, max_failures: Size? = 100) -> Outcome fails Problem
   }
 }
 
-// A saved run is these bytes, and then their CRC-64.
-data Saved { task: Task, checkpoint: Checkpoint, pace: Pace, history: History }
+// A saved run is these bytes, and then their CRC-64. It holds no Nat, since that would be written
+// in decimal, which takes far longer than the rest of a save.
+data Saved { task: BinaryTask, checkpoint: BinaryCheckpoint, pace: Pace, history: History }
 
-Saved is Bytes
+Saved is Bytes {
+  is_saved = true
+  version = 2
+
+  fn upgrade(take old: SavedV1) -> Saved {
+    Saved {
+      task: old.task.to_binary(),
+      checkpoint: old.checkpoint.to_binary(),
+      pace: old.pace,
+      history: old.history,
+    }
+  }
+}
+
+// What earlier releases saved.
+data SavedV1 { task: Task, checkpoint: Checkpoint, pace: Pace, history: History }
+
+SavedV1 is Bytes
+
+data BinaryTask { modulus: Limbs, base: Limbs, squarings: Size }
+
+fn Task.to_binary(self) -> BinaryTask {
+  BinaryTask { modulus: @modulus.limbs, base: @base.limbs, squarings: @squarings }
+}
+
+fn BinaryTask.restored(self) -> Task {
+  Task { modulus: Nat { limbs: @modulus }, base: Nat { limbs: @base }, squarings: @squarings }
+}
 
 // Whether these are the bytes of that saved run, CRC and all.
 spec fn is_save_of(input: [u8], saved: Saved) -> Bool {
@@ -363,26 +391,34 @@ spec fn is_save_of(input: [u8], saved: Saved) -> Bool {
 
 // Whether a run could have saved this.
 spec fn Saved.is_sound(self) -> Bool {
-  @checkpoint.is_intact()
+  @checkpoint.restored().is_intact()
     and @checkpoint.done <= @task.squarings
-    and @checkpoint.value.value() < @task.modulus.value()
+    and @checkpoint.restored().value.value() < @task.restored().modulus.value()
     and @pace.limits.is_ordered()
 }
 
-spec fn Run.state(self) -> Saved {
-  Saved { task: @task, checkpoint: @checkpoint, pace: @pace, history: @history }
+fn Run.state(self) -> Saved {
+  Saved {
+    task: @task.to_binary(),
+    checkpoint: @checkpoint.to_binary(),
+    pace: @pace,
+    history: @history,
+  }
 }
 
 // Returns bytes that `resume` can go on from: the last verified value, the pace and the history.
 pub fn Run.save(self) -> List<u8> fails Problem {
   claim if @is_intact() { succeeds and is_save_of(result, @state()) } else { fails :damaged_memory }
 
-  saved = Saved { task: @task, checkpoint: @checkpoint, pace: @pace, history: @history }
+  saved = @state()
   var out = bytes.encode(saved)
   out.put_le64(crc.crc64(0, out))
 
   // Reading it back catches damage from before the CRC was taken.
-  if read_saved(out) != saved or saved.task.checksums() != @task_checksums { fail :damaged_memory }
+  if read_saved(out) != saved or saved.task.restored().checksums() != @task_checksums {
+    fail :damaged_memory
+  }
+
   out
 }
 
@@ -399,15 +435,19 @@ pub fn Run.resume(task: Task, saved: [u8], inject: [Fault] = []) -> Run fails Pr
   // What `save` returns is resumed exactly as it was, and only for its own task.
   claim every state: Saved {
     if is_save_of(saved, state) and state.is_sound() {
-      if state.task == task { succeeds and result.state() == state } else { fails :different_task }
+      if state.task.restored() == task {
+        succeeds and result.state() == state
+      } else {
+        fails :different_task
+      }
     }
   }
 
   found = read_saved(saved) else fail :damaged_save
-  if found.task != task { fail :different_task }
+  if found.task.restored() != task { fail :different_task }
 
   var run = Run.new(task, found.pace.limits, inject)
-  run.checkpoint = found.checkpoint
+  run.checkpoint = found.checkpoint.restored()
   run.pace = found.pace
   run.history = found.history
   run
@@ -430,9 +470,10 @@ fn read_saved(input: [u8]) -> Saved? {
   end = input.size - 8
   if try input.le64(end) != crc.crc64(0, input[..end]) { return none }
   saved = try bytes.try_decode<Saved>(input[..end])
-  is_sound = saved.checkpoint.is_intact()
-    and saved.checkpoint.done <= saved.task.squarings
-    and saved.checkpoint.value.compare(saved.task.modulus) < 0
+  (task, checkpoint) = (saved.task.restored(), saved.checkpoint.restored())
+  is_sound = checkpoint.is_intact()
+    and checkpoint.done <= task.squarings
+    and checkpoint.value.compare(task.modulus) < 0
     and saved.pace.limits.is_ordered()
 
   if is_sound { saved } else { none }

@@ -327,21 +327,42 @@ test "a save from the first release still resumes" {
   expect run.finish() == finished(prime_task(100), tight, [Fault { after: 1 }])
 }
 
+test "a save from the last release that wrote decimal still resumes, and can be saved again" {
+  hex = concat([
+    "84b9229b52247caecb84a54b415f21b322d8181d831827bb4bc090011840101820182883949182a687ab583e",
+    "3336303636333230383038333930373839363136343334393530363334343931373237323639353834373536",
+    "33343932303939393032353031353630333518381feb692fd617835fb5834845426804a918ce583f33303835",
+    "3332313034343937373236313332393034303536373231373239353033323139363834323632393734383036",
+    "3239363232343337373836343139315847313030303030303030303030303030303030303030303030303030",
+    "3030303030303030303030303030303030303030303030303030303030303030303030303030303030303030",
+    "83b816589f79cc03a1050728b475b48f7ad72cdea103a915a76628bac00c6c14c064a4182018301010600668",
+    "36be7398976a",
+  ])
+
+  saved = codec.from_hex(hex) else panic("it's hex")
+  task = Task { modulus: riesel(3, 206), base: nat(10).pow(70), squarings: 206 }
+  expect Run.resume(Task { ..task, squarings: 207 }, saved) fails :different_task
+
+  var run = Run.resume(task, Run.resume(task, saved).save())
+  expect run.done() == 56
+  outcome = run.finish()
+  expect outcome.value == plain_answer(task)
+  expect outcome == finished(task, tight, [Fault { after: 20, target: :product, damage: :zero }])
+}
+
+test "a save holds its numbers in binary" {
+  task = Task { modulus: mersenne(80_000), base: mersenne(79_999), squarings: 1 }
+  expect Run.new(task).save().size < 3 * 10_000 + 200
+}
+
 test "another task's save is refused" {
   task = prime_task(100)
   other = each(prime_task(101), Task { ..task, base: nat(5) }, Task { ..task, modulus: nat(11) })
   expect Run.resume(other, Run.new(task).save()) fails :different_task
 }
 
-// Has the fields of a Checkpoint, whose own are out of reach.
-data Forged { done: Size, value: Nat, checksum: u64 }
-
-Forged is Bytes
-
 fn with_value(checkpoint: Checkpoint, value: Nat) -> Checkpoint {
-  var forged = bytes.try_decode<Forged>(bytes.encode(checkpoint)) else panic("same fields")
-  forged.value = value
-  bytes.try_decode<Checkpoint>(bytes.encode(forged)) else panic("same fields")
+  BinaryCheckpoint { ..checkpoint.to_binary(), value: value.limbs }.restored()
 }
 
 data ForgedPace { limits: Limits, interval: Size, quiet: Size = 0, usual_gap: Size? = none }
@@ -353,23 +374,43 @@ fn pace_with(limits: Limits) -> Pace {
   bytes.try_decode<Pace>(bytes.encode(forged)) else panic("same fields")
 }
 
+fn written(saved: SavedV1, is_binary: Bool) -> List<u8> {
+  binary = Saved {
+    task: saved.task.to_binary(),
+    checkpoint: saved.checkpoint.to_binary(),
+    pace: saved.pace,
+    history: saved.history,
+  }
+
+  var out = if is_binary { bytes.encode(binary) } else { bytes.encode(saved) }
+  out.put_le64(crc.crc64(0, out))
+  out
+}
+
 test "a save whose CRC is right is still refused if its value, count or limits are impossible" {
   var run = Run.new(prime_task(100), tight)
   _ = run.advance()
-  good = read_saved(run.save()) else panic("it was just saved")
+  good = SavedV1 {
+    task: run.task,
+    checkpoint: run.checkpoint,
+    pace: run.pace,
+    history: run.history,
+  }
+
   value = good.checkpoint.value
   bad = each(
-    Saved { ..good, checkpoint: with_value(good.checkpoint, value.add(nat(1))) },
-    Saved { ..good, task: prime_task(run.done() - 1) },
-    Saved { ..good, task: Task { ..good.task, modulus: value } },
-    Saved { ..good, task: Task { ..good.task, modulus: nat(11) } },
-    Saved { ..good, task: Task { ..good.task, modulus: nat(0) } },
-    Saved { ..good, pace: pace_with(Limits { ..tight, first: tight.longest + 1 }) },
+    SavedV1 { ..good, checkpoint: with_value(good.checkpoint, value.add(nat(1))) },
+    SavedV1 { ..good, task: prime_task(run.done() - 1) },
+    SavedV1 { ..good, task: Task { ..good.task, modulus: value } },
+    SavedV1 { ..good, task: Task { ..good.task, modulus: nat(11) } },
+    SavedV1 { ..good, task: Task { ..good.task, modulus: nat(0) } },
+    SavedV1 { ..good, pace: pace_with(Limits { ..tight, first: tight.longest + 1 }) },
   )
 
-  var written = bytes.encode(bad)
-  written.put_le64(crc.crc64(0, written))
-  expect Run.resume(bad.task, written) fails :damaged_save
+  // It's the same in either format.
+  is_binary = each(false, true)
+  expect Run.resume(good.task, written(good, is_binary)).done() == run.done()
+  expect Run.resume(bad.task, written(bad, is_binary)) fails :damaged_save
 }
 
 test "a value that was damaged in memory is never returned, saved or built on" {

@@ -31,7 +31,22 @@ import ./powers { identity_holds, raised, squared }
 // The identity takes its starting value on trust, so the checksum guards that while it's held.
 pub type Checkpoint { pub readonly done: Size, pub readonly value: Nat, checksum: u64 }
 
+// Earlier releases saved it as it is, which puts the value in decimal.
 pub Checkpoint is Bytes
+
+// A number's words, as a Nat holds them.
+pub type Limbs = List<u64> where it.size == 0 or it[it.size - 1] != 0
+
+// A checkpoint as it's saved now. The checksum goes with it, and isn't worked out again.
+pub data BinaryCheckpoint { done: Size, value: Limbs, checksum: u64 }
+
+pub fn Checkpoint.to_binary(self) -> BinaryCheckpoint {
+  BinaryCheckpoint { done: @done, value: @value.limbs, checksum: @checksum }
+}
+
+pub fn BinaryCheckpoint.restored(self) -> Checkpoint {
+  Checkpoint { done: @done, value: Nat { limbs: @value }, checksum: @checksum }
+}
 
 fn Checkpoint.seal(done: Size, take value: Nat) -> Checkpoint {
   Checkpoint { done, checksum: checksum(done, value), value }
