@@ -1,4 +1,4 @@
-// Repeated modular squaring that checks itself, and rolls back when the arithmetic goes wrong.
+// Long modular powers that check themselves, and roll back when the arithmetic goes wrong.
 //
 //     task = Task { modulus: mersenne(9941), base: Nat.from_u64(3), squarings: 9941 }
 //     var run = Run.new(task)
@@ -16,12 +16,25 @@ import ./checking/exponents { Exponent }
 import ./checking/faults { Machine }
 import ./checking/gerbicz { BinaryCheckpoint, Checker, Checkpoint, Limbs }
 import ./checking/pacing { Pace }
-import ./checking/powers { squared }
+import ./checking/powers { raised }
 
 // Asks for base^(2^squarings) modulo `modulus`.
 pub data Task { modulus: Nat, base: Nat, squarings: Size }
 
-fn Task.checksums(self) -> (u64, u64) { (checksum(@squarings, @modulus), checksum(0, @base)) }
+// Asks for base^exponent modulo `modulus`. It takes a squaring for each bit after the top one.
+pub data Power { modulus: Nat, base: Nat, exponent: Nat }
+
+fn Power.task(self) -> Task {
+  Task { modulus: @modulus, base: @base, squarings: max(@exponent.bit_length() - 1, 0) }
+}
+
+fn checksums_of(task: Task, exponent: Exponent) -> (u64, u64, u64) {
+  (
+    checksum(task.squarings, task.modulus),
+    checksum(Int(exponent.is_zero), task.base),
+    checksum(exponent.rest.count, exponent.rest.number),
+  )
+}
 
 // Returns 2^p - 1.
 pub fn mersenne(p: Size) -> Nat {
@@ -78,6 +91,7 @@ pub data Outcome { value: Nat, history: History }
 // What a call of `advance` did. With `finished`, there was nothing left to do.
 pub type Step = verified | rolled_back(Rollback) | finished
 
+// A caller may match on every case, so a new one would break their build.
 pub type Problem =
   | zero_modulus
   | limits_out_of_order
@@ -94,16 +108,19 @@ Problem is Shown {
       :damaged_memory => "the task or the last verified value was damaged in memory"
       :too_many_failures => "more checks failed in a row than max_failures allows"
       :damaged_save => "the saved run is damaged, or isn't a saved run"
-      :different_task => "the saved run has another modulus, base or number of squarings"
+      :different_task => "the saved run has another modulus, base, exponent or number of squarings"
     }
   }
 }
 
 // A calculation in progress. Between calls, the only value that it holds is a verified one.
+//
+// For a Power, `task` has the modulus, the base and the number of squarings, but not the exponent.
 pub type Run {
   pub readonly task: Task,
   pub readonly history: History,
-  task_checksums: (u64, u64),
+  exponent: Exponent,
+  task_checksums: (u64, u64, u64),
   checkpoint: Checkpoint,
   pace: Pace,
   checker: Checker,
@@ -112,7 +129,8 @@ pub type Run {
   claim @machine.modulus() == @task.modulus.value() and @checker.modulus == @task.modulus
   claim @checkpoint.value.value() < @task.modulus.value() and @pace.limits.is_ordered()
   claim @checker.base.value() == @task.base.value() % @task.modulus.value()
-  claim @machine.struck.is_empty()
+  claim @machine.struck.is_empty() and @exponent.rest.count == @task.squarings
+  claim every method { @task == old @task and @exponent == old @exponent }
   // No method changes the value, except to one that the check has accepted.
   claim every method {
     @checkpoint == old @checkpoint or any Checker.attempt returned found { found == @checkpoint }
@@ -120,13 +138,18 @@ pub type Run {
 
 // Whether the numbers that a run can't work out again still have their checksums.
 fn Run.is_intact(self) -> Bool {
-  @checkpoint.is_intact() and @task.checksums() == @task_checksums
+  @checkpoint.is_intact() and checksums_of(@task, @exponent) == @task_checksums
 }
 
 // Whether this run's value is what the plain calculation gets by going on from an earlier one's.
 spec fn Run.follows(self, earlier: Run) -> Bool {
-  @checkpoint.value.value()
-    == squared(earlier.checkpoint.value.value(), @done() - earlier.done(), @task.modulus.value())
+  earlier.done() <= @done() <= @exponent.rest.count
+    and @checkpoint.value.value() == raised(
+      earlier.checkpoint.value.value(),
+      @checker.base.value(),
+      @exponent.rest.list()[earlier.done()..@done()],
+      @task.modulus.value(),
+    )
 }
 
 // Whether the run holds the plain calculation's value, undamaged.
@@ -134,7 +157,7 @@ spec fn Run.is_right(self) -> Bool {
   m = @task.modulus.value()
   @is_intact()
     and m > 0
-    and @checkpoint.value.value() == squared(@task.base.value() % m, @done(), m)
+    and @checkpoint.value.value() == @exponent.value_after(@done(), @task.base.value() % m, m)
 }
 
 // Whether `listed` has just the injected faults that came due since then, each as many times as it
@@ -161,29 +184,59 @@ spec fn Run.starts_with(self, inject: [Fault]) -> Bool {
   @machine.squarings == 0 and is_permutation(@machine.waiting, inject)
 }
 
+// Whether this run is at its very start, with the right value for that.
+spec fn Run.is_new(self, inject: [Fault]) -> Bool {
+  @done() == 0 and @slips() == 0 and @history == History {} and @starts_with(inject) and @is_right()
+}
+
 pub fn Run.new(task: Task, limits: Limits = Limits {}, inject: [Fault] = []) -> Run fails Problem {
   claim fails == (task.modulus.is_zero() or not limits.is_ordered())
   claim if succeeds {
-    result.task == task and result.done() == 0 and result.slips() == 0
+    result.task == task
+      and result.exponent.value() == power(2, task.squarings)
+      and result.is_new(inject)
   }
 
   claim if succeeds {
     result.checkpoint.value.value() == task.base.value() % task.modulus.value()
   }
 
+  Run.start(task, Exponent.two_to_the(task.squarings), limits, inject)
+}
+
+pub fn Run.new_power(wanted: Power, limits: Limits = Limits {}, inject: [Fault] = []) -> Run
+    fails Problem {
+  claim fails == (wanted.modulus.is_zero() or not limits.is_ordered())
+  claim if succeeds { result.power_is(wanted) and result.is_new(inject) }
+
+  Run.start(wanted.task(), Exponent.of(wanted.exponent), limits, inject)
+}
+
+// Whether this run is working out that power.
+spec fn Run.power_is(self, wanted: Power) -> Bool {
+  @task.modulus == wanted.modulus
+    and @task.base == wanted.base
+    and @exponent.value() == wanted.exponent.value()
+}
+
+fn Run.start(take task: Task, take exponent: Exponent, limits: Limits, inject: [Fault]) -> Run
+    fails Problem {
+  require exponent.rest.count == task.squarings
+  claim fails == (task.modulus.is_zero() or not limits.is_ordered())
   claim if succeeds {
-    result.starts_with(inject) and result.history == History {} and result.is_right()
+    result.task == task and result.exponent == exponent and result.is_new(inject)
   }
 
   if task.modulus.is_zero() { fail :zero_modulus }
   if not limits.is_ordered() { fail :limits_out_of_order }
 
   checker = Checker.new(task.modulus, task.base)
-  checkpoint = checker.first_checkpoint(Exponent.two_to_the(task.squarings))
+  checkpoint = checker.first_checkpoint(exponent)
   machine = Machine.new(task.modulus, inject)
   Run {
-    task_checksums: task.checksums(),
+    task_checksums: checksums_of(task, exponent),
     task,
+    exponent,
     history: History {},
     checkpoint,
     pace: Pace.new(limits),
@@ -269,8 +322,7 @@ pub fn Run.advance(edit self) -> Step fails Problem {
   if @is_finished() { return :finished }
 
   stretch = @pace.next_stretch(@task.squarings - @done())
-  verdict =
-    @checker.attempt(edit @machine, Exponent.two_to_the(@task.squarings), @checkpoint, stretch)
+  verdict = @checker.attempt(edit @machine, @exponent, @checkpoint, stretch)
   struck = @machine.take_struck()
   end = verdict else return :rolled_back(@roll_back(stretch.length(), struck))
 
@@ -358,7 +410,7 @@ Saved is Bytes {
 
   fn upgrade(take old: SavedV1) -> Saved {
     Saved {
-      task: old.task.to_binary(),
+      task: BinaryTask.new(old.task, Exponent.two_to_the(old.task.squarings)),
       checkpoint: old.checkpoint.to_binary(),
       pace: old.pace,
       history: old.history,
@@ -371,14 +423,35 @@ data SavedV1 { task: Task, checkpoint: Checkpoint, pace: Pace, history: History 
 
 SavedV1 is Bytes
 
-data BinaryTask { modulus: Limbs, base: Limbs, squarings: Size }
-
-fn Task.to_binary(self) -> BinaryTask {
-  BinaryTask { modulus: @modulus.limbs, base: @base.limbs, squarings: @squarings }
+// The exponent is 2^squarings + lower_bits, unless it's zero.
+data BinaryTask {
+  modulus: Limbs,
+  base: Limbs,
+  squarings: Size,
+  lower_bits: Limbs,
+  is_exponent_zero: Bool,
 }
 
-fn BinaryTask.restored(self) -> Task {
-  Task { modulus: Nat { limbs: @modulus }, base: Nat { limbs: @base }, squarings: @squarings }
+fn BinaryTask.new(task: Task, exponent: Exponent) -> BinaryTask {
+  BinaryTask {
+    modulus: task.modulus.limbs,
+    base: task.base.limbs,
+    squarings: task.squarings,
+    lower_bits: exponent.rest.number.limbs,
+    is_exponent_zero: exponent.is_zero,
+  }
+}
+
+// Whether a save with this task is one of base^exponent modulo the modulus.
+spec fn BinaryTask.is_for(self, modulus: Nat, base: Nat, exponent: Int) -> Bool {
+  lower_bits = Nat { limbs: @lower_bits }.value()
+  @modulus == modulus.limbs
+    and @base == base.limbs
+    and if @is_exponent_zero {
+      exponent == 0 and @squarings == 0 and lower_bits == 0
+    } else {
+      lower_bits < power(2, @squarings) and exponent == power(2, @squarings) + lower_bits
+    }
 }
 
 // Whether these are the bytes of that saved run, CRC and all.
@@ -393,13 +466,13 @@ spec fn is_save_of(input: [u8], saved: Saved) -> Bool {
 spec fn Saved.is_sound(self) -> Bool {
   @checkpoint.restored().is_intact()
     and @checkpoint.done <= @task.squarings
-    and @checkpoint.restored().value.value() < @task.restored().modulus.value()
+    and @checkpoint.restored().value.value() < Nat { limbs: @task.modulus }.value()
     and @pace.limits.is_ordered()
 }
 
 fn Run.state(self) -> Saved {
   Saved {
-    task: @task.to_binary(),
+    task: BinaryTask.new(@task, @exponent),
     checkpoint: @checkpoint.to_binary(),
     pace: @pace,
     history: @history,
@@ -410,15 +483,11 @@ fn Run.state(self) -> Saved {
 pub fn Run.save(self) -> List<u8> fails Problem {
   claim if @is_intact() { succeeds and is_save_of(result, @state()) } else { fails :damaged_memory }
 
-  saved = @state()
-  var out = bytes.encode(saved)
+  var out = bytes.encode(@state())
   out.put_le64(crc.crc64(0, out))
 
   // Reading it back catches damage from before the CRC was taken.
-  if read_saved(out) != saved or saved.task.restored().checksums() != @task_checksums {
-    fail :damaged_memory
-  }
-
+  if read_saved(out) != @state() or not @is_intact() { fail :damaged_memory }
   out
 }
 
@@ -427,7 +496,10 @@ pub fn Run.save(self) -> List<u8> fails Problem {
 pub fn Run.resume(task: Task, saved: [u8], inject: [Fault] = []) -> Run fails Problem {
   // Whatever the bytes are, a run only starts from what they hold, with both checksums right.
   claim if succeeds {
-    result.task == task and read_saved(saved) == result.state() and result.is_intact()
+    result.task == task
+      and result.exponent.value() == power(2, task.squarings)
+      and read_saved(saved) == result.state()
+      and result.is_intact()
   }
 
   claim if succeeds { result.starts_with(inject) }
@@ -435,7 +507,7 @@ pub fn Run.resume(task: Task, saved: [u8], inject: [Fault] = []) -> Run fails Pr
   // What `save` returns is resumed exactly as it was, and only for its own task.
   claim every state: Saved {
     if is_save_of(saved, state) and state.is_sound() {
-      if state.task.restored() == task {
+      if state.task.is_for(task.modulus, task.base, power(2, task.squarings)) {
         succeeds and result.state() == state
       } else {
         fails :different_task
@@ -443,10 +515,36 @@ pub fn Run.resume(task: Task, saved: [u8], inject: [Fault] = []) -> Run fails Pr
     }
   }
 
-  found = read_saved(saved) else fail :damaged_save
-  if found.task.restored() != task { fail :different_task }
+  Run.restart(task, Exponent.two_to_the(task.squarings), saved, inject)
+}
 
-  var run = Run.new(task, found.pace.limits, inject)
+// Continues a saved power, as `resume` does a Task.
+pub fn Run.resume_power(wanted: Power, saved: [u8], inject: [Fault] = []) -> Run fails Problem {
+  claim if succeeds {
+    result.power_is(wanted) and read_saved(saved) == result.state() and result.is_intact()
+  }
+
+  claim if succeeds { result.starts_with(inject) }
+  claim every state: Saved {
+    if is_save_of(saved, state) and state.is_sound() {
+      if state.task.is_for(wanted.modulus, wanted.base, wanted.exponent.value()) {
+        succeeds and result.state() == state
+      } else {
+        fails :different_task
+      }
+    }
+  }
+
+  Run.restart(wanted.task(), Exponent.of(wanted.exponent), saved, inject)
+}
+
+fn Run.restart(task: Task, exponent: Exponent, saved: [u8], inject: [Fault]) -> Run fails Problem {
+  require exponent.rest.count == task.squarings
+
+  found = read_saved(saved) else fail :damaged_save
+  if found.task != BinaryTask.new(task, exponent) { fail :different_task }
+
+  var run = Run.start(task, exponent, found.pace.limits, inject)
   run.checkpoint = found.checkpoint.restored()
   run.pace = found.pace
   run.history = found.history
@@ -470,10 +568,10 @@ fn read_saved(input: [u8]) -> Saved? {
   end = input.size - 8
   if try input.le64(end) != crc.crc64(0, input[..end]) { return none }
   saved = try bytes.try_decode<Saved>(input[..end])
-  (task, checkpoint) = (saved.task.restored(), saved.checkpoint.restored())
+  checkpoint = saved.checkpoint.restored()
   is_sound = checkpoint.is_intact()
-    and checkpoint.done <= task.squarings
-    and checkpoint.value.compare(task.modulus) < 0
+    and checkpoint.done <= saved.task.squarings
+    and checkpoint.value.compare(Nat { limbs: saved.task.modulus }) < 0
     and saved.pace.limits.is_ordered()
 
   if is_sound { saved } else { none }

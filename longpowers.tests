@@ -162,8 +162,13 @@ test "faults that cancel, or that never strike, aren't called caught" {
 
 // Runs to the end, and compares each step with the plain calculation.
 fn expect_rules_kept(task: Task, limits: Limits, inject: [Fault]) {
-  var run = Run.new(task, limits, inject), right = plain_answer(Task { ..task, squarings: 0 })
-  var worked = 0
+  expect_run_keeps_rules(Run.new(task, limits, inject), nat(1).shl(task.squarings), inject)
+}
+
+fn expect_run_keeps_rules(take new_run: Run, exponent: Nat, inject: [Fault]) {
+  var run = new_run, worked = 0
+  Task { modulus, base, squarings } = copy run.task
+  var right = plain.power(base, exponent.shr(squarings), modulus)
   while not run.is_finished() {
     (done, interval, worked_before) = (run.done(), run.interval(), worked)
     if run.advance() is :rolled_back(rollback) {
@@ -181,7 +186,14 @@ fn expect_rules_kept(task: Task, limits: Limits, inject: [Fault]) {
       worked += run.done() - done
     }
 
-    right = plain.squared(right, run.done() - done, task.modulus)
+    count = run.done() - done
+    right = plain.raised(
+      right,
+      base,
+      exponent.shr(squarings - run.done()).low_bits(count),
+      count,
+      modulus,
+    )
     expect run.value() == right
   }
 
@@ -376,7 +388,7 @@ fn pace_with(limits: Limits) -> Pace {
 
 fn written(saved: SavedV1, is_binary: Bool) -> List<u8> {
   binary = Saved {
-    task: saved.task.to_binary(),
+    task: BinaryTask.new(saved.task, Exponent.two_to_the(saved.task.squarings)),
     checkpoint: saved.checkpoint.to_binary(),
     pace: saved.pace,
     history: saved.history,
@@ -481,6 +493,17 @@ test "a run gets over damage to its transform" {
 // The numbers that a run has worked out from its task.
 type Derived = arithmetic_modulus | transforms | barrett | checker_modulus | checker_base | factors
 
+fn Run.damage_derived(edit self, derived: Derived, bit: Size) {
+  match derived {
+    :arithmetic_modulus => faults.damage_modulus(edit @machine, bit)
+    :transforms => faults.damage_transforms(edit @machine, bit)
+    :barrett => faults.damage_barrett(edit @machine, bit)
+    :checker_modulus => gerbicz.damage_modulus(edit @checker, bit)
+    :checker_base => gerbicz.damage_base(edit @checker, bit)
+    :factors => gerbicz.damage_factors(edit @checker, bit + 1)
+  }
+}
+
 test "a run ends with the plain answer, whatever is damaged that it can work out again" (
   bit: u8,
   steps: Short,
@@ -491,18 +514,240 @@ test "a run ends with the plain answer, whatever is damaged that it can work out
   task = task_of(kind, 20)
   var run = Run.new(task, Limits { shortest: 1, first: 4 })
   for _ in 0..steps % 3 { _ = run.advance() }
-  match each(Derived.all) {
-    :arithmetic_modulus => faults.damage_modulus(edit run.machine, Int(bit))
-    :transforms => faults.damage_transforms(edit run.machine, Int(bit))
-    :barrett => faults.damage_barrett(edit run.machine, Int(bit))
-    :checker_modulus => gerbicz.damage_modulus(edit run.checker, Int(bit))
-    :checker_base => gerbicz.damage_base(edit run.checker, Int(bit))
-    :factors => gerbicz.damage_factors(edit run.checker, Int(bit) + 1)
-  }
-
+  run.damage_derived(each(Derived.all), Int(bit))
   while not run.is_finished() {
     _ = run.advance()
     expect run.value() == plain_answer(Task { ..task, squarings: run.done() })
+    expect run.history.rollbacks.size <= 1
+  }
+}
+
+// Powers to any exponent.
+
+const every_squaring = Limits { shortest: 1, first: 1, longest: 1 }
+
+fn small_power(modulus: u64, base: u64, exponent: u64) -> Power {
+  Power { modulus: nat(modulus), base: nat(base), exponent: nat(exponent) }
+}
+
+fn Power.plain_answer(self) -> Nat { plain.power(@base, @exponent, @modulus) }
+
+fn Power.finished(self, limits: Limits = Limits {}, inject: [Fault] = []) -> Outcome {
+  var run = Run.new_power(self, limits, inject)
+  run.finish()
+}
+
+// The base is 3 or of full size, since they're multiplied in different ways.
+fn power_of(kind: Kind, squarings: Size, seed: Int, is_base_small: Bool) -> Power {
+  task = task_of(kind, squarings)
+  base = if is_base_small { nat(3) } else { task.base }
+  Power { modulus: task.modulus, base, exponent: plain.random_number(seed, squarings + 1) }
+}
+
+test "after each squaring, a power's value is the base raised to the exponent's top bits" {
+  var run = Run.new_power(small_power(1_000_003, 3, 13), every_squaring)
+  expect run.value() == nat(3) and run.task.squarings == 3
+  for at, value in [27, 729, 594_320] {
+    expect run.advance() == :verified and run.done() == at + 1 and run.value() == nat(u64(value))
+  }
+
+  expect run.is_finished() and run.history == History { checks_passed: 3 }
+}
+
+test "a power with exponent 0 or 1 is finished from the start" {
+  (wanted, value) = each(
+    (small_power(7, 0, 0), nat(1)),
+    (small_power(1, 5, 0), nat(0)),
+    (small_power(7, 10, 1), nat(3)),
+  )
+
+  var run = Run.new_power(wanted)
+  expect run.is_finished() and run.done() == 0 and run.value() == value
+  expect run.finish() == Outcome { value, history: History {} }
+  expect Run.resume_power(wanted, run.save()).value() == value
+}
+
+test "the power 2^n is the same run as n squarings, and each resumes the other's saves" {
+  wanted = Power { modulus: mersenne(127), base: nat(3), exponent: nat(1).shl(127) }
+  expect wanted.finished().value == nat(9)
+
+  inject = [Fault { after: 40 }]
+  var run = Run.new_power(wanted, tight, inject)
+  var squarings = Run.new(prime_task(127), tight, inject)
+  while not run.is_finished() {
+    expect run.advance() == squarings.advance() and run.value() == squarings.value()
+    expect Run.resume(prime_task(127), run.save()).value() == run.value()
+    expect Run.resume_power(wanted, squarings.save()).value() == run.value()
+  }
+}
+
+test "a task of more squarings than memory has bits still runs and saves" {
+  task = prime_task(1 << 56)
+  var run = Run.new(task, tight)
+  _ = run.advance()
+  expect Run.resume(task, run.save()).value() == plain_answer(prime_task(16))
+}
+
+test "a power's modulus or limits that make no sense are refused" {
+  expect Run.new_power(small_power(0, 3, each(0, 5))) fails :zero_modulus
+  expect Run.new_power(small_power(7, 3, 5), Limits {
+    shortest: 9,
+    first: 8,
+  }) fails :limits_out_of_order
+}
+
+test "a power without faults gives the plain answer and never rolls back" (
+  number: Nat,
+  base: Nat,
+  exponent: Nat,
+  a: Short,
+  b: Short,
+  c: Short,
+) {
+  wanted = Power { modulus: number.add(nat(1)), base, exponent }
+  outcome = wanted.finished(each(limits_of(a, b, c), Limits {}))
+  expect outcome.value == wanted.plain_answer() and outcome.history.rollbacks.is_empty()
+}
+
+test "an exponent of all ones gives the plain answer, with each kind of modulus and base" {
+  wanted = Power { ..power_of(each(Kind.all), 1, 1, each(true, false)), exponent: mersenne(150) }
+  outcome = wanted.finished()
+  expect outcome.value == wanted.plain_answer() and outcome.history.rollbacks.is_empty()
+}
+
+test "a fault in a power is caught wherever it strikes, from the first bit to the last" {
+  (target, damage) = (each(Target.all), each(Damage.flip_bit(0), Damage.zero))
+  exponent = each(mersenne(60), plain.random_number(1, 60))
+  wanted = Power { modulus: mersenne(127), base: nat(3), exponent }
+  for after in 0..=59 {
+    fault = Fault { after, target, damage }
+    outcome = wanted.finished(tight, [fault])
+    expect outcome.value == wanted.plain_answer()
+    expect outcome.history.rollbacks.size == 1 and outcome.history.caught() == [fault]
+  }
+}
+
+test "a fault in a power is caught when the base shares factors with the modulus" {
+  wanted = Power { modulus: nat(10).pow(300), base: nat(6), exponent: nat(10).pow(100).add(nat(1)) }
+  inject: List<Fault> =
+    each([], [Fault { after: 332 }], [Fault { after: 100, damage: :flip_bit(700) }])
+  var run = Run.new_power(wanted, inject: inject)
+  value = run.finish().value
+  expect run.done() == 332 and run.history.caught() == inject
+  expect value == wanted.plain_answer() and value.decimal().ends_with("46462440490722656256")
+}
+
+test "no single fault gets a wrong power past the check, with any tiny modulus and base" {
+  modulus = each(1..=42)
+  for base in 0..modulus {
+    wanted = small_power(u64(modulus), u64(base), 0b1_1101_0011_1010_0111)
+    right = wanted.plain_answer()
+    for after in [0, 7, 16] {
+      for bit in 0..wanted.modulus.bit_length() {
+        expect wanted.finished(tight, [Fault { after, damage: :flip_bit(bit) }]).value == right
+      }
+    }
+  }
+}
+
+test "whatever strikes a power, only right values are seen" (
+  strikes: Strikes,
+  kind: Kind,
+  squarings: Short,
+  seed: Int,
+  a: Short,
+  b: Short,
+  c: Short,
+) {
+  inject = strikes.map(((after, target, damage)) => Fault { after: after - 1, target, damage })
+  wanted = power_of(kind, squarings, seed, is_base_small: false)
+  expect_run_keeps_rules(Run.new_power(wanted, limits_of(a, b, c), inject), wanted.exponent, inject)
+}
+
+test "one fault never gets a wrong power past the check, with any modulus and base" (
+  number: Nat,
+  base: Nat,
+  seed: Int,
+  after: Short,
+  target: Target,
+  damage: Damage,
+  a: Short,
+  b: Short,
+  c: Short,
+) {
+  wanted = Power { modulus: number.add(nat(1)), base, exponent: plain.random_number(seed, 41) }
+  inject = [Fault { after, target, damage }]
+  expect_run_keeps_rules(Run.new_power(wanted, limits_of(a, b, c), inject), wanted.exponent, inject)
+}
+
+test "a power's save is refused if the modulus, the base or any bit of the exponent differs" {
+  wanted = Power { modulus: mersenne(127), base: nat(3), exponent: plain.random_number(1, 200) }
+  var run = Run.new_power(wanted, tight)
+  _ = run.advance()
+  saved = run.save()
+  var resumed = Run.resume_power(wanted, saved)
+  expect resumed.finish() == wanted.finished(tight)
+
+  expect Run.resume(run.task, saved) fails :different_task
+  expect Run.resume_power(Power { ..wanted, modulus: mersenne(128) }, saved) fails :different_task
+  expect Run.resume_power(
+    Power { ..wanted, base: mersenne(127).add(nat(3)) },
+    saved,
+  ) fails :different_task
+  for bit in 0..=200 {
+    other = Power { ..wanted, exponent: flipped(wanted.exponent, bit) }
+    expect Run.resume_power(other, saved) fails :different_task
+  }
+}
+
+test "exponents 0 and 1 don't share saves, though neither has a squaring" {
+  (one, other) = each((0, 1), (1, 0))
+  saved = Run.new_power(small_power(7, 1, u64(one))).save()
+  expect Run.resume_power(small_power(7, 1, u64(other)), saved) fails :different_task
+}
+
+fn Run.expect_damage_noticed(edit self) {
+  expect @value() fails :damaged_memory
+  expect @save() fails :damaged_memory
+  expect @advance() fails :damaged_memory
+  expect @finish() fails :damaged_memory
+}
+
+test "damage to any part of an exponent is noticed, whether or not it has been used yet" {
+  var good = Run.new_power(power_of(:two_primes, 130, 1, is_base_small: true), tight)
+  for _ in 0..each(0, 2, 20) { _ = good.advance() }
+  for bit in 0..200 {
+    var run = copy good
+    run.exponent = exponents.with_flipped_bit(run.exponent, bit)
+    run.expect_damage_noticed()
+  }
+
+  for bit in 0..40 {
+    var run = copy good
+    run.exponent = exponents.with_damaged_length(run.exponent, bit)
+    run.expect_damage_noticed()
+  }
+
+  var run = Run.new_power(small_power(7, 3, 0))
+  run.exponent = Exponent.of(nat(1))
+  run.expect_damage_noticed()
+}
+
+test "a power ends with the plain answer, whatever is damaged that it can work out again" (
+  bit: u8,
+  steps: Short,
+  kind: Kind,
+  derived: Derived,
+  is_base_small: Bool,
+) {
+  wanted = power_of(kind, 20, 1, is_base_small)
+  var run = Run.new_power(wanted, Limits { shortest: 1, first: 4 })
+  for _ in 0..steps % 3 { _ = run.advance() }
+  run.damage_derived(derived, Int(bit))
+  while not run.is_finished() {
+    _ = run.advance()
+    expect run.value()
+      == plain.power(wanted.base, wanted.exponent.shr(20 - run.done()), wanted.modulus)
     expect run.history.rollbacks.size <= 1
   }
 }
