@@ -6,6 +6,8 @@
 
 pub module
 
+part fermat
+
 import big { Nat, power }
 import bytes { Bytes }
 import crc
