@@ -70,7 +70,10 @@ pub fn Run.verdict(self) -> Verdict fails Problem | FermatProblem {
 
   value = @value()
   exponent = fermat_exponent(@task.modulus, @task.base) else fail FermatProblem.not_a_fermat_test
-  if Exponent.of(exponent) != @exponent { fail FermatProblem.not_a_fermat_test }
+  wanted = Exponent.of(exponent)
+  proof wanted.equals_by_value(@exponent)
+  proof value.equals_by_value(Nat.from_u64(1))
+  if wanted != @exponent { fail FermatProblem.not_a_fermat_test }
   if not @is_finished() { fail FermatProblem.unfinished }
 
   Verdict {

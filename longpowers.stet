@@ -158,8 +158,19 @@ spec fn Run.follows(self, earlier: Run) -> Bool {
 spec fn Run.is_right(self) -> Bool {
   m = @task.modulus.value()
   @is_intact()
+    and @checker.is_base_intact()
     and m > 0
     and @checkpoint.value.value() == @exponent.value_after(@done(), @task.base.value() % m, m)
+}
+
+// After d squarings, the right value is the base raised to the exponent's top d + 1 bits.
+pub proof fn Run.holds_power(self) {
+  claim if @is_right() {
+    top = @exponent.value() / power(2, @task.squarings - @done())
+    @checkpoint.value.value() == power(@task.base.value(), top) % @task.modulus.value()
+  }
+
+  @exponent.gives_power(@done(), @task.base.value(), @task.modulus.value())
 }
 
 // Whether `listed` has just the injected faults that came due since then, each as many times as it
@@ -328,10 +339,13 @@ pub fn Run.advance(edit self) -> Step fails Problem {
   struck = @machine.take_struck()
   end = verdict else return :rolled_back(@roll_back(stretch.length(), struck))
 
-  proof powers.squarings_add_up(
+  proof powers.raisings_add_up(
     @checker.base.value(),
+    @checker.base.value(),
+    @exponent.rest.list(),
+    0,
     @done(),
-    stretch.length(),
+    end.done,
     @task.modulus.value(),
   )
   @checkpoint = end
@@ -386,10 +400,13 @@ pub fn Run.finish(edit self, max_failures: Size? = 100) -> Outcome fails Problem
   loop {
     spec before = self
     step = @advance()
-    proof powers.squarings_add_up(
+    proof powers.raisings_add_up(
       (old @checkpoint).value.value(),
-      before.done() - (old self).done(),
-      @done() - before.done(),
+      @checker.base.value(),
+      @exponent.rest.list(),
+      (old self).done(),
+      before.done(),
+      @done(),
       @task.modulus.value(),
     )
     match step {
@@ -435,6 +452,17 @@ data BinaryTask {
 }
 
 fn BinaryTask.new(task: Task, exponent: Exponent) -> BinaryTask {
+  // This isn't required, since `save` has to report a count that was damaged in memory.
+  spec counts_agree = exponent.rest.count == task.squarings
+
+  claim if counts_agree { result.is_for(task.modulus, task.base, exponent.value()) }
+  claim every other: BinaryTask {
+    if counts_agree and other.is_for(task.modulus, task.base, exponent.value()) { other == result }
+  } by {
+    exponent.has_one_split(other.squarings, Nat { limbs: other.lower_bits })
+    exponent.rest.number.equals_by_value(Nat { limbs: other.lower_bits })
+  }
+
   BinaryTask {
     modulus: task.modulus.limbs,
     base: task.base.limbs,
@@ -484,6 +512,7 @@ fn Run.state(self) -> Saved {
 // Returns bytes that `resume` can go on from: the last verified value, the pace and the history.
 pub fn Run.save(self) -> List<u8> fails Problem {
   claim if @is_intact() { succeeds and is_save_of(result, @state()) } else { fails :damaged_memory }
+  claim @state().task.is_for(@task.modulus, @task.base, @exponent.value())
 
   var out = bytes.encode(@state())
   out.put_le64(crc.crc64(0, out))
@@ -542,6 +571,23 @@ pub fn Run.resume_power(wanted: Power, saved: [u8], inject: [Fault] = []) -> Run
 
 fn Run.restart(task: Task, exponent: Exponent, saved: [u8], inject: [Fault]) -> Run fails Problem {
   require exponent.rest.count == task.squarings
+  claim if succeeds {
+    result.task == task
+      and result.exponent == exponent
+      and read_saved(saved) == result.state()
+      and result.is_intact()
+      and result.starts_with(inject)
+  }
+
+  claim every state: Saved {
+    if is_save_of(saved, state) and state.is_sound() {
+      if state.task.is_for(task.modulus, task.base, exponent.value()) {
+        succeeds and result.state() == state
+      } else {
+        fails :different_task
+      }
+    }
+  }
 
   found = read_saved(saved) else fail :damaged_save
   if found.task != BinaryTask.new(task, exponent) { fail :different_task }

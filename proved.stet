@@ -2,8 +2,7 @@
 
 import big { power }
 import ./checking/divisors { is_gcd_right }
-import ./checking/powers
-import ./longpowers { Limits, Outcome, Run, Task }
+import ./longpowers { Limits, Outcome, Power, Run, Task }
 
 spec fn is_answer(outcome: Outcome, task: Task) -> Bool {
   task.modulus.value() > 0
@@ -19,6 +18,20 @@ pub fn run_without_faults(task: Task, limits: Limits) -> ProofOnly<Bool> {
 
   var run = Run.new(task, limits)
   outcome = run.finish() catch _ { return proof_only(run.slips() > 0) }
-  proof powers.squaring_gives_power(task.base.value(), task.squarings, task.modulus.value())
+  proof run.holds_power()
   proof_only(run.slips() > 0 or (is_answer(outcome, task) and outcome.history.rollbacks.is_empty()))
+}
+
+// The same goes for base^exponent, with any exponent.
+pub fn power_without_faults(wanted: Power, limits: Limits) -> ProofOnly<Bool> {
+  require not wanted.modulus.is_zero(), limits.is_ordered()
+  claim succeeds and (result or not is_gcd_right())
+
+  spec answer = power(wanted.base.value(), wanted.exponent.value()) % wanted.modulus.value()
+  var run = Run.new_power(wanted, limits)
+  outcome = run.finish() catch _ { return proof_only(run.slips() > 0) }
+  proof run.holds_power()
+  proof_only(
+    run.slips() > 0 or (outcome.value.value() == answer and outcome.history.rollbacks.is_empty())
+  )
 }

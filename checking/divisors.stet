@@ -1,7 +1,7 @@
 // Divisors and common factors, for claims.
 
-import big { Nat }
-import ./powers { squared, times }
+import big { Nat, power }
+import ./powers { raised, squared, times }
 
 pub spec fn divides(d: Int, n: Int) -> Bool { d > 0 and n % d == 0 }
 
@@ -106,6 +106,29 @@ pub proof fn step_is_coprime(x: Int, n: Int, factor: Int, c: Int, m: Int) {
   }
 }
 
+pub proof fn raising_keeps_coprime(x: Int, base: Int, bits: [Bool], c: Int, m: Int) {
+  require are_coprime(x, c), are_coprime(base, c), divides(c, m), m > 0
+  claim are_coprime(raised(x, base, bits, m), c)
+
+  if not bits.is_empty() {
+    raising_keeps_coprime(x, base, bits[..bits.size - 1], c, m)
+    step_is_coprime(raised(x, base, bits[..bits.size - 1], m), 1, base, c, m)
+  }
+}
+
+pub proof fn whole_power_is_coprime(x: Int, n: Int, c: Int) {
+  require are_coprime(x, c)
+  claim are_coprime(power(x, n), c)
+
+  if n > 0 {
+    whole_power_is_coprime(x, n - 1, c)
+    product_is_coprime(x, power(x, n - 1), c, c)
+    prove gcd(power(x, n), c) == gcd(c, power(x, n) % c)
+  } else {
+    gcd_divides_both(1, c)
+  }
+}
+
 proof fn gcd_is_symmetric(a: Int, b: Int) {
   require a >= 0, b >= 0
   claim gcd(a, b) == gcd(b, a)
@@ -204,6 +227,25 @@ pub proof fn squaring_modulo_a_divisor(x: Int, n: Int, m: Int, d: Int) {
   claim squared(x, n, m) >= 0 and squared(x, n, m) % d == squared(x % d, n, d)
 
   if n > 0 { squaring_modulo_a_divisor(x, n - 1, m, d) }
+}
+
+pub proof fn times_modulo_a_divisor(a: Int, b: Int, m: Int, d: Int) {
+  require a >= 0, b >= 0, m > 0, divides(d, m)
+  claim times(a, b, m) % d == times(a % d, b % d, d)
+
+  powers.reducing_early_changes_nothing(a, b, d)
+}
+
+pub proof fn raising_modulo_a_divisor(x: Int, bits: [Bool], m: Int, d: Int) {
+  require x >= 0, m > 0, divides(d, m)
+  claim raised(x, x, bits, m) % d == raised(x % d, x % d, bits, d)
+
+  if not bits.is_empty() {
+    before = raised(x, x, bits[..bits.size - 1], m)
+    raising_modulo_a_divisor(x, bits[..bits.size - 1], m, d)
+    squaring_modulo_a_divisor(before, 1, m, d)
+    times_modulo_a_divisor(squared(before, 1, m), x, m, d)
+  }
 }
 
 // A split's first part can be swapped for any factor that has the same primes.

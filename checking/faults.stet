@@ -2,7 +2,8 @@
 
 import big { Nat, power }
 import ../arithmetic/arithmetic { Arithmetic, remainder }
-import ../arithmetic/bits { Bits }
+import ../arithmetic/bits { Bits, worth }
+import ./divisors
 import ./exponents { Exponent }
 import ./powers { raised, squared, times }
 
@@ -110,13 +111,21 @@ pub fn Machine.raise_value(edit self, take x: Nat, base: Nat, bits: Bits) -> Nat
     invariant @is_later_than(old self)
       and @squarings >= old @squarings
       and @modulus() == (old self).modulus()
+    invariant @squarings <= end
+      and if @faults_since(old self) == 0 {
+        value.value()
+          == raised((old x).value(), base.value(), bits.list()[..@squarings - start], @modulus())
+      }
 
     next = @waiting.last_where(fault => fault.target is :value)?.after else end
     pause = min(next, end)
-    proof powers.squarings_add_up(
+    proof powers.raisings_add_up(
       (old x).value(),
-      @squarings - old @squarings,
-      pause - @squarings,
+      base.value(),
+      bits.list(),
+      0,
+      @squarings - start,
+      pause - start,
       @modulus(),
     )
     value = @raise(value, base, bits.slice(@squarings - start, pause - start))
@@ -155,14 +164,45 @@ pub fn Machine.side_of_identity(
 
   // The sum's lowest bits share x's squarings. The few above them have to be multiplied in first.
   high = Exponent.of(sum.shr(count))
+  low = Bits { count, number: sum.low_bits(count) }
   var value = copy x
   if not high.is_zero {
     head_start = @raise(base, base, high.rest)
+    proof high.gives_power(high.rest.count, base.value(), m)
+    proof divisors.raising_modulo_a_divisor(base.value(), high.rest.list(), m, m)
+    proof powers.reducing_one(head_start.value(), x.value(), m)
+    proof powers.squarings_shift_a_factor(
+      x.value(),
+      base.value(),
+      high.value(),
+      low.number.value(),
+      count,
+      m,
+    )
     value = @multiply(value, head_start)
+    prove if @faults_since(old self) == 0 {
+      value.value() == times(x.value(), power(base.value(), high.value()) % m, m)
+    }
   }
 
-  value = @raise(value, base, Bits { count, number: sum.low_bits(count) })
+  proof bits.worth_of_lowest_bits(low.number.value(), count)
+  prove worth(low.list()) == low.number.value()
+  prove sum.value() == high.value() * power(2, count) + low.number.value()
+  proof powers.raising_multiplies(value.value(), base.value(), low.list(), m)
+  value = @raise(value, base, low)
+  prove if @faults_since(old self) == 0 {
+    value.value() % m == times(squared(x.value(), count, m), power(base.value(), sum.value()), m)
+  }
+
   value = @strike(:check, value)
+  proof big.power_is_nonnegative(base.value(), sum.value())
+  proof powers.times_a_product(
+    squared(x.value(), count, m),
+    power(base.value(), sum.value()),
+    factor.value(),
+    m,
+  )
+  proof powers.reducing_one(value.value(), factor.value(), m)
   @multiply(value, factor)
 }
 

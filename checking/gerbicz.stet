@@ -12,10 +12,10 @@
 // one, but with a single block the check would then repeat the very squarings that it checks, and a
 // machine that made the same slip twice would pass.
 
-import big { Nat, bit_size }
+import big { Nat, bit_size, power }
 import bytes { Bytes }
 import ../arithmetic/arithmetic { remainder }
-import ../arithmetic/bits { Bits }
+import ../arithmetic/bits { Bits, worth }
 import ./checksums { checksum, differ_only_at }
 import ./divisors { are_coprime, is_gcd_right }
 import ./exponents { Exponent }
@@ -23,7 +23,7 @@ import ./factors { Factors }
 import ./faults { Machine }
 import ./one_fault { shows_error }
 import ./pacing { Stretch }
-import ./powers { identity_holds, raised, squared }
+import ./powers { identity_holds, raised, squared, times }
 
 // The value after `done` squarings. Only this module can make a new one, and it does so only for
 // the start of a run and for a value that has passed the check.
@@ -86,9 +86,11 @@ pub spec fn Checker.is_true(self, exponent: Exponent, checkpoint: Checkpoint) ->
 }
 
 // Whether the modulus is too long for all its primes to be watched, and the value is a multiple of
-// one that the base doesn't have.
+// one that the base doesn't have, other than 0.
 pub spec fn Checker.may_miss(self, value: Nat) -> Bool {
-  bit_size(@modulus.value()) > 8192 and not are_coprime(value.value(), @factors.coprime.value())
+  bit_size(@modulus.value()) > 8192
+    and not value.is_zero()
+    and not are_coprime(value.value(), @factors.coprime.value())
 }
 
 pub fn Checker.new(modulus: Nat, base: Nat) -> Checker {
@@ -113,7 +115,7 @@ pub fn Checker.is_intact(self) -> Bool {
   @is_base_intact() and @checksums == checksums_of(@modulus, @factors)
 }
 
-fn Checker.is_base_intact(self) -> Bool { @base_checksum == checksum(0, @base) }
+pub fn Checker.is_base_intact(self) -> Bool { @base_checksum == checksum(0, @base) }
 
 pub fn Checker.first_checkpoint(self, exponent: Exponent) -> Checkpoint {
   Checkpoint.seal(0, if exponent.is_zero { remainder(Nat.from_u64(1), @modulus) } else { @base })
@@ -156,8 +158,11 @@ pub fn Checker.attempt(
   }
 
   // Right work is always accepted.
-  spec is_well_begun =
-    is_gcd_right() and m == @modulus.value() and start.is_intact() and @is_true(exponent, start)
+  spec is_well_begun = is_gcd_right()
+    and m == @modulus.value()
+    and @is_base_intact()
+    and start.is_intact()
+    and @is_true(exponent, start)
 
   claim if is_well_begun and machine.faults_since(old machine) == 0 { result is not none }
 
@@ -167,21 +172,29 @@ pub fn Checker.attempt(
   }
 
   spec coprime = @factors.coprime.value()
-  prove if is_well_begun { are_coprime(start.value.value(), coprime) } by {
-    divisors.power_is_coprime(@base.value(), start.done, coprime, m)
+  spec base = @base.value()
+  spec first = start.value.value()
+  prove if is_well_begun { are_coprime(first, coprime) } by {
+    divisors.raising_keeps_coprime(base, base, exponent.rest.list()[..start.done], coprime, m)
   }
 
   reached = start.done + stretch.length()
   bits = exponent.rest.slice(start.done, reached)
   var value = start.value, product = start.value
-  spec first = start.value.value()
+
+  // `good` is the plain calculation's value, and `factor` is u(0) * base^s so far.
+  spec var good = first
+  spec var factor = first
   for done in 0..stretch.blocks {
     invariant machine.squarings == (old machine).squarings + done * stretch.block
     invariant done == 0 or (machine.has_struck_all(:value) and machine.has_struck_all(:product))
     invariant machine.is_later_than(old machine)
+    invariant good == raised(first, base, bits.list()[..done * stretch.block], m)
+    invariant factor == power(base, worth_of_blocks(bits.list(), stretch.block, done)) * first
+      and factor >= 0
     invariant if machine.faults_since(old machine) == 0 {
-      value.value() == squared(first, done * stretch.block, m)
-        and identity_holds(first, value.value(), product.value(), stretch.block, m)
+      value.value() == good
+        and identity_holds(factor, value.value(), product.value(), stretch.block, m)
     }
 
     invariant if is_well_begun and machine.faults_since(old machine) == 0 {
@@ -189,32 +202,56 @@ pub fn Checker.attempt(
     }
 
     invariant if is_well_begun and machine.faults_since(old machine) == 1 {
-      good = squared(first, done * stretch.block, m)
       value.value() == good
-        or shows_error(first, value.value(), product.value(), good, stretch.block, m, coprime)
+        or shows_error(factor, value.value(), product.value(), good, stretch.block, m, coprime)
     }
 
+    block = block_of(bits, stretch, done)
     spec earlier = value.value()
-    spec good = squared(first, done * stretch.block, m)
-    proof divisors.step_is_coprime(value.value(), stretch.block, product.value(), coprime, m)
-    proof powers.squarings_add_up(first, done * stretch.block, stretch.block, m)
-    proof powers.a_block_keeps_identity(first, value.value(), product.value(), stretch.block, m)
-    value = machine.raise_value(value, @base, block_of(bits, stretch, done))
+    spec f = power(base, worth(block.list()))
+    proof powers.raising_multiplies(earlier, base, block.list(), m)
+    proof powers.raising_multiplies(good, base, block.list(), m)
+    proof powers.raisings_add_up(
+      first,
+      base,
+      bits.list(),
+      0,
+      done * stretch.block,
+      (done + 1) * stretch.block,
+      m,
+    )
+    proof big.exponents_add(
+      base,
+      worth_of_blocks(bits.list(), stretch.block, done),
+      worth(block.list()),
+    )
+    proof powers.a_block_keeps_identity(factor, earlier, product.value(), f, stretch.block, m)
+    prove if is_well_begun { are_coprime(f, coprime) } by {
+      divisors.whole_power_is_coprime(base, worth(block.list()), coprime)
+    }
+
+    prove raised(earlier, base, block.list(), m) == times(squared(earlier, stretch.block, m), f, m)
+    prove raised(good, base, block.list(), m) == times(squared(good, stretch.block, m), f, m)
+    value = machine.raise_value(value, @base, block)
     proof if is_well_begun {
+      divisors.step_is_coprime(earlier, stretch.block, f, coprime, m)
+      divisors.step_is_coprime(product.value(), 0, value.value(), coprime, m)
       one_fault.a_wrong_block_shows(
-        first,
+        factor,
         earlier,
         product.value(),
         value.value(),
+        f,
         stretch.block,
         m,
         coprime,
       )
       one_fault.a_right_block_hides_nothing(
-        first,
+        factor,
         earlier,
         product.value(),
         good,
+        f,
         stretch.block,
         m,
         coprime,
@@ -222,6 +259,8 @@ pub fn Checker.attempt(
     }
 
     product = machine.extend_product(product, value)
+    spec good = raised(good, base, block.list(), m)
+    spec factor = factor * f
   }
 
   // The end is sealed before it's checked, so that there's no moment when neither guards it.
@@ -232,7 +271,7 @@ pub fn Checker.attempt(
   left = machine.side_of_identity(end.value, stretch.block, @base, Nat.zero(), product)
   right = machine.side_of_identity(product, stretch.block, @base, sum, start.value)
   proof divisors.step_is_coprime(end.value.value(), stretch.block, product.value(), coprime, m)
-  proof powers.squarings_add_up(@base.value(), start.done, stretch.length(), m)
+  proof powers.raisings_add_up(base, base, exponent.rest.list(), 0, start.done, reached, m)
   proof left.equals_by_value(right)
   if not @accepts(exponent, start, end, left, right) or not machine.works_modulo(@modulus) {
     return none
@@ -240,11 +279,18 @@ pub fn Checker.attempt(
 
   proof if is_well_begun {
     big.bit_size_is_monotonic(coprime, m)
+    powers.zero_squares_to_zero(stretch.block, m)
+    prove if machine.faults_since(old machine) <= 1
+        and end.value.value() != good
+        and end.value.is_zero() {
+      left.is_zero()
+    }
+
     one_fault.equal_sides_decide(
-      first,
+      factor,
       end.value.value(),
       product.value(),
-      squared(first, stretch.length(), m),
+      good,
       stretch.block,
       @factors.shared.value(),
       coprime,
@@ -258,9 +304,29 @@ fn block_of(bits: Bits, stretch: Stretch, index: Size) -> Bits {
   bits.slice(index * stretch.block, (index + 1) * stretch.block)
 }
 
+// Adds up the numbers that the first `blocks` blocks of bits make.
+spec fn worth_of_blocks(bits: [Bool], block: Int, blocks: Int) -> Int {
+  claim result >= 0
+
+  (from, to) = ((blocks - 1) * block, blocks * block)
+  if blocks > 0 and 0 <= from <= to <= bits.size {
+    worth_of_blocks(bits, block, blocks - 1) + worth(bits[from..to])
+  } else {
+    0
+  }
+}
+
 fn sum_of_blocks(bits: Bits, stretch: Stretch) -> Nat {
+  require bits.count == stretch.length()
+  claim result.value() == worth_of_blocks(bits.list(), stretch.block, stretch.blocks)
+
   var sum = Nat.zero()
-  for index in 0..stretch.blocks { sum = sum.add(block_of(bits, stretch, index).number) }
+  for index in 0..stretch.blocks {
+    invariant sum.value() == worth_of_blocks(bits.list(), stretch.block, index)
+
+    sum = sum.add(block_of(bits, stretch, index).number)
+  }
+
   sum
 }
 
@@ -297,15 +363,16 @@ fn Checker.accepts(
       and left == right
       and are_coprime(left.value(), @factors.coprime.value())
       and @is_true(exponent, end)
+      and @is_base_intact()
       and start.is_intact()
       and end.is_intact() {
     result
   }
 
   proof if is_gcd_right() {
-    divisors.squaring_modulo_a_divisor(
+    divisors.raising_modulo_a_divisor(
       @base.value(),
-      end.done,
+      exponent.rest.list()[..end.done],
       @modulus.value(),
       @factors.shared.value(),
     )
@@ -336,7 +403,7 @@ fn Checker.is_right_modulo_shared(self, bits: Bits, end: Checkpoint) -> Bool {
     invariant expected.value() == raised(first, first, bits.list()[..done], m)
 
     if expected.is_zero() {
-      proof powers.zero_stays_zero(first, done, end.done, m)
+      proof powers.zero_stays_zero(first, first, bits.list(), done, end.done, m)
       break
     }
 

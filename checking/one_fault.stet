@@ -5,15 +5,7 @@
 // and `bad` was `good` modulo c.
 
 import ./divisors { are_coprime, divides }
-import ./powers { identity_holds, squared, times }
-
-pub spec fn left_side(value: Int, product: Int, n: Int, m: Int) -> Int {
-  times(squared(value, n, m), product, m)
-}
-
-pub spec fn right_side(start: Int, product: Int, n: Int, m: Int) -> Int {
-  times(squared(product, n, m), start, m)
-}
+import ./powers { identity_holds, left_side, right_side, squared, times }
 
 // Whether the two sides would show that `value` isn't `good`, unless it has a factor of c.
 pub spec fn shows_error(
@@ -38,23 +30,29 @@ pub proof fn a_wrong_block_shows(
   value: Int,
   product: Int,
   bad: Int,
+  f: Int,
   n: Int,
   m: Int,
   c: Int,
 ) {
-  require start >= 0, value >= 0, bad >= 0, m > 0, divides(c, m)
+  require start >= 0, value >= 0, bad >= 0, f >= 0, m > 0, divides(c, m)
+
+  spec good = times(squared(value, n, m), f, m)
+
   claim if are_coprime(product, c) and identity_holds(start, value, product, n, m) {
-    shows_error(start, bad, times(product, bad, m), squared(value, n, m), n, m, c)
+    shows_error(start * f, bad, times(product, bad, m), good, n, m, c)
   } by {
-    good = squared(value, n, m)
     raised = squared(bad, n, m)
     x = times(raised, product, m)
-    extending_multiplies_right_side(start, product, bad, n, m)
+    powers.extending_multiplies_right_side(start, product, bad, f, n, m)
     powers.times_is_associative(raised, product, bad, m)
+    powers.times_is_associative(raised, f, left_side(value, product, n, m), m)
+    powers.times_is_associative(f, squared(value, n, m), product, m)
+    powers.times_is_associative(raised, product, good, m)
 
     // The sides differ just as the two answers do.
     prove left_side(bad, times(product, bad, m), n, m) == times(x, bad, m)
-      and right_side(start, times(product, bad, m), n, m) == times(x, good, m)
+      and right_side(start * f, times(product, bad, m), n, m) == times(x, good, m)
     cancel(x, bad, good, m, c)
     divisors.step_is_coprime(bad, n, times(product, bad, m), c, m)
   }
@@ -65,27 +63,35 @@ pub proof fn a_right_block_hides_nothing(
   value: Int,
   product: Int,
   good: Int,
+  f: Int,
   n: Int,
   m: Int,
   c: Int,
 ) {
-  require start >= 0, value >= 0, product >= 0, good >= 0, m > 0, divides(c, m)
+  require start >= 0, value >= 0, product >= 0, good >= 0, f >= 0, m > 0, divides(c, m)
 
-  spec next = squared(value, n, m)
+  spec next = times(squared(value, n, m), f, m)
 
-  claim if shows_error(start, value, product, good, n, m, c) {
-    shows_error(start, next, times(product, next, m), squared(good, n, m), n, m, c)
+  claim if shows_error(start, value, product, good, n, m, c) and are_coprime(f, c) {
+    shows_error(start * f, next, times(product, next, m), times(squared(good, n, m), f, m), n, m, c)
   } by {
     left = left_side(value, product, n, m)
-    x = squared(next, n, m)
+    x = times(squared(next, n, m), f, m)
     divisors.squaring_modulo_a_divisor(value, n, m, c)
-    extending_multiplies_right_side(start, product, next, n, m)
+    divisors.squaring_modulo_a_divisor(good, n, m, c)
+    divisors.times_modulo_a_divisor(squared(value, n, m), f, m, c)
+    divisors.times_modulo_a_divisor(squared(good, n, m), f, m, c)
 
-    // The left side is multiplied by the same number.
-    prove left_side(next, times(product, next, m), n, m) == times(x, left, m)
+    // Both sides are multiplied by x.
+    powers.extending_multiplies_left_side(value, product, f, n, m)
+    powers.extending_multiplies_right_side(start, product, next, f, n, m)
     cancel(x, left, right_side(start, product, n, m), m, c)
-    root_is_coprime(value, n, m, c)
-    divisors.step_is_coprime(next, n, left, c, m)
+    if are_coprime(next, c) {
+      factor_is_coprime(squared(value, n, m), f, m, c)
+      root_is_coprime(value, n, m, c)
+      divisors.step_is_coprime(next, n, f, c, m)
+      divisors.step_is_coprime(x, 0, left, c, m)
+    }
   }
 }
 
@@ -113,16 +119,6 @@ pub proof fn equal_sides_decide(
   } by {
     remainders_decide(value, good, shared, c)
   }
-}
-
-proof fn extending_multiplies_right_side(start: Int, product: Int, value: Int, n: Int, m: Int) {
-  require start >= 0, product >= 0, value >= 0, m > 0
-  claim squared(value, n, m) >= 0
-  claim right_side(start, times(product, value, m), n, m)
-    == times(squared(value, n, m), right_side(start, product, n, m), m)
-
-  powers.square_of_product(product, value, n, m)
-  powers.times_is_associative(squared(value, n, m), squared(product, n, m), start, m)
 }
 
 proof fn factor_is_coprime(a: Int, b: Int, m: Int, c: Int) {
