@@ -68,6 +68,14 @@ pub fn Run.verdict(self) -> Verdict fails Problem | FermatProblem {
       and result.history == @history
   }
 
+  // `advance` keeps a prime's run right through one fault in each stretch, so it's never called
+  // composite.
+  claim if succeeds and @is_right() and is_prime(@task.modulus.value()) {
+    result.primality is :probably_prime
+  }
+
+  proof @holds_power()
+  proof primes.fermats_little_theorem(@task.base.value(), @task.modulus.value())
   value = @value()
   exponent = fermat_exponent(@task.modulus, @task.base) else fail FermatProblem.not_a_fermat_test
   wanted = Exponent.of(exponent)

@@ -19,6 +19,7 @@ import ./checking/faults { Machine }
 import ./checking/gerbicz { BinaryCheckpoint, Checker, Checkpoint, Limbs }
 import ./checking/pacing { Pace }
 import ./checking/powers { raised }
+import ./checking/primes { is_prime }
 
 // Asks for base^(2^squarings) modulo `modulus`.
 pub data Task { modulus: Nat, base: Nat, squarings: Size }
@@ -300,7 +301,7 @@ pub fn Run.advance(edit self) -> Step fails Problem {
 
   // One fault in a stretch, real or injected, never leaves a wrong value.
   claim if is_gcd_right() and (old self).is_right() and @faults_since(old self) <= 1 {
-    @is_right() or @checker.may_miss(@checkpoint.value)
+    @is_right() or (@checker.may_miss(@checkpoint.value) and not is_prime(@task.modulus.value()))
   }
 
   // A failed check loses no verified work, never lengthens the interval, and is recorded.
@@ -348,6 +349,7 @@ pub fn Run.advance(edit self) -> Step fails Problem {
     end.done,
     @task.modulus.value(),
   )
+  proof @checker.misses_nothing_of_a_prime(end.value)
   @checkpoint = end
   @pace.record_pass(stretch.length())
   @history.checks_passed += 1
@@ -501,6 +503,8 @@ spec fn Saved.is_sound(self) -> Bool {
 }
 
 fn Run.state(self) -> Saved {
+  claim result.task.is_for(@task.modulus, @task.base, @exponent.value())
+
   Saved {
     task: BinaryTask.new(@task, @exponent),
     checkpoint: @checkpoint.to_binary(),
@@ -512,7 +516,6 @@ fn Run.state(self) -> Saved {
 // Returns bytes that `resume` can go on from: the last verified value, the pace and the history.
 pub fn Run.save(self) -> List<u8> fails Problem {
   claim if @is_intact() { succeeds and is_save_of(result, @state()) } else { fails :damaged_memory }
-  claim @state().task.is_for(@task.modulus, @task.base, @exponent.value())
 
   var out = bytes.encode(@state())
   out.put_le64(crc.crc64(0, out))

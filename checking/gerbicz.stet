@@ -24,6 +24,7 @@ import ./faults { Machine }
 import ./one_fault { shows_error }
 import ./pacing { Stretch }
 import ./powers { identity_holds, raised, squared, times }
+import ./primes { is_prime }
 
 // The value after `done` squarings. Only this module can make a new one, and it does so only for
 // the start of a run and for a value that has passed the check.
@@ -91,6 +92,14 @@ pub spec fn Checker.may_miss(self, value: Nat) -> Bool {
   bit_size(@modulus.value()) > 8192
     and not value.is_zero()
     and not are_coprime(value.value(), @factors.coprime.value())
+}
+
+pub proof fn Checker.misses_nothing_of_a_prime(self, value: Nat) {
+  claim if is_gcd_right() and is_prime(@modulus.value()) and value.value() < @modulus.value() {
+    not @may_miss(value)
+  }
+
+  primes.residue_is_coprime(value.value(), @modulus.value(), @factors.coprime.value())
 }
 
 pub fn Checker.new(modulus: Nat, base: Nat) -> Checker {
