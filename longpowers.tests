@@ -73,6 +73,18 @@ test "a task or limits that make no sense are refused" {
   expect Run.new(task, Limits { first: 21, longest: 20 }) fails :limits_out_of_order
 }
 
+// This stops compiling if either type gains a part, as a caller's program would.
+test "a caller can still take a Task apart, and match on every Problem" {
+  Task { modulus, base, squarings } = prime_task(1)
+  expect modulus == mersenne(127) and base == nat(3) and squarings == 1
+  for problem in Problem.all {
+    match problem {
+      :zero_modulus | :limits_out_of_order | :damaged_memory | :too_many_failures | :damaged_save
+        | :different_task => expect not "{problem}".is_empty()
+    }
+  }
+}
+
 const tight = Limits { shortest: 1, first: 16, longest: 64 }
 
 fn prime_task(squarings: Size) -> Task { Task { modulus: mersenne(127), base: nat(3), squarings } }

@@ -1,7 +1,7 @@
 // Checks the package on numbers of real sizes. It takes a few minutes in an optimized build.
 
 import big { Nat }
-import longpowers { Fault, Run, Task, mersenne, proth, riesel }
+import longpowers { Fault, Power, Run, Task, fermat_test, mersenne, proth, riesel }
 import random
 
 fn check(is_right: Bool, what: Str) {
@@ -16,9 +16,7 @@ fn compare_with_plain(name: Str, modulus: Nat, squarings: Size) {
   base = Nat.from_u64(rng.next() | (1 << 63))
   warm_up = (modulus.bit_length() / 64).bit_width()
   var plain = base
-  for _ in 0..warm_up + squarings {
-    plain = plain.mul(plain).div_rem(modulus)?.remainder else panic("the modulus isn't zero")
-  }
+  for _ in 0..warm_up + squarings { plain = product(plain, plain, modulus) }
 
   task = Task { modulus, base, squarings: warm_up + squarings }
   var clean = Run.new(task)
@@ -31,6 +29,41 @@ fn compare_with_plain(name: Str, modulus: Nat, squarings: Size) {
   var resumed = Run.resume(task, faulty.save())
   repaired = resumed.finish()
   check(repaired.value == plain and repaired.history.caught() == [fault], "{name}, with a fault")
+}
+
+// Raises a base until the value fills the modulus and then for `squarings` more bits, with a fault
+// in the last, and a save between that and its repair.
+fn compare_power_with_plain(name: Str, modulus: Nat, base: Nat, squarings: Size) {
+  count = (modulus.bit_length() / base.bit_length()).bit_width() + squarings
+  exponent = mersenne(count - 1).shl(2).add(Nat.from_u64(1))
+  var plain = copy base
+  for bit in reverse 0..count {
+    plain = product(plain, plain, modulus)
+    if exponent.has_bit(bit) { plain = product(plain, base, modulus) }
+  }
+
+  wanted = Power { modulus, base, exponent }
+  fault = Fault { after: count, damage: :flip_bit(modulus.bit_length() / 2) }
+  var faulty = Run.new_power(wanted, inject: [fault])
+  while faulty.advance() is :verified {}
+  var resumed = Run.resume_power(wanted, faulty.save())
+  outcome = resumed.finish()
+  check(
+    outcome.value == plain
+      and outcome.history.rollbacks.size == 1
+      and outcome.history.caught() == [fault],
+    "a power of a {base.bit_length()}-bit base modulo {name}",
+  )
+}
+
+fn product(a: Nat, b: Nat, modulus: Nat) -> Nat {
+  a.mul(b).div_rem(modulus)?.remainder else panic("the modulus isn't zero")
+}
+
+fn passes_fermat_test(number: Nat) -> Bool {
+  var run = Run.new_power(fermat_test(number))
+  if not run.finish().history.rollbacks.is_empty() { panic("it rolled back without a fault") }
+  run.verdict().primality is :probably_prime
 }
 
 // Squares 3^k, which tests k * 2^n ± 1 for primality.
@@ -54,4 +87,26 @@ fn main() {
   compare_with_plain("10223 * 2^3000000 + 1", proth(10_223, 3_000_000), 20)
   compare_with_plain("1234567890123 * 2^1000000 - 1", riesel(1_234_567_890_123, 1_000_000), 20)
   compare_with_plain("10^400000 + 7", Nat.from_u64(10).pow(400_000).add(Nat.from_u64(7)), 20)
+
+  check(passes_fermat_test(mersenne(1_257_787)), "2^1257787 - 1 passes Fermat's test")
+  check(passes_fermat_test(proth(3, 42_294)), "3 * 2^42294 + 1 passes Fermat's test")
+  check(passes_fermat_test(riesel(3, 123_630)), "3 * 2^123630 - 1 passes Fermat's test")
+  check(not passes_fermat_test(riesel(3, 123_631)), "3 * 2^123631 - 1 doesn't")
+
+  three = Nat.from_u64(3)
+  compare_power_with_plain("2^136279841 - 1", mersenne(136_279_841), three, 4)
+  for (name, modulus) in [
+    ("2^1257787 - 1", mersenne(1_257_787)),
+    ("10223 * 2^1000000 + 1", proth(10_223, 1_000_000)),
+    ("1234567890123 * 2^1000000 - 1", riesel(1_234_567_890_123, 1_000_000)),
+    ("10^300000 + 7", Nat.from_u64(10).pow(300_000).add(Nat.from_u64(7))),
+  ] {
+    compare_power_with_plain(name, modulus, three, 20)
+    compare_power_with_plain(
+      name,
+      modulus,
+      product(three.pow(modulus.bit_length()), one, modulus),
+      20,
+    )
+  }
 }
