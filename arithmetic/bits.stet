@@ -53,10 +53,7 @@ pub proof fn dividing_drops_bits(n: Int, count: Int, dropped: Int) {
     == lowest_bits(n, count)[..count - dropped]
   decreases count
 
-  if dropped > 0 {
-    big.division_by_product(n, 2, power(2, dropped - 1))
-    dividing_drops_bits(n / 2, count - 1, dropped - 1)
-  }
+  if dropped > 0 { dividing_drops_bits(n / 2, count - 1, dropped - 1) }
 }
 
 proof fn remainder_keeps_bits(n: Int, count: Int, kept: Int) {
@@ -64,10 +61,7 @@ proof fn remainder_keeps_bits(n: Int, count: Int, kept: Int) {
   claim lowest_bits(n % power(2, kept), kept) == lowest_bits(n, count)[count - kept..]
   decreases count
 
-  if kept > 0 {
-    halving_a_remainder(n, power(2, kept - 1))
-    remainder_keeps_bits(n / 2, count - 1, kept - 1)
-  }
+  if kept > 0 { remainder_keeps_bits(n / 2, count - 1, kept - 1) }
 }
 
 pub proof fn worth_of_lowest_bits(n: Int, count: Int) {
@@ -75,15 +69,5 @@ pub proof fn worth_of_lowest_bits(n: Int, count: Int) {
   claim worth(lowest_bits(n, count)) == n % power(2, count)
   decreases count
 
-  if count > 0 {
-    halving_a_remainder(n, power(2, count - 1))
-    worth_of_lowest_bits(n / 2, count - 1)
-  }
-}
-
-proof fn halving_a_remainder(n: Int, half: Int) {
-  require n >= 0, half > 0
-  claim n % (2 * half) == 2 * (n / 2 % half) + n % 2
-
-  big.division_by_product(n, 2, half)
+  if count > 0 { worth_of_lowest_bits(n / 2, count - 1) }
 }

@@ -123,9 +123,6 @@ pub proof fn whole_power_is_coprime(x: Int, n: Int, c: Int) {
   if n > 0 {
     whole_power_is_coprime(x, n - 1, c)
     product_is_coprime(x, power(x, n - 1), c, c)
-    prove gcd(power(x, n), c) == gcd(c, power(x, n) % c)
-  } else {
-    gcd_divides_both(1, c)
   }
 }
 
@@ -232,8 +229,6 @@ pub proof fn squaring_modulo_a_divisor(x: Int, n: Int, m: Int, d: Int) {
 pub proof fn times_modulo_a_divisor(a: Int, b: Int, m: Int, d: Int) {
   require a >= 0, b >= 0, m > 0, divides(d, m)
   claim times(a, b, m) % d == times(a % d, b % d, d)
-
-  powers.reducing_early_changes_nothing(a, b, d)
 }
 
 pub proof fn raising_modulo_a_divisor(x: Int, bits: [Bool], m: Int, d: Int) {
@@ -244,7 +239,6 @@ pub proof fn raising_modulo_a_divisor(x: Int, bits: [Bool], m: Int, d: Int) {
     before = raised(x, x, bits[..bits.size - 1], m)
     raising_modulo_a_divisor(x, bits[..bits.size - 1], m, d)
     squaring_modulo_a_divisor(before, 1, m, d)
-    times_modulo_a_divisor(squared(before, 1, m), x, m, d)
   }
 }
 

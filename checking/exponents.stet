@@ -36,8 +36,6 @@ pub proof fn Exponent.gives_power(self, done: Int, base: Int, m: Int) {
 proof fn top_of_number(n: Int, high: Int, low: Int) {
   require n >= 0, high > 0, low > 0
   claim (high * low + n % (high * low)) / low == high + n / low % high
-
-  big.division_by_product(n, low, high)
 }
 
 // There's only one way to split a number into its top bit and the rest.
@@ -47,8 +45,6 @@ pub proof fn Exponent.has_one_split(self, count: Int, rest: Nat) {
     not @is_zero and @rest.count == count and @rest.number == rest
   }
 
-  if count < @rest.count { big.power_of_two_is_monotonic(count + 1, @rest.count) }
-  if @rest.count < count { big.power_of_two_is_monotonic(@rest.count + 1, count) }
   rest.equals_by_value(@rest.number)
 }
 

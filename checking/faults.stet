@@ -180,14 +180,10 @@ pub fn Machine.side_of_identity(
       m,
     )
     value = @multiply(value, head_start)
-    prove if @faults_since(old self) == 0 {
-      value.value() == times(x.value(), power(base.value(), high.value()) % m, m)
-    }
   }
 
   proof bits.worth_of_lowest_bits(low.number.value(), count)
   prove worth(low.list()) == low.number.value()
-  prove sum.value() == high.value() * power(2, count) + low.number.value()
   proof powers.raising_multiplies(value.value(), base.value(), low.list(), m)
   value = @raise(value, base, low)
   prove if @faults_since(old self) == 0 {
@@ -195,14 +191,12 @@ pub fn Machine.side_of_identity(
   }
 
   value = @strike(:check, value)
-  proof big.power_is_nonnegative(base.value(), sum.value())
   proof powers.times_a_product(
     squared(x.value(), count, m),
     power(base.value(), sum.value()),
     factor.value(),
     m,
   )
-  proof powers.reducing_one(value.value(), factor.value(), m)
   @multiply(value, factor)
 }
 

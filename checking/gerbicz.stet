@@ -330,11 +330,7 @@ fn sum_of_blocks(bits: Bits, stretch: Stretch) -> Nat {
   claim result.value() == worth_of_blocks(bits.list(), stretch.block, stretch.blocks)
 
   var sum = Nat.zero()
-  for index in 0..stretch.blocks {
-    invariant sum.value() == worth_of_blocks(bits.list(), stretch.block, index)
-
-    sum = sum.add(block_of(bits, stretch, index).number)
-  }
+  for index in 0..stretch.blocks { sum = sum.add(block_of(bits, stretch, index).number) }
 
   sum
 }

@@ -46,7 +46,6 @@ pub proof fn a_wrong_block_shows(
     x = times(raised, product, m)
     powers.extending_multiplies_right_side(start, product, bad, f, n, m)
     powers.times_is_associative(raised, product, bad, m)
-    powers.times_is_associative(raised, f, left_side(value, product, n, m), m)
     powers.times_is_associative(f, squared(value, n, m), product, m)
     powers.times_is_associative(raised, product, good, m)
 
@@ -77,10 +76,8 @@ pub proof fn a_right_block_hides_nothing(
   } by {
     left = left_side(value, product, n, m)
     x = times(squared(next, n, m), f, m)
-    divisors.squaring_modulo_a_divisor(value, n, m, c)
     divisors.squaring_modulo_a_divisor(good, n, m, c)
     divisors.times_modulo_a_divisor(squared(value, n, m), f, m, c)
-    divisors.times_modulo_a_divisor(squared(good, n, m), f, m, c)
 
     // Both sides are multiplied by x.
     powers.extending_multiplies_left_side(value, product, f, n, m)

@@ -95,12 +95,7 @@ pub proof fn raising_multiplies(x: Int, base: Int, bits: [Bool], m: Int) {
     reducing_early_changes_nothing(y * f, y * f, m)
     times_a_product(y * y, f * f, 1, m)
     prove squared(before, 1, m) == y * y * (f * f) % m
-    prove squared(before, 1, m) == times(times(y, y, m), f * f, m) by {
-      reducing_one(y * y, f * f, m)
-    }
-
-    times_a_product(times(y, y, m), f * f, base, m)
-    prove power(base, worth(bits)) == if is_set { f * f * base } else { f * f }
+    prove squared(before, 1, m) == times(times(y, y, m), f * f, m)
   }
 }
 
@@ -190,9 +185,6 @@ pub proof fn raising_gives_power(x: Int, bits: [Bool], m: Int) {
     half = power(2, rest.size) + worth(rest)
     raising_gives_power(x, rest, m)
     big.exponents_add(x, half, half)
-    big.power_is_nonnegative(x, half)
-    reducing_early_changes_nothing(power(x, half), power(x, half), m)
-    reducing_early_changes_nothing(power(x, 2 * half), x, m)
   }
 }
 
@@ -205,8 +197,6 @@ proof fn squaring_a_power(x: Int, e: Int, n: Int, m: Int) {
     half = e * power(2, n - 1)
     squaring_a_power(x, e, n - 1, m)
     big.exponents_add(x, half, half)
-    big.power_is_nonnegative(x, half)
-    reducing_early_changes_nothing(power(x, half), power(x, half), m)
   }
 }
 
@@ -217,9 +207,6 @@ pub proof fn squarings_shift_a_factor(x: Int, base: Int, high: Int, low: Int, n:
     == times(squared(x, n, m), power(base, high * power(2, n) + low), m)
 
   shifted = power(base, high * power(2, n))
-  big.power_is_nonnegative(base, high)
-  big.power_is_nonnegative(base, low)
-  big.power_is_nonnegative(base, high * power(2, n))
   square_of_product(x, power(base, high) % m, n, m)
   squaring_a_power(base, high, n, m)
   big.exponents_add(base, high * power(2, n), low)

@@ -11,8 +11,6 @@ pub spec fn is_prime(n: Int) -> Bool {
 pub proof fn residue_is_coprime(x: Int, p: Int, d: Int) {
   claim if is_prime(p) and 0 < x < p and divides(d, p) { are_coprime(x, d) } by {
     divisors.gcd_divides_both(x, p)
-    prove divisors.gcd(x, p) <= x
-    divisors.coprime_to_divisor(x, p, d)
   }
 }
 
@@ -20,7 +18,6 @@ pub proof fn fermats_little_theorem(x: Int, p: Int) {
   claim if is_prime(p) and 0 < x < p { power(x, p - 1) % p == 1 } by {
     power_of_p_changes_nothing(x, p)
     residue_is_coprime(x, p, p)
-    prove x * (power(x, p - 1) - 1) % p == 0
     divisors.divides_other_factor(p, x, power(x, p - 1) - 1)
   }
 }
@@ -34,7 +31,6 @@ proof fn power_of_p_changes_nothing(x: Int, p: Int) {
     power_of_p_changes_nothing(x - 1, p)
     binomial_theorem(x - 1, p)
     middle_terms_vanish(x - 1, p, p)
-    big.power_is_nonnegative(x - 1, p)
   }
 }
 
@@ -84,13 +80,11 @@ proof fn middle_terms_vanish(x: Int, p: Int, count: Int) {
   if count > 1 {
     k = count - 1
     middle_terms_vanish(x, p, k)
-    big.power_is_nonnegative(x, k)
 
     // p divides k * choose(p, k), and has no factor in common with k.
     absorption(p, k)
     residue_is_coprime(k, p, p)
     divisors.divides_other_factor(p, k, choose(p, k))
-    big.congruent_by_multiple(terms(x, p, count), terms(x, p, k), choose(p, k) / p * power(x, k), p)
     big.same_remainder(terms(x, p, count), terms(x, p, k), p)
   }
 }
