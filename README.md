@@ -1,29 +1,38 @@
 # longpowers
 
-A package for squaring a number millions of times modulo a huge one, as a primality test does, on hardware that may slip. It keeps a Gerbicz check, goes back to the last verified value when that fails, and checks more or less often to suit the fault rate that it sees.
+A package for raising a number to a huge power modulo a huge number, as a primality test does, on hardware that may slip. It keeps a Gerbicz check, goes back to the last verified value when that fails, and checks more or less often to suit the fault rate that it sees.
 
 ## Using it
-Add it with `stet add PATH/TO/longpowers hobby/longpowers`. This program tests 2^9941 - 1, with one fault injected:
+Add it with `stet add PATH/TO/longpowers hobby/longpowers`. This program runs a Fermat test on 10^999 + 7, with one fault injected:
 
     import big { Nat }
-    import hobby/longpowers { Fault, Run, Task, mersenne }
+    import hobby/longpowers { Fault, Run, fermat_test }
 
     fn main() {
-      task = Task { modulus: mersenne(9941), base: Nat.from_u64(3), squarings: 9941 }
-      var run = Run.new(task, inject: [Fault { after: 5000, damage: :flip_bit(17) }])
-      outcome = run.finish()
-      Console.print("probably prime: {outcome.value == Nat.from_u64(9)}")
-      Console.print("faults caught: {outcome.history.caught().size}")
+      number = Nat.from_u64(10).pow(999).add(Nat.from_u64(7))
+      fault = Fault { after: 1000, damage: :flip_bit(17) }
+      var run = Run.new_power(fermat_test(number), inject: [fault])
+      _ = run.finish()
+      verdict = run.verdict()
+      Console.print("{verdict.primality}, residue {verdict.residue}")
+      Console.print("faults caught: {verdict.history.caught().size}")
     }
+
+It prints `probably prime, residue 0000000000000001`, and then `faults caught: 1`.
 
 | Call | What it does |
 |-|-|
-| `Run.new(task, limits, inject)` | Starts on base^(2^squarings) modulo the modulus. The last two are optional. |
+| `Run.new_power(power, limits, inject)` | Starts on a `Power { modulus, base, exponent }`, which is base^exponent modulo the modulus. The last two are optional. |
+| `Run.new(task, limits, inject)` | The same for a `Task { modulus, base, squarings }`, whose exponent is 2^squarings. |
+| `fermat_test(n, base)` | Returns the `Power` base^(n - 1) modulo n. The base is 3 if it's left out, and has to be from 2 to n - 2. |
 | `run.finish()` | Runs to the end, and returns the value and the history of rollbacks and faults. |
 | `run.advance()` | Does one stretch and its check, and says whether it was verified or rolled back. |
 | `run.done()`, `run.value()` | The verified squarings, and the value after them. |
-| `run.save()`, `Run.resume(task, bytes)` | Turn the verified state into bytes, and go on from them. |
+| `run.verdict()` | For a finished Fermat test, returns `:probably_prime` or `:composite`, the residue and the history. The residue is the result's lowest 64 bits, in hexadecimal. |
+| `run.save()`, `Run.resume_power(power, bytes)`, `Run.resume(task, bytes)` | Turn the verified state into bytes, and go on from them. |
 | `mersenne(p)`, `proth(k, n)`, `riesel(k, n)` | Make 2^p - 1, k·2^n + 1 and k·2^n - 1. Any other `Nat` above 0 will do too. |
+
+Progress, limits and fault times count squarings. An exponent of b bits has b - 1 of them, and `run.task.squarings` says how many that is. A power's `run.task` doesn't hold its exponent, so keep the `Power` to resume it. Calls fail with a `Problem`, and the refusals that are particular to a Fermat test are a `FermatProblem`.
 
 For a long run, call `advance` and `save` in a loop, as the demo does. Checks come every 10,000 squarings at first, and between 16 and 1,000,000 later, unless you pass other `Limits`. At 1,000,000 they add about 1% to the work. Lower `longest` to save more often.
 
@@ -31,29 +40,34 @@ For a long run, call `advance` and `save` in a loop, as the demo does. Checks co
     tmp/demo 86243 --faults 3 --file tmp/m86243.saved
 
 ## Speed
-k·2^n ± 1 with k up to some tens of thousands is squared by a weighted floating-point FFT, with no padding. Other long moduli use padded FFTs, and short ones use `big`. Large transforms run on several cores. These are times for one squaring, checks included, from bench/main.stet on four shared cores with AVX-512. On a busy machine they were up to 2.5 times as long, and AVX2 takes about three times as long.
+k·2^n ± 1 with k up to some tens of thousands is squared by a weighted floating-point FFT, with no padding. Other long moduli use padded FFTs, and short ones use `big`. Large transforms run on several cores. These are times for one squaring, with its multiplication if it has one, checks included. The powers have an exponent of all ones, which is the worst case. Each is the median of five runs of bench/main.stet, on four shared cores with AVX-512. On a busy machine they were up to 2.5 times as long, and AVX2 takes about three times as long.
 
-| Modulus | This package | `big`'s multiply and divide |
-|-|-:|-:|
-| 2^110503 - 1 | 13 µs | 850 µs |
-| 2^1257787 - 1 | 0.11 ms | 20 ms |
-| 2^13466917 - 1 | 1.3 ms | 350 ms |
-| 2^136279841 - 1 | 23 ms | 6.5 s |
-| 10223·2^1000000 + 1 | 0.19 ms | 2.1 ms |
-| 10^300000 + 7 | 2.2 ms | 15 ms |
+| Modulus | Squarings alone | A power of 3 | A power of a full-size base | `big`'s square and divide |
+|-|-:|-:|-:|-:|
+| 2^110503 - 1 | 11 µs | 11 µs | 24 µs | 860 µs |
+| 2^1257787 - 1 | 93 µs | 97 µs | 0.19 ms | 19 ms |
+| 2^13466917 - 1 | 1.1 ms | 1.2 ms | not timed | 280 ms |
+| 2^136279841 - 1 | 18 ms | 19 ms | not timed | 4.3 s |
+| 10223·2^1000000 + 1 | 0.15 ms | 0.15 ms | 0.31 ms | 1.4 ms |
+| 10^30103 + 7 | 0.14 ms | 0.13 ms | 0.27 ms | 0.60 ms |
+| 10^300000 + 7 | 1.4 ms | 1.5 ms | 3.1 ms | 12 ms |
+
+A base of up to 15 costs almost nothing, and a larger one takes up to one more product for each 1 in the exponent. Each check also goes over the whole exponent, for its checksum. That only shows if the exponent is far longer than the modulus and checks are frequent: with 10 million bits, a modulus of 100,000 and a check every 16 squarings, it adds 40%.
 
 Starting or resuming takes the gcd of the base and the modulus. That's quick for a small base, but takes half a second for one of a million bits, and grows with the square of its length. It also looks for the modulus's small primes, which takes 0.3 s at 136 million bits. With a modulus of up to 8,192 bits, each check takes a gcd too, which costs up to about 70 squarings.
 
-Saving takes about 1 s at 13 million bits, and 24 s at 136 million, which is as long as 1,000 squarings.
+Saving a Fermat test takes about 2 ms at 13 million bits, and 40 ms at 136 million. Saves from earlier releases, which are in decimal, still resume, but those releases can't read the new ones.
 
 ## What's proved
 A *fault* here is an injected one, or any wrong answer from the multiword arithmetic, whether the hardware or a bug caused it. So the proofs don't rule out a rollback on a sound machine, if the arithmetic has a bug.
 
-- **A run without faults** succeeds, gives exactly base^(2^squarings) modulo the modulus, and never rolls back (proved.stet). A stretch without faults that starts from the right value always passes, whatever was rolled back before it.
-- **One fault in a stretch** that starts from the right value never gets a wrong value accepted, if the modulus has up to 8,192 bits. With a longer one, it could only be accepted if it had a prime factor in common with the modulus, and one that the base lacks.
-- **Only verified values are given out.** A run's value starts as the reduced base, or as what a save holds, and only changes to one that the check accepted. `value`, `save` and `finish` give that value, and fail if its checksum or the task's is wrong. `finish` only returns once every squaring is verified, including the last partial stretch.
-- **Saving.** `save` succeeds if those checksums are right, and its bytes resume with the same value, count, pace and history, and only for the same task. No bytes are resumed unless their CRC and checksum are right, the value is below the modulus and the count is within the task.
-- **Work is only kept** if the arithmetic's copy of the modulus still matches the check's.
+- **A run without faults** succeeds, gives exactly base^exponent modulo the modulus, for a `Power` or a `Task`, and never rolls back (proved.stet). A stretch without faults that starts from the right value always passes, whatever was rolled back before it. The right value after d squarings is the base raised to the exponent's top d + 1 bits.
+- **One fault in a stretch** that starts from the right value never gets a wrong value accepted, if the modulus has up to 8,192 bits or is prime. That goes for any exponent, and for its multiplications as well as its squarings. With a longer composite modulus, it could only be accepted if it had a prime factor in common with the modulus, and one that the base lacks.
+- **A prime is never called composite,** if no stretch has more than one fault. Its run stays right, by the point above, and a right run's verdict on a prime is "probably prime", by Fermat's little theorem.
+- **A Fermat test** is refused just when its base isn't from 2 to N - 2. A verdict is given just when the run is such a test, its last squaring is verified and its checksums are right. It's "probably prime" just when the verified value is 1.
+- **Only verified values are given out.** A run's value starts as the reduced base (or 1, for exponent 0), or as what a save holds, and only changes to one that the check accepted. `value`, `save` and `finish` give that value, and fail if its checksum or the task's is wrong. `finish` only returns once every squaring is verified, including the last partial stretch.
+- **Saving.** `save` succeeds if those checksums are right, and its bytes resume with the same value, count, pace and history, and only for the same modulus, base and exponent. No bytes are resumed unless their CRC and checksum are right, the value is below the modulus and the count is within the task.
+- **Work is only kept** if the arithmetic's copy of the modulus still matches the check's, and the base that it was multiplied by still has its checksum.
 - **A failed check** leaves the verified value as it was, never lengthens the interval, and is added to the history with the right counts and intervals.
 - **A rollback lists** exactly the injected faults that came due in its stretch. Those of a stretch that passed go in `unnoticed`. If a rollback from the right value lists none, the arithmetic gave a wrong answer in that stretch.
 - **The checksum** notices damage to any one word of the verified value, to its count, or to the checksum itself.
@@ -61,14 +75,14 @@ A *fault* here is an injected one, or any wrong answer from the multiword arithm
 
 ### Where the proofs stop
 - They don't say that the multiword arithmetic is right. They count each wrong answer from it as a fault.
-- The first two points, and the last sentence about rollbacks, suppose that `big`'s gcd returns and is right, which `big` only tests. Its products and divisions come with their own proofs.
-- The check's own remainders, gcds and comparisons are taken to run as written, and memory to hold what was put there.
+- The first three points, and the last sentence about rollbacks, suppose that `big`'s gcd returns and is right, which `big` only tests. Its products and divisions come with their own proofs.
+- The reading of the exponent's bits, and the check's own sums, remainders, gcds and comparisons, are taken to run as written, and memory to hold what was put there.
 - A resumed value is only as right as its save. The CRC finds damage, and not forgery.
 - They're about calls that return, and don't rule out a panic or a call that never ends.
 
 ## What's checked at run time
 - Every FFT product is watched for rounding error, and for digits that are large enough to hide one. A product that looks unsafe is redone in whole numbers. The limits for that come from measurement. An error that got past them would fail the check, but might do so on every retry.
-- The checksums of the task and the verified value are tested whenever the value is used, and a save is read back before it's returned.
+- The checksums of the task, its exponent and the verified value are tested whenever the value is used, and a save is read back before it's returned.
 
 ## What's only tested
 - That the multiword arithmetic is right. It's compared with `big`, on values that include ones made to defeat the rounding, and full transforms of up to 136 million bits are tested for their rounding margin. slow/large.stet compares answers at those sizes, and confirms known primes.
@@ -78,8 +92,9 @@ A *fault* here is an injected one, or any wrong answer from the multiword arithm
 - That an injected fault does the damage that it names, and the order in which `history.caught()` lists faults.
 - That a run gets over damage to what it has worked out from its task, such as its tables and the modulus's factors, with one rollback at most.
 - That the interval follows the fault rate.
-- That the task's checksums notice a flipped bit in its modulus, base or number of squarings.
-- That a save with a flipped bit, or one that's cut short, is refused, and that a save from the first release still resumes.
+- That the task's checksums notice a flipped bit in its modulus, base, exponent or number of squarings.
+- That a residue has the right digits.
+- That a save with a flipped bit, or one that's cut short, is refused, and that saves from earlier releases still resume.
 
 ## What the check can't see
 - **Faults in one stretch whose effects cancel in the identity.** That's vanishingly rare once the value fills a large odd modulus. It isn't if the modulus is tiny or mostly factors of 2, or while the value is tiny, as in a stretch of just the first squaring of 3.
