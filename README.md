@@ -63,7 +63,7 @@ A *fault* here is an injected one, or any wrong answer from the multiword arithm
 
 - **A run without faults** succeeds, gives exactly base^exponent modulo the modulus, for a `Power` or a `Task`, and never rolls back (proved.stet). A stretch without faults that starts from the right value always passes, whatever was rolled back before it. The right value after d squarings is the base raised to the exponent's top d + 1 bits.
 - **One fault in a stretch** that starts from the right value never gets a wrong value accepted, if the modulus has up to 8,192 bits or is prime. That goes for any exponent, and for its multiplications as well as its squarings. With a longer composite modulus, it could only be accepted if it had a prime factor in common with the modulus, and one that the base lacks.
-- **A prime is never called composite,** if no stretch has more than one fault. Its run stays right, by the point above, and a right run's verdict on a prime is "probably prime", by Fermat's little theorem.
+- **A prime is never called composite,** if no stretch has more than one fault. Each such call of `advance`, which is all that `finish` repeats, leaves its run right, and a right run's verdict on a prime is "probably prime", by Fermat's little theorem.
 - **A Fermat test** is refused just when its base isn't from 2 to N - 2. A verdict is given just when the run is such a test, its last squaring is verified and its checksums are right. It's "probably prime" just when the verified value is 1.
 - **Only verified values are given out.** A run's value starts as the reduced base (or 1, for exponent 0), or as what a save holds, and only changes to one that the check accepted. `value`, `save` and `finish` give that value, and fail if its checksum or the task's is wrong. `finish` only returns once every squaring is verified, including the last partial stretch.
 - **Saving.** `save` succeeds if those checksums are right, and its bytes resume with the same value, count, pace and history, and only for the same modulus, base and exponent. No bytes are resumed unless their CRC and checksum are right, the value is below the modulus and the count is within the task.

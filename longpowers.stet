@@ -536,7 +536,9 @@ pub fn Run.resume(task: Task, saved: [u8], inject: [Fault] = []) -> Run fails Pr
       and result.is_intact()
   }
 
-  claim if succeeds { result.starts_with(inject) }
+  claim if succeeds {
+    result.starts_with(inject) and result.checker.is_base_intact()
+  }
 
   // What `save` returns is resumed exactly as it was, and only for its own task.
   claim every state: Saved {
@@ -558,7 +560,10 @@ pub fn Run.resume_power(wanted: Power, saved: [u8], inject: [Fault] = []) -> Run
     result.power_is(wanted) and read_saved(saved) == result.state() and result.is_intact()
   }
 
-  claim if succeeds { result.starts_with(inject) }
+  claim if succeeds {
+    result.starts_with(inject) and result.checker.is_base_intact()
+  }
+
   claim every state: Saved {
     if is_save_of(saved, state) and state.is_sound() {
       if state.task.is_for(wanted.modulus, wanted.base, wanted.exponent.value()) {
@@ -580,6 +585,7 @@ fn Run.restart(task: Task, exponent: Exponent, saved: [u8], inject: [Fault]) -> 
       and read_saved(saved) == result.state()
       and result.is_intact()
       and result.starts_with(inject)
+      and result.checker.is_base_intact()
   }
 
   claim every state: Saved {

@@ -87,6 +87,7 @@ pub type Squared = exact(Nat) | unsafe_after(Size)
 // Squares a residue `count` times.
 pub fn Transform.square(edit self, x: Nat, count: Size) -> Squared {
   require count > 0
+  claim if result is :unsafe_after(good) { good < count }
 
   @raise(x, Nat.zero(), Bits.zeros(count))
 }

@@ -85,7 +85,7 @@ pub proof fn raising_multiplies(x: Int, base: Int, bits: [Bool], m: Int) {
   claim bits.is_empty() or raised(x, base, bits, m) < m
 
   big.power_is_nonnegative(base, worth(bits))
-  if bits.last() is some(is_set) {
+  if not bits.is_empty() {
     rest = bits[..bits.size - 1]
     before = raised(x, base, rest, m)
     (y, f) = (squared(x, rest.size, m), power(base, worth(rest)))
