@@ -86,7 +86,7 @@ pub fn Run.verdict(self) -> Verdict fails Problem | FermatProblem {
 
   Verdict {
     primality: if value == Nat.from_u64(1) { :probably_prime } else { :composite },
-    residue: value.low_limbs(1)[0].hex(16).upper_ascii(),
+    residue: residue_text(residue_of(value)),
     history: @history,
   }
 }

@@ -131,3 +131,25 @@ test "a run that was damaged in memory has no verdict" {
 
   expect run.verdict() fails :damaged_memory
 }
+
+fn Run.has_log(self, entries: [(Int, Str)]) -> Bool {
+  @log() == entries.map(((squarings, residue)) => LogEntry { squarings, residue })
+}
+
+test "a test's last squaring is logged if it's a multiple, with the verdict's residue" {
+  var run = Run.new_power(fermat_test(above_ten_to_the_999(9)), spacing: 1106)
+  _ = run.finish()
+  expect run.verdict().says("composite", "EB2E9E5C173C1F7C")
+  expect run.has_log([
+    (1106, "612A80439805DD72"),
+    (2212, "5880365F846E16C8"),
+    (3318, "EB2E9E5C173C1F7C"),
+  ])
+}
+
+test "a prime with a log is still probably prime" {
+  var run = Run.new_power(fermat_test(riesel(3, 3276)), spacing: 1500)
+  _ = run.finish()
+  expect run.verdict().says("probably prime", residue_of_one) and run.done() == 3277
+  expect run.has_log([(1500, "FBED0497C8F61A3D"), (3000, "E9224FB7AABD1CF8")])
+}

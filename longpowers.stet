@@ -17,6 +17,7 @@ import ./checking/divisors { is_gcd_right }
 import ./checking/exponents { Exponent }
 import ./checking/faults { Machine }
 import ./checking/gerbicz { BinaryCheckpoint, Checker, Checkpoint, Limbs }
+import ./checking/logs { ResidueLog, residue_of, residue_text }
 import ./checking/pacing { Pace }
 import ./checking/powers { raised }
 import ./checking/primes { is_prime }
@@ -67,6 +68,8 @@ pub type Limits = pacing.Limits
 pub type Fault = faults.Fault
 pub type Target = faults.Target
 pub type Damage = faults.Damage
+pub type Spacing = logs.Spacing
+pub type LogEntry = logs.LogEntry
 
 // A failed check. The run had `reached` that many squarings, and went back to `returned_to`.
 // `caught` has the injected faults that this undid. If it's empty, the fault was a real one.
@@ -125,6 +128,7 @@ pub type Run {
   exponent: Exponent,
   task_checksums: (u64, u64, u64),
   checkpoint: Checkpoint,
+  residue_log: ResidueLog,
   pace: Pace,
   checker: Checker,
   machine: Machine,
@@ -203,7 +207,13 @@ spec fn Run.is_new(self, inject: [Fault]) -> Bool {
   @done() == 0 and @slips() == 0 and @history == History {} and @starts_with(inject) and @is_right()
 }
 
-pub fn Run.new(task: Task, limits: Limits = Limits {}, inject: [Fault] = []) -> Run fails Problem {
+// With a spacing, the run logs a residue at each multiple of it, which `log` returns.
+pub fn Run.new(
+  task: Task,
+  limits: Limits = Limits {},
+  inject: [Fault] = [],
+  spacing: Spacing? = none,
+) -> Run fails Problem {
   claim fails == (task.modulus.is_zero() or not limits.is_ordered())
   claim if succeeds {
     result.task == task
@@ -215,15 +225,19 @@ pub fn Run.new(task: Task, limits: Limits = Limits {}, inject: [Fault] = []) -> 
     result.checkpoint.value.value() == task.base.value() % task.modulus.value()
   }
 
-  Run.start(task, Exponent.two_to_the(task.squarings), limits, inject)
+  Run.start(task, Exponent.two_to_the(task.squarings), limits, inject, spacing)
 }
 
-pub fn Run.new_power(wanted: Power, limits: Limits = Limits {}, inject: [Fault] = []) -> Run
-    fails Problem {
+pub fn Run.new_power(
+  wanted: Power,
+  limits: Limits = Limits {},
+  inject: [Fault] = [],
+  spacing: Spacing? = none,
+) -> Run fails Problem {
   claim fails == (wanted.modulus.is_zero() or not limits.is_ordered())
   claim if succeeds { result.power_is(wanted) and result.is_new(inject) }
 
-  Run.start(wanted.task(), Exponent.of(wanted.exponent), limits, inject)
+  Run.start(wanted.task(), Exponent.of(wanted.exponent), limits, inject, spacing)
 }
 
 // Whether this run is working out that power.
@@ -233,8 +247,13 @@ spec fn Run.power_is(self, wanted: Power) -> Bool {
     and @exponent.value() == wanted.exponent.value()
 }
 
-fn Run.start(take task: Task, take exponent: Exponent, limits: Limits, inject: [Fault]) -> Run
-    fails Problem {
+fn Run.start(
+  take task: Task,
+  take exponent: Exponent,
+  limits: Limits,
+  inject: [Fault],
+  spacing: Spacing?,
+) -> Run fails Problem {
   require exponent.rest.count == task.squarings
   claim fails == (task.modulus.is_zero() or not limits.is_ordered())
   claim if succeeds {
@@ -253,6 +272,7 @@ fn Run.start(take task: Task, take exponent: Exponent, limits: Limits, inject: [
     exponent,
     history: History {},
     checkpoint,
+    residue_log: ResidueLog.new(spacing),
     pace: Pace.new(limits),
     checker,
     machine,
@@ -273,6 +293,12 @@ pub fn Run.value(self) -> Nat fails Problem {
 
   if not @is_intact() { fail :damaged_memory }
   @checkpoint.value
+}
+
+// Returns an entry for each multiple of the spacing up to `done()`, in rising order.
+pub fn Run.log(self) -> List<LogEntry> fails Problem {
+  if not @is_intact() { fail :damaged_memory }
+  @residue_log.entries()
 }
 
 // Does one stretch of squarings and checks it, and then either keeps it or drops it.
@@ -335,7 +361,9 @@ pub fn Run.advance(edit self) -> Step fails Problem {
   if not @is_intact() { fail :damaged_memory }
   if @is_finished() { return :finished }
 
-  stretch = @pace.next_stretch(@task.squarings - @done())
+  // A stretch stops at the next entry, since the check only vouches for its end. A value on the way
+  // could be wrong and still have the right square.
+  stretch = @pace.next_stretch(@residue_log.next_stop(@done(), @task.squarings) - @done())
   verdict = @checker.attempt(edit @machine, @exponent, @checkpoint, stretch)
   struck = @machine.take_struck()
   end = verdict else return :rolled_back(@roll_back(stretch.length(), struck))
@@ -350,6 +378,7 @@ pub fn Run.advance(edit self) -> Step fails Problem {
     @task.modulus.value(),
   )
   proof @checker.misses_nothing_of_a_prime(end.value)
+  @residue_log.record(end.done, end.value)
   @checkpoint = end
   @pace.record_pass(stretch.length())
   @history.checks_passed += 1
@@ -601,7 +630,7 @@ fn Run.restart(task: Task, exponent: Exponent, saved: [u8], inject: [Fault]) -> 
   found = read_saved(saved) else fail :damaged_save
   if found.task != BinaryTask.new(task, exponent) { fail :different_task }
 
-  var run = Run.start(task, exponent, found.pace.limits, inject)
+  var run = Run.start(task, exponent, found.pace.limits, inject, none)
   run.checkpoint = found.checkpoint.restored()
   run.pace = found.pace
   run.history = found.history

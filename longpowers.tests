@@ -763,3 +763,117 @@ test "a power ends with the plain answer, whatever is damaged that it can work o
     expect run.history.rollbacks.size <= 1
   }
 }
+
+// Residues along the way.
+
+fn entry(squarings: Size, residue: Str) -> LogEntry { LogEntry { squarings, residue } }
+
+// Returns the log that a run should have after `done` squarings.
+fn Power.plain_log(self, spacing: Spacing, done: Size) -> List<LogEntry> {
+  var entries = List<LogEntry>()
+  for count in spacing..=done by spacing {
+    value = plain.power(@base, @exponent.shr(@exponent.bit_length() - 1 - count), @modulus)
+    entries.push(entry(count, plain.residue(value)))
+  }
+
+  entries
+}
+
+test "the log has an entry at each multiple of the spacing, and the result is the same" {
+  all = [entry(1, "000000000000001B"), entry(2, "00000000000002D9"), entry(3, "0000000000091190")]
+  cases: List<(Spacing?, List<LogEntry>)> = [
+    (1, [all[0], all[1], all[2]]),
+    (2, [all[1]]),
+    (4, []),
+    (1 << 56, []),
+    (none, []),
+  ]
+  for (spacing, entries) in cases {
+    var run = Run.new_power(small_power(1_000_003, 3, 13), spacing: spacing)
+    expect run.finish().value == nat(594_320) and run.log() == entries
+  }
+}
+
+test "plain squarings keep a log, with no entry for a last squaring between multiples" {
+  var run = Run.new(Task { modulus: mersenne(9973), base: nat(3), squarings: 9973 }, spacing: 2500)
+  expect run.log().is_empty()
+  _ = run.finish()
+  expect run.log() == [
+    entry(2500, "6D0A8D0CA01E4D7F"),
+    entry(5000, "B780B152ECF74278"),
+    entry(7500, "1E0D124810E56D30"),
+  ]
+}
+
+test "a power that's finished from the start has an empty log" {
+  var run = Run.new_power(small_power(7, 5, each(0, 1)), spacing: 1)
+  expect run.is_finished() and run.log().is_empty()
+  expect run.advance() == :finished and run.log().is_empty()
+}
+
+expect Spacing.of(0) is none and Spacing.of(1) == 1
+
+test "a stretch that's rolled back leaves nothing in the log" {
+  wanted = Power { modulus: mersenne(127), base: nat(3), exponent: mersenne(60) }
+  fault = Fault { after: each(0..=59), target: each(Target.all) }
+  var run = Run.new_power(wanted, tight, [fault], spacing: 20)
+  while run.advance() is :verified {}
+  expect run.history.caught() == [fault] and run.log() == wanted.plain_log(20, run.done())
+  expect run.finish().value == wanted.plain_answer() and run.log() == wanted.plain_log(20, 59)
+}
+
+// Modulo 2^60, flipping the top bit doesn't change a square, and modulo 17, 8 is -9. So a check
+// that came any later couldn't notice.
+test "a wrong value that has the right square isn't logged" {
+  (modulus, bit) = each((nat(1).shl(60), 59), (nat(17), 0))
+  wanted = Power { modulus, base: nat(3), exponent: nat(1).shl(16) }
+  fault = Fault { after: 1, damage: :flip_bit(bit) }
+  expect wanted.finished(inject: [fault]).history.unnoticed == [fault]
+
+  var run = Run.new_power(wanted, inject: [fault], spacing: 1)
+  expect run.finish().history.caught() == [fault] and run.log() == wanted.plain_log(1, 16)
+}
+
+// Runs to the end, and compares the log with the plain calculation's after each step.
+fn expect_log_kept(wanted: Power, limits: Limits, inject: [Fault], spacing: Spacing) {
+  var run = Run.new_power(wanted, limits, inject, spacing)
+  right = wanted.plain_log(spacing, run.task.squarings)
+  while not run.is_finished() {
+    _ = run.advance()
+    expect run.log() == right.filter(logged => logged.squarings <= run.done())
+  }
+
+  expect run.finish().value == wanted.plain_answer() and run.log() == right
+}
+
+test "one fault never spoils the log or the result, with any modulus and base" (
+  number: Nat,
+  base: Nat,
+  seed: Int,
+  spacing: Short,
+  after: Short,
+  target: Target,
+  damage: Damage,
+  a: Short,
+  b: Short,
+  c: Short,
+) {
+  wanted = Power { modulus: number.add(nat(1)), base, exponent: plain.random_number(seed, 41) }
+  expect_log_kept(wanted, limits_of(a, b, c), [Fault { after, target, damage }], spacing)
+}
+
+test "whatever strikes a run with a log, it keeps the rules and logs only right residues" (
+  strikes: Strikes,
+  kind: Kind,
+  squarings: Short,
+  seed: Int,
+  spacing: Short,
+  a: Short,
+  b: Short,
+  c: Short,
+) {
+  inject = strikes.map(((after, target, damage)) => Fault { after: after - 1, target, damage })
+  (wanted, limits) = (power_of(kind, squarings, seed, is_base_small: false), limits_of(a, b, c))
+  expect_run_keeps_rules(Run.new_power(wanted, limits, inject, spacing), wanted.exponent, inject)
+  expect_log_kept(wanted, limits, inject, spacing)
+}

@@ -36,6 +36,17 @@ pub fn power(base: Nat, exponent: Nat, modulus: Nat) -> Nat {
 
 expect power(nat(3), nat(13), nat(1_000_003)) == nat(594_320)
 
+// Writes the lowest 64 bits in hexadecimal, a digit at a time.
+pub fn residue(x: Nat) -> Text {
+  var text = ""
+  for at in reverse 0..16 {
+    digit = x.shr(4 * at).low_bits(4).to_u64() else panic("it has four bits")
+    text.push("0123456789ABCDEF"[Int(digit)])
+  }
+
+  text
+}
+
 // Returns a random number of exactly that many bits.
 pub fn random_number(seed: Int, bits: Size) -> Nat {
   require bits > 0

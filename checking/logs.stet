@@ -1,0 +1,38 @@
+// The residues that a run keeps along the way, so that two runs can be compared as they go.
+
+import big { Nat }
+
+// The squarings from one entry to the next.
+pub type Spacing = Size where it >= 1
+
+// `residue` is that of the value after exactly that many squarings, written as a Verdict's is.
+pub data LogEntry { squarings: Size, residue: Text }
+
+// Returns a number's lowest 64 bits.
+pub fn residue_of(value: Nat) -> u64 { value.low_limbs(1)[0] }
+
+pub fn residue_text(residue: u64) -> Text { residue.hex(16).upper_ascii() }
+
+// An entry's count comes from its position, so none can be repeated or out of order.
+pub type ResidueLog { pub readonly spacing: Spacing?, pub readonly residues: List<u64> }
+
+pub fn ResidueLog.new(spacing: Spacing?) -> ResidueLog { ResidueLog { spacing, residues: [] } }
+
+// Returns the count at which a run that's at `done` next needs a verified value: that of its next
+// entry, or else the `last`.
+pub fn ResidueLog.next_stop(self, done: Size, last: Size) -> Size {
+  spacing = @spacing else return last
+  min(done - done % spacing + spacing, last)
+}
+
+// Takes the verified value after `done` squarings, and keeps its residue if an entry is due.
+pub fn ResidueLog.record(edit self, done: Size, value: Nat) {
+  if @spacing is some(spacing) and done % spacing == 0 { @residues.push(residue_of(value)) }
+}
+
+pub fn ResidueLog.entries(self) -> List<LogEntry> {
+  spacing = @spacing else return []
+  List.filled_by(@residues.size, at => {
+    LogEntry { squarings: (at + 1) * spacing, residue: residue_text(@residues[at]) }
+  })
+}
