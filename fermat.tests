@@ -1,3 +1,4 @@
+import codec
 import ./plain { nat }
 
 const residue_of_one = "0000000000000001"
@@ -152,4 +153,69 @@ test "a prime with a log is still probably prime" {
   _ = run.finish()
   expect run.verdict().says("probably prime", residue_of_one) and run.done() == 3277
   expect run.has_log([(1500, "FBED0497C8F61A3D"), (3000, "E9224FB7AABD1CF8")])
+}
+
+test "a resumed test carries on with its spacing and its log" {
+  wanted = fermat_test(above_ten_to_the_999(9))
+  var run = Run.new_power(wanted, Limits { shortest: 100, first: 100, longest: 100 }, spacing: 1000)
+  for step in 1..=15 {
+    expect run.advance() == :verified and run.done() == 100 * step
+    run = Run.resume_power(wanted, run.save())
+  }
+
+  expect run.has_log([(1000, "7E3D9D79E76AB416")])
+  while run.advance() is :verified { run = Run.resume_power(wanted, run.save()) }
+  expect run.is_finished()
+  expect run.has_log([
+    (1000, "7E3D9D79E76AB416"),
+    (2000, "D9020D8F63A51626"),
+    (3000, "60A3EA94212A21B7"),
+  ])
+  expect Run.resume_power(wanted, run.save()).log() == run.log()
+
+  var unbroken = Run.new_power(wanted, spacing: 1000)
+  _ = unbroken.finish()
+  expect unbroken.log() == run.log()
+}
+
+test "a save from the last release before logs still resumes, with no spacing" {
+  hex = concat([
+    "850000b9229b52247caecb0284a54b415f21b322d81864831827bb4bc090186418641864189619780583949182a6",
+    "87abeb1834d3156335b1661c4f0b0fbc3aaf5f9bd510cf1f63c3d8a1f7287a2dc359f4b1efadc11eeb3b421df4b4",
+    "72437053b5b49138bc29bbdfede78b851679293dc8e009308531a04710c0412bfb2edadb9a53ac3fdf282304454d",
+    "3e65a0ee2e82c174bb142208c4895160bc489545dbdd31a6ba80323787548b15f0a6a855fcfeb475fbfe223e9b75",
+    "66fa2378c33f79125c8d05b690c4a665ab7320bdb5489c36c0016777fe02c6c2fe34c8eb5d77e5ce48925f6a55ed",
+    "704282d84b27b745f3348a6fb70e029d69cc93a0b7492dbfffbf54fecd2749fceb4061d079cdf4c2d11a48c7b8ae",
+    "7c05d6389eeb6b632e008e860f14e8eeb7a3b75410693d2dccddb2ce7e08557f9bcbab938d9a10edde0db5b1fcab",
+    "6a86e83c08651d9e164303914dc7126073b0bad0c7ebb8964e344ab0c80f23e253885aac4f80f2e3899faef537fb",
+    "40b043ae49205e9bbb716fdbce35f59b425312fd6430375f74a016f3539b19cca577c6752725a9a87fc3acc915bc",
+    "0c404f8911eddcacbdf3107077fc9659f51014ad4f07a76201f64e11a7f35dbc04b13f05867bb9df280da59d049d",
+    "9fc243118e080019dc051feae6d14e624ccb09853a1348451e61426804a9eb183408000000000000000000000000",
+    "00000000000000000000000000000000000000000000000000000000000000000000000000000000000000000000",
+    "00000000000000000000000000000000000000000000000000000000000000000000000000000000000000000000",
+    "0000000000000000000000000000000000000080d6038b7d6cedefc3a8465c8ec8e303920832d00c5b8807544f94",
+    "8f7b8e1d7a6b0ca35957fcea3c3f25a7438d80aef2ed90aa5f437214e21bf6931fe9888d139d3ada13bb58f91a57",
+    "bc15b9dd4ec5804c7f873c4fc4594f871f088b59460f0d694c1a162e5c6f03f68b34330ca747b6692d5af42395d3",
+    "112e1e5f9ea75d11567ff5110df6e152e59f8dc70ea8fbcbc4ab6cac29a6a54a04555509cfdcbce31eb9e3d9a9d9",
+    "89a6797e423a26768ba54ce3e724f6d2077ec2a73653f55ee0b9e35c8a0f30b96efbc36fc2dc0ea75c9ca3bd33a4",
+    "68f73d6e9249b42122843532d1e393c1794a6c2019410d514b502abc74808633f0774155f2e12298953162834e1e",
+    "7168435cc56ef0b1176490ad9e4478c74046547c4b4ad5d5edc99b117f58cae06b210019f60c00eb183409000000",
+    "00000000000000000000000000000000000000000000000000000000000000000000000000000000000000000000",
+    "00000000000000000000000000000000000000000000000000000000000000000000000000000000000000000000",
+    "0000000000000000000000000000000000000000000000000000000080d6038b7d6cedefc3a8465c8ec8e3039208",
+    "32d00c5b8807544f948f7b8e1d7a6b0ca35957fcea3c3f25a7438d80aef2ed90aa5f437214e21bf6931fe9888d13",
+    "9d3ada13bb58f91a57bc15b9dd4ec5804c7f873c4fc4594f871f088b59460f0d694c1a162e5c6f03f68b34330ca7",
+    "47b6692d5af42395d3112e1e5f9ea75d11567ff5110df6e152e59f8dc70ea8fbcbc4ab6cac29a6a54a04555509cf",
+    "dcbce31eb9e3d9a9d989a6797e423a26768ba54ce3e724f6d2077ec2a73653f55ee0b9e35c8a0f30b96efbc36fc2",
+    "dc0ea75c9ca3bd33a468f73d6e9249b42122843532d1e393c1794a6c2019410d514b502abc74808633f0774155f2",
+    "e12298953162834e1e7168435cc56ef0b1176490ad9e4478c74046547c4b4ad5d5edc99b117f58cae06b61004103",
+    "83b816589f79cc0fa1050728b475b48f7ad72cdea103a915a76628bac1401b001896c09491186418c81864186460",
+    "e0d5fac338b1f540",
+  ])
+
+  saved = codec.from_hex(hex) else panic("it's hex")
+  var run = Run.resume_power(fermat_test(above_ten_to_the_999(9)), saved)
+  expect run.done() == 1500 and run.history.caught() == [Fault { after: 150 }]
+  _ = run.finish()
+  expect run.verdict().says("composite", "EB2E9E5C173C1F7C") and run.log().is_empty()
 }

@@ -452,7 +452,13 @@ pub fn Run.finish(edit self, max_failures: Size? = 100) -> Outcome fails Problem
 
 // A saved run is these bytes, and then their CRC-64. It holds no Nat, since that would be written
 // in decimal, which takes far longer than the rest of a save.
-data Saved { task: BinaryTask, checkpoint: BinaryCheckpoint, pace: Pace, history: History }
+data Saved {
+  task: BinaryTask,
+  checkpoint: BinaryCheckpoint,
+  pace: Pace,
+  history: History,
+  residue_log: ResidueLog = ResidueLog.new(none),
+}
 
 Saved is Bytes {
   is_saved = true
@@ -529,6 +535,7 @@ spec fn Saved.is_sound(self) -> Bool {
     and @checkpoint.done <= @task.squarings
     and @checkpoint.restored().value.value() < Nat { limbs: @task.modulus }.value()
     and @pace.limits.is_ordered()
+    and @residue_log.is_complete(@checkpoint.done)
 }
 
 fn Run.state(self) -> Saved {
@@ -539,10 +546,12 @@ fn Run.state(self) -> Saved {
     checkpoint: @checkpoint.to_binary(),
     pace: @pace,
     history: @history,
+    residue_log: @residue_log,
   }
 }
 
-// Returns bytes that `resume` can go on from: the last verified value, the pace and the history.
+// Returns bytes that `resume` can go on from: the last verified value, the pace, the history and
+// the log.
 pub fn Run.save(self) -> List<u8> fails Problem {
   claim if @is_intact() { succeeds and is_save_of(result, @state()) } else { fails :damaged_memory }
 
@@ -554,8 +563,8 @@ pub fn Run.save(self) -> List<u8> fails Problem {
   out
 }
 
-// Continues a saved run, with the limits that it had. The count that times the faults in `inject`
-// starts again from 0.
+// Continues a saved run, with the limits and the spacing that it had. The count that times the
+// faults in `inject` starts again from 0.
 pub fn Run.resume(task: Task, saved: [u8], inject: [Fault] = []) -> Run fails Problem {
   // Whatever the bytes are, a run only starts from what they hold, with both checksums right.
   claim if succeeds {
@@ -630,8 +639,9 @@ fn Run.restart(task: Task, exponent: Exponent, saved: [u8], inject: [Fault]) -> 
   found = read_saved(saved) else fail :damaged_save
   if found.task != BinaryTask.new(task, exponent) { fail :different_task }
 
-  var run = Run.start(task, exponent, found.pace.limits, inject, none)
+  var run = Run.start(task, exponent, found.pace.limits, inject, found.residue_log.spacing)
   run.checkpoint = found.checkpoint.restored()
+  run.residue_log = found.residue_log
   run.pace = found.pace
   run.history = found.history
   run
@@ -659,6 +669,7 @@ fn read_saved(input: [u8]) -> Saved? {
     and checkpoint.done <= saved.task.squarings
     and checkpoint.value.compare(Nat { limbs: saved.task.modulus }) < 0
     and saved.pace.limits.is_ordered()
+    and saved.residue_log.is_complete(checkpoint.done)
 
   if is_sound { saved } else { none }
 }

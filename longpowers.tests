@@ -323,7 +323,7 @@ test "a resumed run takes new faults" {
 
 test "a save with any bit flipped, or cut short anywhere, is refused" {
   task = prime_task(100)
-  var run = Run.new(task, tight, [Fault { after: 1 }])
+  var run = Run.new(task, tight, [Fault { after: 1 }], each(none, some(2)))
   for _ in 0..3 { _ = run.advance() }
   saved = run.save()
   for at in 0..saved.size {
@@ -349,6 +349,7 @@ test "a save from the first release still resumes" {
   var run = Run.resume(prime_task(100), codec.from_hex(hex) else panic("it's hex"))
   expect run.value() == plain_answer(prime_task(run.done())) and run.done() > 0
   expect run.finish() == finished(prime_task(100), tight, [Fault { after: 1 }])
+  expect run.log().is_empty()
 }
 
 test "a save from the last release that wrote decimal still resumes, and can be saved again" {
@@ -406,7 +407,11 @@ fn written(saved: SavedV1, is_binary: Bool) -> List<u8> {
     history: saved.history,
   }
 
-  var out = if is_binary { bytes.encode(binary) } else { bytes.encode(saved) }
+  with_crc(if is_binary { bytes.encode(binary) } else { bytes.encode(saved) })
+}
+
+fn with_crc(take encoded: List<u8>) -> List<u8> {
+  var out = encoded
   out.put_le64(crc.crc64(0, out))
   out
 }
@@ -834,13 +839,15 @@ test "a wrong value that has the right square isn't logged" {
   expect run.finish().history.caught() == [fault] and run.log() == wanted.plain_log(1, 16)
 }
 
-// Runs to the end, and compares the log with the plain calculation's after each step.
+// Runs to the end, and compares the log with the plain calculation's after each step. A save from
+// each step has to give the same log.
 fn expect_log_kept(wanted: Power, limits: Limits, inject: [Fault], spacing: Spacing) {
   var run = Run.new_power(wanted, limits, inject, spacing)
   right = wanted.plain_log(spacing, run.task.squarings)
   while not run.is_finished() {
     _ = run.advance()
     expect run.log() == right.filter(logged => logged.squarings <= run.done())
+    expect Run.resume_power(wanted, run.save()).log() == run.log()
   }
 
   expect run.finish().value == wanted.plain_answer() and run.log() == right
@@ -876,4 +883,37 @@ test "whatever strikes a run with a log, it keeps the rules and logs only right 
   (wanted, limits) = (power_of(kind, squarings, seed, is_base_small: false), limits_of(a, b, c))
   expect_run_keeps_rules(Run.new_power(wanted, limits, inject, spacing), wanted.exponent, inject)
   expect_log_kept(wanted, limits, inject, spacing)
+}
+
+test "a run that's resumed after each step has the log and history of one that never stopped" (
+  spacing: Short,
+  a: Short,
+  b: Short,
+  c: Short,
+) {
+  task = prime_task(100)
+  var unbroken = Run.new(task, limits_of(a, b, c), spacing: spacing)
+  var run = Run.resume(task, unbroken.save())
+  while not run.is_finished() {
+    _ = run.advance()
+    run = Run.resume(task, run.save())
+  }
+
+  expect run.finish() == unbroken.finish()
+  expect run.log() == unbroken.log() and run.log().size == 100 / spacing
+}
+
+test "a save whose CRC is right is still refused if its log has too few entries or too many" {
+  var run = Run.new(prime_task(100), tight, spacing: 10)
+  _ = run.advance()
+  before = run.state()
+  _ = run.advance()
+  after = run.state()
+  bad = each(
+    Saved { ..before, residue_log: after.residue_log },
+    Saved { ..after, residue_log: before.residue_log },
+  )
+
+  expect Run.resume(run.task, with_crc(bytes.encode(after))).log().size == 2
+  expect Run.resume(run.task, with_crc(bytes.encode(bad))) fails :damaged_save
 }

@@ -1,6 +1,7 @@
 // The residues that a run keeps along the way, so that two runs can be compared as they go.
 
 import big { Nat }
+import bytes { Bytes }
 
 // The squarings from one entry to the next.
 pub type Spacing = Size where it >= 1
@@ -16,7 +17,14 @@ pub fn residue_text(residue: u64) -> Text { residue.hex(16).upper_ascii() }
 // An entry's count comes from its position, so none can be repeated or out of order.
 pub type ResidueLog { pub readonly spacing: Spacing?, pub readonly residues: List<u64> }
 
+pub ResidueLog is Bytes
+
 pub fn ResidueLog.new(spacing: Spacing?) -> ResidueLog { ResidueLog { spacing, residues: [] } }
+
+// Whether there's an entry for each multiple of the spacing up to `done`, and for no other.
+pub fn ResidueLog.is_complete(self, done: Size) -> Bool {
+  @residues.size == if @spacing is some(spacing) { done / spacing } else { 0 }
+}
 
 // Returns the count at which a run that's at `done` next needs a verified value: that of its next
 // entry, or else the `last`.
