@@ -12,7 +12,7 @@ import big { Nat, power }
 import bytes { Bytes }
 import crc
 import ./arithmetic/forms { Form }
-import ./checking/checksums { checksum }
+import ./checking/checksums { checksum, checksum_words }
 import ./checking/divisors { is_gcd_right }
 import ./checking/exponents { Exponent }
 import ./checking/faults { Machine }
@@ -32,11 +32,12 @@ fn Power.task(self) -> Task {
   Task { modulus: @modulus, base: @base, squarings: max(@exponent.bit_length() - 1, 0) }
 }
 
-fn checksums_of(task: Task, exponent: Exponent) -> (u64, u64, u64) {
+fn checksums_of(task: Task, exponent: Exponent, spacing: Spacing?) -> (u64, u64, u64, u64) {
   (
     checksum(task.squarings, task.modulus),
     checksum(Int(exponent.is_zero), task.base),
     checksum(exponent.rest.count, exponent.rest.number),
+    checksum_words(spacing else 0, []),
   )
 }
 
@@ -111,7 +112,7 @@ Problem is Shown {
     match self {
       :zero_modulus => "the modulus is 0"
       :limits_out_of_order => "the limits don't have shortest <= first <= longest"
-      :damaged_memory => "the task or the last verified value was damaged in memory"
+      :damaged_memory => "the task, the log or the last verified value was damaged in memory"
       :too_many_failures => "more checks failed in a row than max_failures allows"
       :damaged_save => "the saved run is damaged, or isn't a saved run"
       :different_task => "the saved run has another modulus, base, exponent or number of squarings"
@@ -126,7 +127,7 @@ pub type Run {
   pub readonly task: Task,
   pub readonly history: History,
   exponent: Exponent,
-  task_checksums: (u64, u64, u64),
+  task_checksums: (u64, u64, u64, u64),
   checkpoint: Checkpoint,
   residue_log: ResidueLog,
   pace: Pace,
@@ -143,9 +144,11 @@ pub type Run {
     @checkpoint == old @checkpoint or any Checker.attempt returned found { found == @checkpoint }
   }
 
-// Whether the numbers that a run can't work out again still have their checksums.
+// Whether the numbers that a run can't work out again still have their checksums. That leaves out
+// the logged residues, since no work rests on them, and each step would be slower than the last.
 fn Run.is_intact(self) -> Bool {
-  @checkpoint.is_intact() and checksums_of(@task, @exponent) == @task_checksums
+  @checkpoint.is_intact()
+    and checksums_of(@task, @exponent, @residue_log.spacing) == @task_checksums
 }
 
 // Whether this run's value is what the plain calculation gets by going on from an earlier one's.
@@ -267,7 +270,7 @@ fn Run.start(
   checkpoint = checker.first_checkpoint(exponent)
   machine = Machine.new(task.modulus, inject)
   Run {
-    task_checksums: checksums_of(task, exponent),
+    task_checksums: checksums_of(task, exponent, spacing),
     task,
     exponent,
     history: History {},
@@ -297,7 +300,7 @@ pub fn Run.value(self) -> Nat fails Problem {
 
 // Returns an entry for each multiple of the spacing up to `done()`, in rising order.
 pub fn Run.log(self) -> List<LogEntry> fails Problem {
-  if not @is_intact() { fail :damaged_memory }
+  if not @is_intact() or not @residue_log.is_intact() { fail :damaged_memory }
   @residue_log.entries()
 }
 
@@ -535,6 +538,7 @@ spec fn Saved.is_sound(self) -> Bool {
     and @checkpoint.done <= @task.squarings
     and @checkpoint.restored().value.value() < Nat { limbs: @task.modulus }.value()
     and @pace.limits.is_ordered()
+    and @residue_log.is_intact()
     and @residue_log.is_complete(@checkpoint.done)
 }
 
@@ -553,7 +557,11 @@ fn Run.state(self) -> Saved {
 // Returns bytes that `resume` can go on from: the last verified value, the pace, the history and
 // the log.
 pub fn Run.save(self) -> List<u8> fails Problem {
-  claim if @is_intact() { succeeds and is_save_of(result, @state()) } else { fails :damaged_memory }
+  claim if @is_intact() and @residue_log.is_intact() {
+    succeeds and is_save_of(result, @state())
+  } else {
+    fails :damaged_memory
+  }
 
   var out = bytes.encode(@state())
   out.put_le64(crc.crc64(0, out))
@@ -669,6 +677,7 @@ fn read_saved(input: [u8]) -> Saved? {
     and checkpoint.done <= saved.task.squarings
     and checkpoint.value.compare(Nat { limbs: saved.task.modulus }) < 0
     and saved.pace.limits.is_ordered()
+    and saved.residue_log.is_intact()
     and saved.residue_log.is_complete(checkpoint.done)
 
   if is_sound { saved } else { none }

@@ -725,6 +725,7 @@ test "exponents 0 and 1 don't share saves, though neither has a squaring" {
 
 fn Run.expect_damage_noticed(edit self) {
   expect @value() fails :damaged_memory
+  expect @log() fails :damaged_memory
   expect @save() fails :damaged_memory
   expect @advance() fails :damaged_memory
   expect @finish() fails :damaged_memory
@@ -903,17 +904,50 @@ test "a run that's resumed after each step has the log and history of one that n
   expect run.log() == unbroken.log() and run.log().size == 100 / spacing
 }
 
-test "a save whose CRC is right is still refused if its log has too few entries or too many" {
+test "a save whose CRC is right is still refused if its log is damaged, short or long" {
   var run = Run.new(prime_task(100), tight, spacing: 10)
   _ = run.advance()
   before = run.state()
   _ = run.advance()
   after = run.state()
+  var damaged = copy after
+  logs.damage_residue(edit damaged.residue_log, 0, 7)
   bad = each(
+    damaged,
     Saved { ..before, residue_log: after.residue_log },
     Saved { ..after, residue_log: before.residue_log },
   )
 
   expect Run.resume(run.task, with_crc(bytes.encode(after))).log().size == 2
   expect Run.resume(run.task, with_crc(bytes.encode(bad))) fails :damaged_save
+}
+
+test "a residue that was damaged in memory is never read or saved, and doesn't stop the run" {
+  task = prime_task(50)
+  var run = Run.new(task, tight, spacing: 10)
+  for _ in 0..3 { _ = run.advance() }
+  logs.damage_residue(edit run.residue_log, each(0..3), each(0..64))
+  while not run.is_finished() {
+    _ = run.advance()
+    expect run.log() fails :damaged_memory
+    expect run.save() fails :damaged_memory
+  }
+
+  expect run.finish().value == plain_answer(task)
+}
+
+test "damage to the spacing is noticed" {
+  var run = Run.new(prime_task(50), tight, spacing: each(none, some(10)))
+  for _ in 0..each(0, 2) { _ = run.advance() }
+  spacing: Spacing? = each(none, some(2), some(11), some(10 + (1 << 40)))
+  if spacing == run.residue_log.spacing { return }
+  logs.damage_spacing(edit run.residue_log, spacing)
+  run.expect_damage_noticed()
+}
+
+test "no log is read from a run whose other numbers were damaged" {
+  var run = Run.new(prime_task(50), tight, spacing: 10)
+  _ = run.advance()
+  run.damage(each(Held.all), 3)
+  run.expect_damage_noticed()
 }

@@ -8,13 +8,20 @@ const odd_factor: u64 = 0x9e37_79b9_7f4a_7c15
 pub fn checksum(done: Size, value: Nat) -> u64 {
   claim result == checksum_of(done, value.limbs)
 
-  var sum = ~u64(done)
-  for limb in value.limbs { sum = mix(sum, limb) }
+  checksum_words(done, value.limbs)
+}
+
+pub fn checksum_words(count: Size, words: [u64]) -> u64 {
+  claim result == checksum_of(count, words)
+
+  var sum = ~u64(count)
+  for word in words { sum = mix(sum, word) }
 
   sum
 }
 
-fn mix(sum: u64, limb: u64) -> u64 { ((sum ^ limb) *% odd_factor).rotate_left(29) }
+// Extends a checksum by one word.
+pub fn mix(sum: u64, limb: u64) -> u64 { ((sum ^ limb) *% odd_factor).rotate_left(29) }
 
 pub spec fn checksum_of(done: Size, limbs: [u64]) -> u64 {
   last = limbs.last() else return ~u64(done)

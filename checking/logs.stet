@@ -2,6 +2,7 @@
 
 import big { Nat }
 import bytes { Bytes }
+import ./checksums { checksum_words, mix }
 
 // The squarings from one entry to the next.
 pub type Spacing = Size where it >= 1
@@ -14,12 +15,23 @@ pub fn residue_of(value: Nat) -> u64 { value.low_limbs(1)[0] }
 
 pub fn residue_text(residue: u64) -> Text { residue.hex(16).upper_ascii() }
 
-// An entry's count comes from its position, so none can be repeated or out of order.
-pub type ResidueLog { pub readonly spacing: Spacing?, pub readonly residues: List<u64> }
+// An entry's count comes from its position, so none can be repeated or out of order. The checksum
+// is extended with each entry and never worked out again, so a new entry can't hide earlier damage.
+pub type ResidueLog {
+  pub readonly spacing: Spacing?,
+  pub readonly residues: List<u64>,
+  checksum: u64,
+}
 
 pub ResidueLog is Bytes
 
-pub fn ResidueLog.new(spacing: Spacing?) -> ResidueLog { ResidueLog { spacing, residues: [] } }
+pub fn ResidueLog.new(spacing: Spacing?) -> ResidueLog {
+  ResidueLog { spacing, residues: [], checksum: checksum_words(spacing else 0, []) }
+}
+
+pub fn ResidueLog.is_intact(self) -> Bool {
+  @checksum == checksum_words(@spacing else 0, @residues)
+}
 
 // Whether there's an entry for each multiple of the spacing up to `done`, and for no other.
 pub fn ResidueLog.is_complete(self, done: Size) -> Bool {
@@ -35,7 +47,11 @@ pub fn ResidueLog.next_stop(self, done: Size, last: Size) -> Size {
 
 // Takes the verified value after `done` squarings, and keeps its residue if an entry is due.
 pub fn ResidueLog.record(edit self, done: Size, value: Nat) {
-  if @spacing is some(spacing) and done % spacing == 0 { @residues.push(residue_of(value)) }
+  if @spacing is some(spacing) and done % spacing == 0 {
+    residue = residue_of(value)
+    @checksum = mix(@checksum, residue)
+    @residues.push(residue)
+  }
 }
 
 pub fn ResidueLog.entries(self) -> List<LogEntry> {
