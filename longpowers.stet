@@ -366,7 +366,8 @@ pub fn Run.advance(edit self) -> Step fails Problem {
 
   // A stretch stops at the next entry, since the check only vouches for its end. A value on the way
   // could be wrong and still have the right square.
-  stretch = @pace.next_stretch(@residue_log.next_stop(@done(), @task.squarings) - @done())
+  var stretch = @pace.next_stretch(@task.squarings - @done())
+  if @residue_log.squarings_to_entry(@done()) is some(most) { stretch = stretch.cut_to(most) }
   verdict = @checker.attempt(edit @machine, @exponent, @checkpoint, stretch)
   struck = @machine.take_struck()
   end = verdict else return :rolled_back(@roll_back(stretch.length(), struck))

@@ -38,11 +38,10 @@ pub fn ResidueLog.is_complete(self, done: Size) -> Bool {
   @residues.size == if @spacing is some(spacing) { done / spacing } else { 0 }
 }
 
-// Returns the count at which a run that's at `done` next needs a verified value: that of its next
-// entry, or else the `last`.
-pub fn ResidueLog.next_stop(self, done: Size, last: Size) -> Size {
-  spacing = @spacing else return last
-  min(done - done % spacing + spacing, last)
+// Returns how far a run that's at `done` is from its next entry.
+pub fn ResidueLog.squarings_to_entry(self, done: Size) -> Spacing? {
+  spacing = try @spacing
+  spacing - done % spacing
 }
 
 // Takes the verified value after `done` squarings, and keeps its residue if an entry is due.

@@ -78,3 +78,15 @@ pub fn Pace.next_stretch(self, remaining: Interval) -> Stretch {
   blocks = max(most.isqrt() / 2, 1)
   Stretch { block: most / blocks, blocks }
 }
+
+// Returns a stretch of at most that many squarings, for a run that has to stop there.
+//
+// Such stops may be frequent, and the end of a block costs up to 30 squarings when those are shared
+// between cores. So there are half as many blocks as usual, which also leaves less over.
+pub fn Stretch.cut_to(self, most: Interval) -> Stretch {
+  claim result.length() <= min(@length(), most) < 2 * result.length()
+
+  if @length() <= most { return self }
+  blocks = max(most.isqrt() / 4, 1)
+  Stretch { block: most / blocks, blocks }
+}

@@ -57,3 +57,19 @@ test "stretches add up to exactly what remains" {
 }
 
 expect Pace.new(Limits {}).next_stretch(1_000_000) == Stretch { block: 200, blocks: 50 }
+
+test "a stretch is only reshaped if it's too long" {
+  stretch = Stretch { block: 200, blocks: 100 }
+  expect stretch.cut_to(each(20_000, 20_001)) == stretch
+  expect stretch.cut_to(10_000) == Stretch { block: 400, blocks: 25 }
+}
+
+test "a stop 10,000 squarings away or so takes two stretches at most, and few blocks" {
+  long = Stretch { block: 2000, blocks: 500 }
+  for stop in 10_000..60_000 {
+    first = long.cut_to(stop)
+    expect 400 * first.blocks <= stop
+    left = stop - first.length()
+    expect left == 0 or long.cut_to(left) == Stretch { block: left, blocks: 1 }
+  }
+}
