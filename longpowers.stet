@@ -138,7 +138,14 @@ pub type Run {
   claim @checkpoint.value.value() < @task.modulus.value() and @pace.limits.is_ordered()
   claim @checker.base.value() == @task.base.value() % @task.modulus.value()
   claim @machine.struck.is_empty() and @exponent.rest.count == @task.squarings
+  claim @residue_log.is_complete(@checkpoint.done)
   claim every method { @task == old @task and @exponent == old @exponent }
+  // No method changes the spacing or an entry, or spoils the log's checksum.
+  claim every method {
+    @residue_log.spacing == old @residue_log.spacing
+      and (old @residue_log.residues).is_prefix_of(@residue_log.residues)
+      and (@residue_log.is_intact() or not (old @residue_log).is_intact())
+  }
   // No method changes the value, except to one that the check has accepted.
   claim every method {
     @checkpoint == old @checkpoint or any Checker.attempt returned found { found == @checkpoint }
@@ -171,6 +178,15 @@ spec fn Run.is_right(self) -> Bool {
     and @checkpoint.value.value() == @exponent.value_after(@done(), @task.base.value() % m, m)
 }
 
+// Whether each logged residue is the lowest 64 bits of the plain calculation's value at its count.
+spec fn Run.is_log_right(self) -> Bool {
+  m = @task.modulus.value()
+  spacing = @residue_log.spacing else return true
+  m > 0 and every at, residue in @residue_log.residues {
+    residue == @exponent.value_after((at + 1) * spacing, @task.base.value() % m, m) % (1 << 64)
+  }
+}
+
 // After d squarings, the right value is the base raised to the exponent's top d + 1 bits.
 pub proof fn Run.holds_power(self) {
   claim if @is_right() {
@@ -179,6 +195,21 @@ pub proof fn Run.holds_power(self) {
   }
 
   @exponent.gives_power(@done(), @task.base.value(), @task.modulus.value())
+}
+
+// So a right log has the lowest 64 bits of such a power at each of its counts.
+pub proof fn Run.logs_power(self, at: Size, spacing: Spacing) {
+  require @residue_log.spacing == spacing, at < @residue_log.residues.size
+
+  spec count = (at + 1) * spacing
+
+  claim count <= @done()
+  claim if @is_log_right() {
+    top = @exponent.value() / power(2, @task.squarings - count)
+    @residue_log.residues[at] == power(@task.base.value(), top) % @task.modulus.value() % (1 << 64)
+  }
+
+  @exponent.gives_power(count, @task.base.value(), @task.modulus.value())
 }
 
 // Whether `listed` has just the injected faults that came due since then, each as many times as it
@@ -206,8 +237,15 @@ spec fn Run.starts_with(self, inject: [Fault]) -> Bool {
 }
 
 // Whether this run is at its very start, with the right value for that.
-spec fn Run.is_new(self, inject: [Fault]) -> Bool {
-  @done() == 0 and @slips() == 0 and @history == History {} and @starts_with(inject) and @is_right()
+spec fn Run.is_new(self, inject: [Fault], spacing: Spacing?) -> Bool {
+  @done() == 0
+    and @slips() == 0
+    and @history == History {}
+    and @starts_with(inject)
+    and @is_right()
+    and @residue_log.spacing == spacing
+    and @residue_log.is_intact()
+    and @is_log_right()
 }
 
 // With a spacing, the run logs a residue at each multiple of it, which `log` returns.
@@ -221,7 +259,7 @@ pub fn Run.new(
   claim if succeeds {
     result.task == task
       and result.exponent.value() == power(2, task.squarings)
-      and result.is_new(inject)
+      and result.is_new(inject, spacing)
   }
 
   claim if succeeds {
@@ -238,7 +276,7 @@ pub fn Run.new_power(
   spacing: Spacing? = none,
 ) -> Run fails Problem {
   claim fails == (wanted.modulus.is_zero() or not limits.is_ordered())
-  claim if succeeds { result.power_is(wanted) and result.is_new(inject) }
+  claim if succeeds { result.power_is(wanted) and result.is_new(inject, spacing) }
 
   Run.start(wanted.task(), Exponent.of(wanted.exponent), limits, inject, spacing)
 }
@@ -260,7 +298,7 @@ fn Run.start(
   require exponent.rest.count == task.squarings
   claim fails == (task.modulus.is_zero() or not limits.is_ordered())
   claim if succeeds {
-    result.task == task and result.exponent == exponent and result.is_new(inject)
+    result.task == task and result.exponent == exponent and result.is_new(inject, spacing)
   }
 
   if task.modulus.is_zero() { fail :zero_modulus }
@@ -300,6 +338,17 @@ pub fn Run.value(self) -> Nat fails Problem {
 
 // Returns an entry for each multiple of the spacing up to `done()`, in rising order.
 pub fn Run.log(self) -> List<LogEntry> fails Problem {
+  claim if @is_intact() and @residue_log.is_intact() { succeeds } else { fails :damaged_memory }
+  claim if succeeds and @residue_log.spacing is none { result.is_empty() }
+
+  // Each count is there once, in rising order, and none is skipped.
+  claim if succeeds and @residue_log.spacing is some(spacing) {
+    result.size == @done() / spacing and every at in 0..result.size {
+      result[at].squarings == (at + 1) * spacing
+        and result[at].residue == residue_text(@residue_log.residues[at])
+    }
+  }
+
   if not @is_intact() or not @residue_log.is_intact() { fail :damaged_memory }
   @residue_log.entries()
 }
@@ -332,6 +381,15 @@ pub fn Run.advance(edit self) -> Step fails Problem {
   claim if is_gcd_right() and (old self).is_right() and @faults_since(old self) <= 1 {
     @is_right() or (@checker.may_miss(@checkpoint.value) and not is_prime(@task.modulus.value()))
   }
+
+  // A new entry is the residue of the value that was just verified, so it's right if that is.
+  claim if @residue_log != old @residue_log {
+    succeeds
+      and result is :verified
+      and @residue_log.residues == old @residue_log.residues + [residue_of(@checkpoint.value)]
+  }
+
+  claim if (old self).is_log_right() and @is_right() { @is_log_right() }
 
   // A failed check loses no verified work, never lengthens the interval, and is recorded.
   claim if succeeds and result is :rolled_back(rollback) {
@@ -382,6 +440,10 @@ pub fn Run.advance(edit self) -> Step fails Problem {
     @task.modulus.value(),
   )
   proof @checker.misses_nothing_of_a_prime(end.value)
+  proof if @residue_log.spacing is some(spacing) {
+    logs.passes_no_multiple(@done(), end.done, spacing)
+  }
+
   @residue_log.record(end.done, end.value)
   @checkpoint = end
   @pace.record_pass(stretch.length())
@@ -429,6 +491,10 @@ pub fn Run.finish(edit self, max_failures: Size? = 100) -> Outcome fails Problem
   claim if (old self).is_right() and @faults_since(old self) == 0 { @is_right() }
   claim if is_gcd_right() and (old self).is_right() and @faults_since(old self) == 0 {
     succeeds and @history.rollbacks == old @history.rollbacks
+  }
+
+  claim if (old self).is_right() and (old self).is_log_right() and @faults_since(old self) == 0 {
+    @is_log_right()
   }
 
   var failures = 0

@@ -11,7 +11,11 @@ pub type Spacing = Size where it >= 1
 pub data LogEntry { squarings: Size, residue: Text }
 
 // Returns a number's lowest 64 bits.
-pub fn residue_of(value: Nat) -> u64 { value.low_limbs(1)[0] }
+pub fn residue_of(value: Nat) -> u64 {
+  claim result == value.value() % (1 << 64)
+
+  value.low_limbs(1)[0]
+}
 
 pub fn residue_text(residue: u64) -> Text { residue.hex(16).upper_ascii() }
 
@@ -26,6 +30,8 @@ pub type ResidueLog {
 pub ResidueLog is Bytes
 
 pub fn ResidueLog.new(spacing: Spacing?) -> ResidueLog {
+  claim result.spacing == spacing and result.residues.is_empty() and result.is_intact()
+
   ResidueLog { spacing, residues: [], checksum: checksum_words(spacing else 0, []) }
 }
 
@@ -46,6 +52,13 @@ pub fn ResidueLog.squarings_to_entry(self, done: Size) -> Spacing? {
 
 // Takes the verified value after `done` squarings, and keeps its residue if an entry is due.
 pub fn ResidueLog.record(edit self, done: Size, value: Nat) {
+  spec is_due = (old @spacing) is some(step) and done % step == 0
+
+  claim @spacing == old @spacing and (old @residues).is_prefix_of(@residues)
+  claim @residues.size == (old @residues).size + Int(is_due)
+  claim if is_due { @residues[@residues.size - 1] == value.value() % (1 << 64) }
+  claim if (old self).is_intact() { @is_intact() }
+
   if @spacing is some(spacing) and done % spacing == 0 {
     residue = residue_of(value)
     @checksum = mix(@checksum, residue)
@@ -53,7 +66,22 @@ pub fn ResidueLog.record(edit self, done: Size, value: Nat) {
   }
 }
 
+// A run that goes no further than its next entry has passed a multiple just if it stops on one.
+pub proof fn passes_no_multiple(from: Int, to: Int, spacing: Int) {
+  require spacing > 0, 0 <= from < to <= from + spacing - from % spacing
+  claim to / spacing == from / spacing + Int(to % spacing == 0)
+}
+
 pub fn ResidueLog.entries(self) -> List<LogEntry> {
+  claim if @spacing is some(spacing) {
+    result.size == @residues.size and every at in 0..result.size {
+      result[at].squarings == (at + 1) * spacing
+        and result[at].residue == residue_text(@residues[at])
+    }
+  } else {
+    result.is_empty()
+  }
+
   spacing = @spacing else return []
   List.filled_by(@residues.size, at => {
     LogEntry { squarings: (at + 1) * spacing, residue: residue_text(@residues[at]) }
