@@ -1,7 +1,7 @@
 // Checks the package on numbers of real sizes. It takes a few minutes in an optimized build.
 
 import big { Nat }
-import longpowers { Fault, Power, Run, Task, fermat_test, mersenne, proth, riesel }
+import longpowers { Fault, LogEntry, Power, Run, Task, fermat_test, mersenne, proth, riesel }
 import random
 
 fn check(is_right: Bool, what: Str) {
@@ -56,6 +56,28 @@ fn compare_power_with_plain(name: Str, modulus: Nat, base: Nat, squarings: Size)
   )
 }
 
+// Logs every `spacing` squarings of 3, with a fault just before the last entry, and a save between
+// that and its repair.
+fn compare_log_with_plain(name: Str, modulus: Nat, squarings: Size, spacing: Size) {
+  task = Task { modulus, base: Nat.from_u64(3), squarings }
+  var plain = copy task.base, entries = List<LogEntry>()
+  for count in 1..=squarings {
+    plain = product(plain, plain, modulus)
+    if count % spacing != 0 { continue }
+    entries.push(LogEntry { squarings: count, residue: plain.limbs[0].hex(16).upper_ascii() })
+  }
+
+  fault = Fault { after: spacing * entries.size - 1 }
+  var faulty = Run.new(task, inject: [fault], spacing: spacing)
+  while faulty.advance() is :verified {}
+  var resumed = Run.resume(task, faulty.save())
+  outcome = resumed.finish()
+  check(
+    outcome.value == plain and outcome.history.caught() == [fault] and resumed.log() == entries,
+    "a log of {entries.size} entries modulo {name}",
+  )
+}
+
 fn product(a: Nat, b: Nat, modulus: Nat) -> Nat {
   a.mul(b).div_rem(modulus)?.remainder else panic("the modulus isn't zero")
 }
@@ -92,6 +114,10 @@ fn main() {
   check(passes_fermat_test(proth(3, 42_294)), "3 * 2^42294 + 1 passes Fermat's test")
   check(passes_fermat_test(riesel(3, 123_630)), "3 * 2^123630 - 1 passes Fermat's test")
   check(not passes_fermat_test(riesel(3, 123_631)), "3 * 2^123631 - 1 doesn't")
+
+  compare_log_with_plain("2^136279841 - 1", mersenne(136_279_841), 31, 10)
+  compare_log_with_plain("2^110503 - 1", mersenne(110_503), 25_000, 10_049)
+  compare_log_with_plain("2^127 - 1", mersenne(127), 2_000_000, 1)
 
   three = Nat.from_u64(3)
   compare_power_with_plain("2^136279841 - 1", mersenne(136_279_841), three, 4)
