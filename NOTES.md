@@ -2,6 +2,7 @@
 
 ## Open questions
 - **May a log change a run's history?** The ticket says that it never changes the result or the verdict, and I take those to be the value, the primality and the residue. An entry has to be verified (rule 3), so a run with a spacing also checks at each multiple, even if that's sooner than `shortest`. Its history counts those checks, and its rollbacks are shorter.
+- **Must the 1.2 limit on a log's cost hold for an exponent over 1,000 times as long as the modulus?** It doesn't. Each step tests the whole exponent's checksum, and a log makes more steps. I kept that test, since without it a step could build on a damaged exponent.
 
 ## Rules that must always hold
 1. A run without faults gives exactly the plain calculation's answer.

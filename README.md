@@ -22,13 +22,14 @@ It prints `probably prime, residue 0000000000000001`, and then `faults caught: 1
 
 | Call | What it does |
 |-|-|
-| `Run.new_power(power, limits, inject)` | Starts on a `Power { modulus, base, exponent }`, which is base^exponent modulo the modulus. The last two are optional. |
-| `Run.new(task, limits, inject)` | The same for a `Task { modulus, base, squarings }`, whose exponent is 2^squarings. |
+| `Run.new_power(power, limits, inject, spacing)` | Starts on a `Power { modulus, base, exponent }`, which is base^exponent modulo the modulus. The last three are optional. |
+| `Run.new(task, limits, inject, spacing)` | The same for a `Task { modulus, base, squarings }`, whose exponent is 2^squarings. |
 | `fermat_test(n, base)` | Returns the `Power` base^(n - 1) modulo n. The base is 3 if it's left out, and has to be from 2 to n - 2. |
 | `run.finish()` | Runs to the end, and returns the value and the history of rollbacks and faults. |
 | `run.advance()` | Does one stretch and its check, and says whether it was verified or rolled back. |
 | `run.done()`, `run.value()` | The verified squarings, and the value after them. |
 | `run.verdict()` | For a finished Fermat test, returns `:probably_prime` or `:composite`, the residue and the history. The residue is the result's lowest 64 bits, in hexadecimal. |
+| `run.log()` | Returns a `LogEntry { squarings, residue }` for each multiple of the spacing up to `done()`. |
 | `run.save()`, `Run.resume_power(power, bytes)`, `Run.resume(task, bytes)` | Turn the verified state into bytes, and go on from them. |
 | `mersenne(p)`, `proth(k, n)`, `riesel(k, n)` | Make 2^p - 1, k·2^n + 1 and k·2^n - 1. Any other `Nat` above 0 will do too. |
 
@@ -38,6 +39,29 @@ For a long run, call `advance` and `save` in a loop, as the demo does. Checks co
 
     stet build src/demo/main.stet -o tmp/demo
     tmp/demo 86243 --faults 3 --file tmp/m86243.saved
+
+### Residues along the way
+To compare two machines as they go, start each run with the same `spacing`, and read its log whenever you like:
+
+    import big { Nat }
+    import hobby/longpowers { Run, fermat_test }
+
+    fn main() {
+      number = Nat.from_u64(10).pow(999).add(Nat.from_u64(9))
+      var run = Run.new_power(fermat_test(number), spacing: 1000)
+      _ = run.finish()
+      for entry in run.log() { Console.print("{entry.squarings}: {entry.residue}") }
+    }
+
+It prints:
+
+    1000: 7E3D9D79E76AB416
+    2000: D9020D8F63A51626
+    3000: 60A3EA94212A21B7
+
+Each entry is the residue of a verified value, since the run checks at every multiple of the spacing, whatever its limits are. So `advance` is called more often, and the history counts more checks. A save keeps the spacing and the log. With no spacing, the log is empty.
+
+A `Spacing` is a whole number from 1 up. Passing 0 doesn't compile, or panics if it's worked out at run time, so read a user's number with `Spacing.of(n) else fail …`.
 
 ## Speed
 k·2^n ± 1 with k up to some tens of thousands is squared by a weighted floating-point FFT, with no padding. Other long moduli use padded FFTs, and short ones use `big`. Large transforms run on several cores. These are times for one squaring, with its multiplication if it has one, checks included. The powers have an exponent of all ones, which is the worst case. Each is the median of five runs of bench/main.stet, on four shared cores with AVX-512. On a busy machine they were up to 2.5 times as long, and AVX2 takes about three times as long.
@@ -54,6 +78,8 @@ k·2^n ± 1 with k up to some tens of thousands is squared by a weighted floatin
 
 A base of up to 15 costs almost nothing, and a larger one takes up to one more product for each 1 in the exponent. Each check also goes over the whole exponent, for its checksum. That only shows if the exponent is far longer than the modulus and checks are frequent: with 10 million bits, a modulus of 100,000 and a check every 16 squarings, it adds 40%.
 
+A log with a spacing of about 10,000 makes a run take 1.05 to 1.15 times as long, with moduli of 100,000 to 13 million bits (bench/logging.stet). A wider spacing costs less, and a spacing under 64 takes three times as long or more. Each entry takes up to two extra checks, so a very long exponent shows here too: with a modulus of 100,000 bits, one of 100 million bits takes 1.1 at the start of its run, and one of a billion takes 1.4. Both rise as the run goes on. Each entry adds 8 bytes to a save.
+
 Starting or resuming takes the gcd of the base and the modulus. That's quick for a small base, but takes half a second for one of a million bits, and grows with the square of its length. It also looks for the modulus's small primes, which takes 0.3 s at 136 million bits. With a modulus of up to 8,192 bits, each check takes a gcd too, which costs up to about 70 squarings.
 
 Saving a Fermat test takes about 2 ms at 13 million bits, and 40 ms at 136 million. Saves from earlier releases, which are in decimal, still resume, but those releases can't read the new ones.
@@ -61,12 +87,13 @@ Saving a Fermat test takes about 2 ms at 13 million bits, and 40 ms at 136 milli
 ## What's proved
 A *fault* here is an injected one, or any wrong answer from the multiword arithmetic, whether the hardware or a bug caused it. So the proofs don't rule out a rollback on a sound machine, if the arithmetic has a bug.
 
-- **A run without faults** succeeds, gives exactly base^exponent modulo the modulus, for a `Power` or a `Task`, and never rolls back (proved.stet). A stretch without faults that starts from the right value always passes, whatever was rolled back before it. The right value after d squarings is the base raised to the exponent's top d + 1 bits.
+- **A run without faults** succeeds, gives exactly base^exponent modulo the modulus, for a `Power` or a `Task`, with any spacing or none, and never rolls back (proved.stet). A stretch without faults that starts from the right value always passes, whatever was rolled back before it. The right value after d squarings is the base raised to the exponent's top d + 1 bits.
 - **One fault in a stretch** that starts from the right value never gets a wrong value accepted, if the modulus has up to 8,192 bits or is prime. That goes for any exponent, and for its multiplications as well as its squarings. With a longer composite modulus, it could only be accepted if it had a prime factor in common with the modulus, and one that the base lacks.
 - **A prime is never called composite,** if no stretch has more than one fault. Each such call of `advance`, which is all that `finish` repeats, leaves its run right, and a right run's verdict on a prime is "probably prime", by Fermat's little theorem.
 - **A Fermat test** is refused just when its base isn't from 2 to N - 2. A verdict is given just when the run is such a test, its last squaring is verified and its checksums are right. It's "probably prime" just when the verified value is 1.
 - **Only verified values are given out.** A run's value starts as the reduced base (or 1, for exponent 0), or as what a save holds, and only changes to one that the check accepted. `value`, `save` and `finish` give that value, and fail if its checksum or the task's is wrong. `finish` only returns once every squaring is verified, including the last partial stretch.
-- **Saving.** `save` succeeds if those checksums are right, and its bytes resume with the same value, count, pace and history, and only for the same modulus, base and exponent. No bytes are resumed unless their CRC and checksum are right, the value is below the modulus and the count is within the task.
+- **The log** has an entry for each multiple of the spacing up to `done()`, once each and in rising order, and no others. An entry is only added by a check that passed, is the lowest 64 bits of the value that it accepted, and never changes. So while a run's values are right, as the first two points say they are, so is its log. `log` succeeds just when its own checksum, the value's and the task's are right, and no call spoils the first.
+- **Saving.** `save` succeeds if those three checksums are right, and its bytes resume with the same value, count, pace, history, spacing and log, and only for the same modulus, base and exponent. No bytes are resumed unless their CRC and checksum are right, the value is below the modulus, the count is within the task, and the log has its checksum and the right number of entries.
 - **Work is only kept** if the arithmetic's copy of the modulus still matches the check's, and the base that it was multiplied by still has its checksum.
 - **A failed check** leaves the verified value as it was, never lengthens the interval, and is added to the history with the right counts and intervals.
 - **A rollback lists** exactly the injected faults that came due in its stretch. Those of a stretch that passed go in `unnoticed`. If a rollback from the right value lists none, the arithmetic gave a wrong answer in that stretch.
@@ -77,12 +104,12 @@ A *fault* here is an injected one, or any wrong answer from the multiword arithm
 - They don't say that the multiword arithmetic is right. They count each wrong answer from it as a fault.
 - The first three points, and the last sentence about rollbacks, suppose that `big`'s gcd returns and is right, which `big` only tests. Its products and divisions come with their own proofs.
 - The reading of the exponent's bits, and the check's own sums, remainders, gcds and comparisons, are taken to run as written, and memory to hold what was put there.
-- A resumed value is only as right as its save. The CRC finds damage, and not forgery.
+- A resumed value or log is only as right as its save. The CRC finds damage, and not forgery.
 - They're about calls that return, and don't rule out a panic or a call that never ends.
 
 ## What's checked at run time
 - Every FFT product is watched for rounding error, and for digits that are large enough to hide one. A product that looks unsafe is redone in whole numbers. The limits for that come from measurement. An error that got past them would fail the check, but might do so on every retry.
-- The checksums of the task, its exponent and the verified value are tested whenever the value is used, and a save is read back before it's returned.
+- The checksums of the task, its exponent, the spacing and the verified value are tested whenever the value is used. The log's is tested whenever it's read or saved, and a save is read back before it's returned.
 
 ## What's only tested
 - That the multiword arithmetic is right. It's compared with `big`, on values that include ones made to defeat the rounding, and full transforms of up to 136 million bits are tested for their rounding margin. slow/large.stet compares answers at those sizes, and confirms known primes.
@@ -93,7 +120,8 @@ A *fault* here is an injected one, or any wrong answer from the multiword arithm
 - That a run gets over damage to what it has worked out from its task, such as its tables and the modulus's factors, with one rollback at most.
 - That the interval follows the fault rate.
 - That the task's checksums notice a flipped bit in its modulus, base, exponent or number of squarings.
-- That a residue has the right digits.
+- That the checksums notice a changed spacing, or a flipped bit in a logged residue.
+- That a residue's 64 bits are written as the right digits, and that a verdict's are those of the result.
 - That a save with a flipped bit, or one that's cut short, is refused, and that saves from earlier releases still resume.
 
 ## What the check can't see
