@@ -78,7 +78,7 @@ k·2^n ± 1 with k up to some tens of thousands is squared by a weighted floatin
 
 A base of up to 15 costs almost nothing, and a larger one takes up to one more product for each 1 in the exponent. Each check also goes over the whole exponent, for its checksum. That only shows if the exponent is far longer than the modulus and checks are frequent: with 10 million bits, a modulus of 100,000 and a check every 16 squarings, it adds 40%.
 
-A log with a spacing of about 10,000 makes a run take 1.05 to 1.15 times as long, with moduli of 100,000 to 13 million bits (bench/logging.stet). A wider spacing costs less, and a spacing under 64 takes three times as long or more. Each entry takes up to two extra checks, so a very long exponent shows here too: with a modulus of 100,000 bits, one of 100 million bits takes 1.1 at the start of its run, and one of a billion takes 1.4. Both rise as the run goes on. Each entry adds 8 bytes to a save.
+A log with a spacing of about 10,000 makes a run take 1.05 to 1.15 times as long, with moduli of 100,000 to 13 million bits (bench/logging.stet). On a busy machine, single timings ranged from 0.6 to 1.6. A wider spacing costs less, and a spacing under 64 takes three times as long or more. At about 10,000, each entry takes one or two checks, so a very long exponent shows here too: with a modulus of 100,000 bits, one of 100 million bits takes 1.1 at the start of its run, and one of a billion takes 1.4. Both rise as the run goes on. Each entry adds about 8 bytes to a save.
 
 Starting or resuming takes the gcd of the base and the modulus. That's quick for a small base, but takes half a second for one of a million bits, and grows with the square of its length. It also looks for the modulus's small primes, which takes 0.3 s at 136 million bits. With a modulus of up to 8,192 bits, each check takes a gcd too, which costs up to about 70 squarings.
 
