@@ -85,15 +85,16 @@ Starting or resuming takes the gcd of the base and the modulus. That's quick for
 Saving a Fermat test takes about 2 ms at 13 million bits, and 40 ms at 136 million. Saves from earlier releases, which are in decimal, still resume, but those releases can't read the new ones.
 
 ## What's proved
-A *fault* here is an injected one, or any wrong answer from the multiword arithmetic, whether the hardware or a bug caused it. So the proofs don't rule out a rollback on a sound machine, if the arithmetic has a bug.
+A *fault* here is an injected one, or any wrong answer from the multiword arithmetic, whether the hardware or a bug caused it. So the proofs don't rule out a rollback on a sound machine, if the arithmetic has a bug. A *stretch* is the work from one check to the next. The *right value* after d squarings is the base raised to the exponent's top d + 1 bits.
 
-- **A run without faults** succeeds, gives exactly base^exponent modulo the modulus, for a `Power` or a `Task`, with any spacing or none, and never rolls back (proved.stet). A stretch without faults that starts from the right value always passes, whatever was rolled back before it. The right value after d squarings is the base raised to the exponent's top d + 1 bits.
-- **One fault in a stretch** that starts from the right value never gets a wrong value accepted, if the modulus has up to 8,192 bits or is prime. That goes for any exponent, and for its multiplications as well as its squarings. With a longer composite modulus, it could only be accepted if it had a prime factor in common with the modulus, and one that the base lacks.
-- **A prime is never called composite,** if no stretch has more than one fault. Each such call of `advance`, which is all that `finish` repeats, leaves its run right, and a right run's verdict on a prime is "probably prime", by Fermat's little theorem.
-- **A Fermat test** is refused just when its base isn't from 2 to N - 2. A verdict is given just when the run is such a test, its last squaring is verified and its checksums are right. It's "probably prime" just when the verified value is 1.
+- **A run without faults** succeeds, gives exactly base^exponent modulo the modulus, for a `Power` or a `Task`, with any spacing or none, and never rolls back (proved.stet). A stretch without faults that starts from the right value always passes, whatever was rolled back before it.
+- **One fault in a stretch** that starts from the right value never gets a wrong value accepted, if the modulus has up to 8,192 bits or is prime. That goes for any exponent, and for its multiplications as well as its squarings. With a longer composite modulus, a wrong value can only be accepted if it's a multiple of a prime that divides the modulus but not the base.
+- **A prime is never called composite,** if no stretch has more than one fault.
+- **A Fermat test** is refused just when its base isn't from 2 to N - 2. A verdict is given just when the run is such a test, its last squaring is verified, and the value and the task have their checksums. It's "probably prime" just when the verified value is 1.
 - **Only verified values are given out.** A run's value starts as the reduced base (or 1, for exponent 0), or as what a save holds, and only changes to one that the check accepted. `value`, `save` and `finish` give that value, and fail if its checksum or the task's is wrong. `finish` only returns once every squaring is verified, including the last partial stretch.
-- **The log** has an entry for each multiple of the spacing up to `done()`, once each and in rising order, and no others. An entry is only added by a check that passed, is the lowest 64 bits of the value that it accepted, and never changes. So while a run's values are right, as the first two points say they are, so is its log. `log` succeeds just when its own checksum, the value's and the task's are right, and no call spoils the first.
-- **Saving.** `save` succeeds if those three checksums are right, and its bytes resume with the same value, count, pace, history, spacing and log, and only for the same modulus, base and exponent. No bytes are resumed unless their CRC and checksum are right, the value is below the modulus, the count is within the task, and the log has its checksum and the right number of entries.
+- **The log** has an entry for each multiple of the spacing up to `done()`, once each and in rising order, and no others. An entry is only added by a check that passed, holds the lowest 64 bits of the value that it accepted, and never changes. So an entry is right if that value is. Writing those bits in hexadecimal is only tested. `log` fails just when the checksum of the log, the value or the task is wrong.
+- **Asking for a log doesn't change the result,** if the run has no faults. If the modulus is prime or has up to 8,192 bits, that holds with one fault in each stretch too. Otherwise a log can change which faults are caught, since it moves the checks.
+- **Saving.** `save` succeeds whenever `log` would, and its bytes resume with the same value, count, pace, history, spacing and log, and only for the same modulus, base and exponent. No bytes are resumed unless their CRC and checksum are right, the value is below the modulus, the count is within the task, and the log has its checksum and the right number of entries.
 - **Work is only kept** if the arithmetic's copy of the modulus still matches the check's, and the base that it was multiplied by still has its checksum.
 - **A failed check** leaves the verified value as it was, never lengthens the interval, and is added to the history with the right counts and intervals.
 - **A rollback lists** exactly the injected faults that came due in its stretch. Those of a stretch that passed go in `unnoticed`. If a rollback from the right value lists none, the arithmetic gave a wrong answer in that stretch.
@@ -102,7 +103,9 @@ A *fault* here is an injected one, or any wrong answer from the multiword arithm
 
 ### Where the proofs stop
 - They don't say that the multiword arithmetic is right. They count each wrong answer from it as a fault.
-- The first three points, and the last sentence about rollbacks, suppose that `big`'s gcd returns and is right, which `big` only tests. Its products and divisions come with their own proofs.
+- They don't say that several faults in one stretch are caught.
+- What they say of faults and rollbacks is proved for each call of `advance`. That `finish` does the same when there are faults is only tested.
+- Wherever they say that a value is right, or that a stretch without faults passes, they suppose that `big`'s gcd returns and is right, which `big` only tests. Its products and divisions come with their own proofs.
 - The reading of the exponent's bits, and the check's own sums, remainders, gcds and comparisons, are taken to run as written, and memory to hold what was put there.
 - A resumed value or log is only as right as its save. The CRC finds damage, and not forgery.
 - They're about calls that return, and don't rule out a panic or a call that never ends.
@@ -114,7 +117,7 @@ A *fault* here is an injected one, or any wrong answer from the multiword arithm
 ## What's only tested
 - That the multiword arithmetic is right. It's compared with `big`, on values that include ones made to defeat the rounding, and full transforms of up to 136 million bits are tested for their rounding margin. slow/large.stet compares answers at those sizes, and confirms known primes.
 - That `big`'s gcd agrees with Euclid's algorithm.
-- That several faults in one stretch are caught, with prime and composite moduli and each kind of transform.
+- That several faults in one stretch are caught, with prime and composite moduli and each kind of transform. The next section has the exceptions.
 - That with a long modulus, the check still refuses a value that has one of its primes below 4,096, or is a multiple of all the rest of it.
 - That an injected fault does the damage that it names, and the order in which `history.caught()` lists faults.
 - That a run gets over damage to what it has worked out from its task, such as its tables and the modulus's factors, with one rollback at most.
@@ -125,7 +128,7 @@ A *fault* here is an injected one, or any wrong answer from the multiword arithm
 - That a save with a flipped bit, or one that's cut short, is refused, and that saves from earlier releases still resume.
 
 ## What the check can't see
-- **Faults in one stretch whose effects cancel in the identity.** That's vanishingly rare once the value fills a large odd modulus. It isn't if the modulus is tiny or mostly factors of 2, or while the value is tiny, as in a stretch of just the first squaring of 3.
+- **Faults in one stretch whose effects cancel in the identity.** That's vanishingly rare once the value fills a large odd modulus. It isn't if the modulus is tiny or mostly factors of 2, or while the value is tiny. That's so in the first squaring of 3, and in the last squaring of a prime's Fermat test, which gives 1. There, three flipped bits can get a prime called composite. A spacing can make either squaring a stretch of its own, and so let through faults that would have been caught.
 - **With a modulus of over 8,192 bits, a fault that makes the value a multiple of one of its primes above 4,096, and does no lasting harm modulo another.** That can't happen with a prime, and is only likely enough to matter with a contrived task. One is 2^16384 - 1 with base 2 and 64 squarings, where flipping bit 8192 after 17 of them gives a wrong answer. Another is 65537 · 4099^1000, where about one fault in 4,000 would do it.
 - **Damage to the loop counters, the history or the program's own code.** Damage to a length or an index may cause a panic.
 
