@@ -21,3 +21,34 @@
    - Square 3 10,000 times modulo 65537 · 4099^1000, with `Fault { after: 50, damage: :flip_bit(2817) }`. The result is wrong.
 3. **A log is slow if the exponent is far longer than the modulus.** Modulo 2^100003 - 1, with spacing 10,049 and an exponent of a billion ones, the start of a run took 1.40 to 1.73 times as long as with no log. The ticket allows 1.2. With a small spacing, the time grows with the square of the exponent's length: 3^(2^2000000 - 1) modulo 1000003 took 0.4 s with no log, and 144 s with spacing 1.
 4. **A full-size base is slow to start.** `Run.new_power` with a random base took 5 s modulo 2^2976221 - 1, and 32 s modulo 2^6972593 - 1. At that rate it would take hours at 136 million bits, and the README says that each resume pays it again.
+
+## 2027-01-09, at a9cad09
+**I found two bugs: a flipped bit in memory can get a prime called composite, and a small base can take minutes to start.** The four gaps above still stand.
+
+### What I tried
+The last review injected its faults through `inject`, so I mostly looked elsewhere.
+- 32,000 runs of a built caller, each with one random bit of its memory flipped between two steps. One gave a wrong verdict, which led to bug 1. The rest ended right, failed with `damaged_memory`, or visibly crashed, hung or garbled the caller's output.
+- 35 kinds of modulus of about 400,000 bits, such as generalized Fermat, Gaussian Mersenne, cofactors and k up to 2^70, each with 11 bases. All agreed with GMP, and none rolled back.
+- 600 saves of powers and Fermat tests, some with rollbacks, that the last release before logs wrote. All resumed and ended right.
+- Eight runs at once in one process, and builds for AVX2 and JavaScript. Their logs agreed. JavaScript was some hundreds of times slower.
+- Four processes at once on four cores, at 1.26 million bits. They took twice as long as they did with `STET_CORES=1`.
+- The log's cost at a spacing of 10,000, for k·2^n ± 1 with up to 3 million bits. It was at most 1.11.
+
+### Bugs, worst first
+1. **One flipped bit in a run's working state can pass the check, and get a prime called composite.** No fault is injected, and nothing is listed in `history.unnoticed`. Each number below is prime, so the right verdict is "probably prime", with residue 0000000000000001. README.md says that a run gets over damage to its tables, and that faults which cancel are vanishingly rare once the value fills a large odd modulus, as it does here. See also rules 7, 8 and 10 of NOTES.md.
+
+   Start `fermat_test(n)` with the default limits, `advance` until `done()` is as shown, flip the bit, and `finish`. The fields are in `run.machine.arithmetic`. I made each change from a test helper, and repeated the first, third and fourth by flipping the bit in a built caller's memory.
+
+   | n | Spacing | `done()` | What's flipped | What the program gave |
+   |-|-:|-:|-|-|
+   | `mersenne(9941)` | none | 9,898 | Bit 0 of `direct.layout.patterns[4].widths[11]` | Composite, A2350BB343784BBB, with no rollback |
+   | `proth(3, 3912)` | none | 3,906 | Bit 0 of `direct.layout.patterns[7].widths[11]` | Composite, 319E3C184CC34D18, with no rollback |
+   | `mersenne(1257787)` | 10,001 | 200,019 | `direct.form.ending`, to `:plus_one` | Composite, D3F4A839FA4A8F35, with one rollback. The log has 54221451A31AE257 at 200,020, where an undamaged run has D40376E631C45271 |
+   | `mersenne(9941)` | 1 | 47 | `direct.form.ending`, to `:plus_one` | Composite, 02BFD9950DB6FA6D, with one rollback |
+   | `mersenne(521)` | 1 | 17 | The `ending` in `reduction`'s `:fold`, to `:plus_one` | Composite, 0696BCE21ECC750E, with one rollback |
+
+   It's rare, and I only saw it when the next stretch had 42 squarings or fewer. But ordinary runs have such stretches at their end and before a log entry. With the default limits and no spacing, 7 of the 12 primes that I tried, of up to 19,937 bits, had a bit that does it near the end. With spacing 1, the fourth row's flip gave a wrong value at 335 of the 9,940 counts.
+2. **A small base can take minutes to start, if it shares a factor with the modulus.** Ask for the last ten million digits of 2^(2^64), with `Power { modulus: 10^10000000, base: 2, exponent: 2^64 }`. It should start in seconds, as it does with base 3, and README.md says that starting is quick for a small base. `Run.new_power` took 232 s, and the squarings then took 5 s. Modulo 10^1000000 it took 1.6 s with base 2, 3.2 s with base 5 and 0.2 s with base 3, and twice the length takes nearly four times as long.
+
+### A gap for the owner to decide
+- **A flipped bit in the interval can hang a run.** Test `mersenne(9941)` with all three limits 16, and at 160 squarings flip bit 4 of `run.pace.interval`, which makes it 0. `finish` had neither returned nor failed when I stopped it after 20 s. README.md names damage to loop counters as unseen, but only warns of a panic. 16 is the default `shortest`, so a faulty machine may well be at that interval.
