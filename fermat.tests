@@ -1,4 +1,6 @@
 import codec
+import ./arithmetic/arithmetic
+import ./arithmetic/transform { Transform }
 import ./plain { nat }
 
 const residue_of_one = "0000000000000001"
@@ -218,4 +220,44 @@ test "a save from the last release before logs still resumes, with no spacing" {
   expect run.done() == 1500 and run.history.caught() == [Fault { after: 150 }]
   _ = run.finish()
   expect run.verdict().says("composite", "EB2E9E5C173C1F7C") and run.log().is_empty()
+}
+
+fn Run.advance_to(edit self, done: Size) {
+  while @done() < done { _ = @advance() }
+  expect @done() == done
+}
+
+fn Run.expect_prime(edit self) {
+  _ = @finish()
+  expect @verdict().says("probably prime", residue_of_one)
+}
+
+fn Run.damage_direct(edit self, damage: fn(edit Transform)) {
+  faults.damage_arithmetic(edit @machine, found => arithmetic.damage_direct(edit found, damage))
+}
+
+test "a flipped bit in a digit's width doesn't make a prime composite" {
+  (prime, done, pattern) = each((mersenne(9941), 9898, 4), (proth(3, 3912), 3906, 7))
+  var run = Run.new_power(fermat_test(prime))
+  run.advance_to(done)
+  run.damage_direct(direct => transform.damage_width(edit direct, pattern, 11))
+  run.expect_prime()
+}
+
+test "a transform whose - 1 has become + 1 spoils neither the verdict nor the log" {
+  set_time_limit(120s)
+
+  var run = Run.new_power(fermat_test(mersenne(9941)), spacing: 1)
+  run.advance_to(47)
+  run.damage_direct(transform.damage_ending)
+  run.expect_prime()
+  expect run.log()[47] == LogEntry { squarings: 48, residue: "8F9F25AEB9CDB671" }
+}
+
+test "nor does that damage to the form that products are reduced by" {
+  var run = Run.new_power(fermat_test(mersenne(521)), spacing: 1)
+  run.advance_to(17)
+  faults.damage_arithmetic(edit run.machine, arithmetic.damage_fold_ending)
+  run.expect_prime()
+  expect run.log()[17] == LogEntry { squarings: 18, residue: "08BE4A64E25708EB" }
 }

@@ -157,3 +157,13 @@ pub fn damage_transforms(edit arithmetic: Arithmetic, bit: Size) {
 pub fn damage_barrett(edit arithmetic: Arithmetic, bit: Size) {
   if edit arithmetic.reduction is :barrett(found) { barrett.damage_modulus(edit found, bit) }
 }
+
+pub fn damage_direct(edit arithmetic: Arithmetic, damage: fn(edit Transform)) {
+  edit direct = arithmetic.direct else panic("it has no direct transform")
+  damage(edit direct)
+}
+
+pub fn damage_fold_ending(edit arithmetic: Arithmetic) {
+  :fold(form) = arithmetic.reduction else panic("it doesn't fold")
+  arithmetic.reduction = :fold(Form { ..form, ending: :plus_one })
+}

@@ -217,3 +217,9 @@ pub fn damage_modulus(edit transform: Transform, bit: Size) {
 
 // Damages it in a way that does show.
 pub fn damage_table(edit transform: Transform) { transform.layout.places[3].weight *= 1.0001 }
+
+pub fn damage_width(edit transform: Transform, pattern: Size, slot: Size) {
+  transform.layout.patterns[pattern].widths[slot] ^= 1
+}
+
+pub fn damage_ending(edit transform: Transform) { transform.form.ending = :plus_one }

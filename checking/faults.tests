@@ -70,3 +70,7 @@ pub fn damage_transforms(edit machine: Machine, bit: Size) {
 pub fn damage_barrett(edit machine: Machine, bit: Size) {
   arithmetic.damage_barrett(edit machine.arithmetic, bit)
 }
+
+pub fn damage_arithmetic(edit machine: Machine, damage: fn(edit Arithmetic)) {
+  damage(edit machine.arithmetic)
+}
