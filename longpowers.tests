@@ -1,5 +1,6 @@
 import codec
-import ./plain { flipped, nat }
+import ./checking/pacing { Stretch }
+import ./plain { Flip, flipped, nat }
 
 type Short = Int where 1 <= it <= 40
 type Count = Int where 0 <= it <= 300
@@ -950,4 +951,60 @@ test "no log is read from a run whose other numbers were damaged" {
   _ = run.advance()
   run.damage(each(Held.all), 3)
   run.expect_damage_noticed()
+}
+
+// One flipped bit in what a run has worked out from its task.
+
+// Returns a copy for each such number and table, but for lengths and indexes.
+fn Run.with_each_flip(self, flip: Flip) -> List<Run> {
+  faults.with_each_flip(@machine, flip).map(machine => Run { ..self, machine })
+    + gerbicz.with_each_flip(@checker, flip).map(checker => Run { ..self, checker })
+}
+
+// There's a modulus for each way of multiplying and reducing.
+fn power_with_tables(seed: Int) -> Power {
+  modulus = each(
+    mersenne(521),
+    mersenne(1279),
+    proth(1, 1280),
+    riesel(1001, 2000),
+    proth((1 << 40) + 1, 8200),
+    plain.random_number(1, 8300),
+  )
+
+  Power { modulus, base: plain.random_residue(seed, modulus), exponent: nat(0b1101) }
+}
+
+test "a run gets over a bit that's flipped between stretches, in any table or copy" (
+  flip: Flip,
+  seed: Int,
+) {
+  set_time_limit(120s)
+
+  wanted = power_with_tables(seed)
+  (answer, log) = (wanted.plain_answer(), wanted.plain_log(1, 3))
+  var good = Run.new_power(wanted, spacing: 1)
+  _ = good.advance()
+  bad_indexes =
+    faults.with_each_bad_index(good.machine, flip).map(machine => Run { ..good, machine })
+  var runs = good.with_each_flip(flip) + bad_indexes
+  for edit run in runs {
+    outcome = run.finish()
+    expect outcome.value == answer and run.log() == log and outcome.history.rollbacks.size <= 1
+  }
+}
+
+// A transform that can't round safely may be rebuilt on the way, which mustn't hide the damage.
+test "a stretch isn't kept if a bit was flipped as it began, in any table or copy" (
+  flip: Flip,
+  seed: Int,
+) {
+  set_time_limit(120s)
+
+  wanted = power_with_tables(seed)
+  stretch = each(Stretch { block: 1, blocks: 1 }, Stretch { block: 1, blocks: 3 })
+  var runs = Run.new_power(wanted).with_each_flip(flip)
+  for edit run in runs {
+    expect run.checker.attempt(edit run.machine, run.exponent, run.checkpoint, stretch) is none
+  }
 }

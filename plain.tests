@@ -65,3 +65,24 @@ expect random_residue(1, random_number(1, 8300)).bit_length() > 8250
 pub fn flipped(x: Nat, bit: Size) -> Nat {
   x.to_integer().bit_xor(nat(1).shl(bit).to_integer()).magnitude
 }
+
+// Chooses a bit to flip in any table: the entry, the slot in that entry, and the bit of that word.
+pub data Flip { entry: u16, slot: Size, bit: Size } where slot < 16 and bit < 64
+
+pub fn Flip.place_in(self, size: Size) -> Size { Int(@entry) % size }
+
+pub fn Flip.in_float(self, edit x: F64) { x = F64.from_bits(x.bits() ^ (u64(1) << @bit)) }
+
+pub fn Flip.in_int(self, edit n: Int) { n ^= Int.wrap(u64(1) << @bit) }
+
+// A test can't make a number that breaks its type, so this leaves one from 1 to 2^56 in that range.
+pub fn Flip.of_size(self, n: Size) -> Size {
+  other = n ^ (1 << (@bit % 56))
+  if other == 0 { 3 * n } else { other }
+}
+
+// In the same way, this never gives 0.
+pub fn Flip.of_number(self, x: Nat) -> Nat {
+  other = flipped(x, 64 * @place_in(max(x.limbs.size, 1)) + @bit)
+  if other.is_zero() { x.mul(nat(3)) } else { other }
+}

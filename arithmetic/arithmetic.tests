@@ -1,4 +1,4 @@
-import ../plain { nat, special }
+import ../plain { Flip, nat, special }
 import ./fft { Shape }
 import ./forms { Ending }
 
@@ -166,4 +166,44 @@ pub fn damage_direct(edit arithmetic: Arithmetic, damage: fn(edit Transform)) {
 pub fn damage_fold_ending(edit arithmetic: Arithmetic) {
   :fold(form) = arithmetic.reduction else panic("it doesn't fold")
   arithmetic.reduction = :fold(Form { ..form, ending: :plus_one })
+}
+
+// Returns a copy for each number and table that the arithmetic keeps, with one bit flipped in it.
+pub fn with_each_flip(good: Arithmetic, flip: Flip) -> List<Arithmetic> {
+  reductions = match good.reduction {
+    :fold(form) => forms.with_each_flip(form, flip).map(damaged => Reduction.fold(damaged))
+    :barrett(found) => barrett.with_each_flip(found, flip).map(damaged => Reduction.barrett(damaged))
+    :divide => []
+  }
+
+  [Arithmetic { ..good, modulus: flip.of_number(good.modulus) }]
+    + good.with_each(reductions, found => transform.with_each_flip(found, flip))
+}
+
+// The same for its lengths and indexes.
+pub fn with_each_bad_index(good: Arithmetic, flip: Flip) -> List<Arithmetic> {
+  reductions: List<Reduction> = match good.reduction {
+    :fold(form) => [:fold(Form { ..form, n: flip.of_size(form.n) })]
+    :barrett(found) => barrett.with_each_bad_index(found, flip).map(bad => Reduction.barrett(bad))
+    :divide => []
+  }
+
+  good.with_each(reductions, found => transform.with_each_bad_index(found, flip))
+}
+
+fn Arithmetic.with_each(
+  self,
+  reductions: [Reduction],
+  transforms: fn(Transform) -> List<Transform>,
+) -> List<Arithmetic> {
+  var copies = reductions.map(reduction => Arithmetic { ..self, reduction })
+  if @direct is some(good) {
+    for direct in transforms(good) { copies.push(Arithmetic { ..self, direct }) }
+  }
+
+  if @padded is some(good) {
+    for padded in transforms(good) { copies.push(Arithmetic { ..self, padded }) }
+  }
+
+  copies
 }

@@ -1,4 +1,4 @@
-import ../plain { nat, special }
+import ../plain { Flip, nat, special }
 
 type Bits = Int where 1000 <= it <= 6000
 
@@ -20,3 +20,20 @@ pub fn damage_modulus(edit barrett: Barrett, bit: Size) {
 
 // Damages it in a way that does show.
 pub fn damage_table(edit barrett: Barrett) { transform.damage_table(edit barrett.wide) }
+
+// Returns a copy for each number and table that it keeps, with one bit flipped in it.
+pub fn with_each_flip(good: Barrett, flip: Flip) -> List<Barrett> {
+  [
+    Barrett { ..good, reciprocal: transform.with_flip_in_factor(good.reciprocal, flip) },
+    Barrett { ..good, modulus: transform.with_flip_in_factor(good.modulus, flip) },
+  ]
+    + transform.with_each_flip(good.wide, flip).map(wide => Barrett { ..good, wide })
+    + transform.with_each_flip(good.narrow, flip).map(narrow => Barrett { ..good, narrow })
+}
+
+// The same for its lengths and indexes.
+pub fn with_each_bad_index(good: Barrett, flip: Flip) -> List<Barrett> {
+  [Barrett { ..good, bits: flip.of_size(good.bits) }]
+    + transform.with_each_bad_index(good.wide, flip).map(wide => Barrett { ..good, wide })
+    + transform.with_each_bad_index(good.narrow, flip).map(narrow => Barrett { ..good, narrow })
+}

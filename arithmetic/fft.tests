@@ -1,5 +1,6 @@
 import math { tau }
 import random
+import ../plain { Flip }
 
 const numerators = [0, 1, 2, 3, 7, 15, 22, 29]
 
@@ -56,4 +57,19 @@ test "each size is at most a quarter more than the last" {
     expect shape.size() < shape.next().size() <= shape.size() * 5 / 4
     shape = shape.next()
   }
+}
+
+// Returns a copy for each of a node's twiddles, with one bit flipped in it.
+pub fn with_each_flip(fft: Fft, flip: Flip) -> List<Fft> {
+  var copies = List.filled(3, fft)
+  node = flip.place_in(fft.nodes.size)
+  flip_in_row(edit copies[0].nodes[node].w1, flip)
+  flip_in_row(edit copies[1].nodes[node].w2, flip)
+  flip_in_row(edit copies[2].nodes[node].w3, flip)
+  copies
+}
+
+pub fn flip_in_row(edit row: Row, flip: Flip) {
+  edit half = if flip.slot < lanes { row.re } else { row.im }
+  flip.in_float(edit half[flip.slot % lanes])
 }

@@ -1,3 +1,5 @@
+import ../plain { Flip, nat }
+
 test "the numbers that prime hunters test are recognized" {
   form = each(
     Form { k: 1, n: 521, ending: :minus_one },
@@ -21,4 +23,11 @@ test "a form that's found gives its number back" (number: Nat) {
 test "folding agrees with division" (k: u64, n: u8, ending: Ending, x: Nat) {
   form = Form { k: k | 1, n: Int(n) + 1, ending }
   expect residue(form.fold(x), form.number()) == x.div_rem(form.number())?.remainder
+}
+
+// Returns a copy with a bit flipped in k, and one with the other ending.
+pub fn with_each_flip(form: Form, flip: Flip) -> List<Form> {
+  k = flip.of_number(nat(form.k)).limbs[0]
+  ending: Ending = if form.ending is :plus_one { :minus_one } else { :plus_one }
+  [Form { ..form, k }, Form { ..form, ending }]
 }

@@ -1,4 +1,4 @@
-import ../plain { nat }
+import ../plain { Flip, nat }
 import ./forms { Ending }
 
 fn transform_for(form: Form) -> Transform {
@@ -223,3 +223,23 @@ pub fn damage_width(edit transform: Transform, pattern: Size, slot: Size) {
 }
 
 pub fn damage_ending(edit transform: Transform) { transform.form.ending = :plus_one }
+
+// Returns a copy for each number and table that a transform keeps, with one bit flipped in it.
+pub fn with_each_flip(good: Transform, flip: Flip) -> List<Transform> {
+  [Transform { ..good, modulus: flip.of_number(good.modulus) }]
+    + forms.with_each_flip(good.form, flip).map(form => Transform { ..good, form })
+    + fft.with_each_flip(good.fft, flip).map(damaged => Transform { ..good, fft: damaged })
+    + digits.with_each_flip(good.layout, flip).map(layout => Transform { ..good, layout })
+}
+
+// The same for its length and its indexes.
+pub fn with_each_bad_index(good: Transform, flip: Flip) -> List<Transform> {
+  [Transform { ..good, form: Form { ..good.form, n: flip.of_size(good.form.n) } }]
+    + digits.with_each_bad_index(good.layout, flip).map(layout => Transform { ..good, layout })
+}
+
+pub fn with_flip_in_factor(take factor: Factor, flip: Flip) -> Factor {
+  row = flip.place_in(factor.rows.size)
+  fft.flip_in_row(edit factor.rows[row], flip)
+  factor
+}

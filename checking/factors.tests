@@ -1,4 +1,4 @@
-import ../plain { nat, special }
+import ../plain { Flip, nat, special }
 
 test "the modulus is split by the primes of the base" {
   factors = Factors.new(nat(1024 * 27 * 35), nat(6 * 11))
@@ -39,4 +39,14 @@ test "big's gcd agrees with Euclid's algorithm" (x: Nat, y: Nat, common: Nat, se
 pub fn damage(edit factors: Factors, bit: Size) {
   factors.shared = plain.flipped(factors.shared, bit)
   factors.watched = plain.flipped(factors.watched, bit)
+}
+
+// Returns a copy for each factor, with one bit flipped in it.
+pub fn with_each_flip(good: Factors, flip: Flip) -> List<Factors> {
+  [
+    Factors { ..good, shared: flip.of_number(good.shared) },
+    Factors { ..good, coprime: flip.of_number(good.coprime) },
+    Factors { ..good, rough: flip.of_number(good.rough) },
+    Factors { ..good, watched: flip.of_number(good.watched) },
+  ]
 }

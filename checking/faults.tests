@@ -1,4 +1,4 @@
-import ../plain { nat, special }
+import ../plain { Flip, nat, special }
 
 test "a flip reaches each bit of a long modulus, and no other" {
   modulus = special(1, 1279, -1)
@@ -73,4 +73,14 @@ pub fn damage_barrett(edit machine: Machine, bit: Size) {
 
 pub fn damage_arithmetic(edit machine: Machine, damage: fn(edit Arithmetic)) {
   damage(edit machine.arithmetic)
+}
+
+pub fn with_each_flip(good: Machine, flip: Flip) -> List<Machine> {
+  arithmetic.with_each_flip(good.arithmetic, flip).map(bad => Machine { ..good, arithmetic: bad })
+}
+
+pub fn with_each_bad_index(good: Machine, flip: Flip) -> List<Machine> {
+  arithmetic
+    .with_each_bad_index(good.arithmetic, flip)
+    .map(bad => Machine { ..good, arithmetic: bad })
 }

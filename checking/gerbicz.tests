@@ -1,4 +1,4 @@
-import ../plain { nat, special }
+import ../plain { Flip, nat, special }
 
 const squarings = Exponent.two_to_the(100)
 
@@ -117,4 +117,12 @@ pub fn damage_base(edit checker: Checker, bit: Size) {
 
 pub fn damage_factors(edit checker: Checker, bit: Size) {
   factors.damage(edit checker.factors, bit)
+}
+
+// Returns a copy for each number that a checker keeps, with one bit flipped in it.
+pub fn with_each_flip(good: Checker, flip: Flip) -> List<Checker> {
+  [
+    Checker { ..good, modulus: flip.of_number(good.modulus) },
+    Checker { ..good, base: flip.of_number(good.base) },
+  ] + factors.with_each_flip(good.factors, flip).map(bad => Checker { ..good, factors: bad })
 }
