@@ -16,6 +16,7 @@
 9. A save from an earlier release still resumes. An earlier release needn't read a new one.
 10. Asking for a log never changes a run's result or verdict.
 11. The log has each of its counts once, in rising order, and skips none.
+12. One flipped bit in a run's tables or working copies never gives me a wrong value, verdict or log entry.
 
 ## Other rules
 - Any modulus above 0, any base and any exponent are accepted. That includes a base that shares a factor with the modulus, as 3 does with 2^p + 1. Exponent 0 gives 1, reduced, even for base 0.
@@ -34,6 +35,6 @@
 - A rollback lists every injected fault that struck its stretch. One that lists none was caused by a real fault. A fault that does no lasting harm may pass its check, and is then listed as unnoticed.
 - `finish` fails with `too_many_failures` after more than 100 failed checks in a row, by default. The run can still be saved or continued.
 - If the task, its exponent, the spacing or the verified value is damaged in memory, `advance`, `finish`, `value`, `verdict`, `log` and `save` fail with `damaged_memory`. If a logged residue is, only `log` and `save` do. The way on is to resume from the last save.
-- After a failed check, whatever was worked out from the task is restored too, so one lasting fault in memory doesn't fail every later check.
+- Damage to something that was worked out from the task is put right before the next stretch. If it came between two stretches, the history doesn't show it. If it came during one, that's rolled back, and a damaged length or index may cause a panic.
 - A save only resumes with the same modulus, base and exponent. It brings its own limits, interval, history, spacing and log, and one from a release before logs has no spacing. Even if its CRC is right, it's refused with `damaged_save` if its value has a wrong checksum or isn't below the modulus, its count is beyond the task, its limits are out of order, or its log has a wrong checksum or the wrong number of entries. The rest is taken on trust, so a forged save can give a wrong answer or a panic.
 - A base that's not below the modulus is reduced first. A modulus of 0, and limits that are out of order, are refused.

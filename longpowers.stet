@@ -421,6 +421,7 @@ pub fn Run.advance(edit self) -> Step fails Problem {
 
   if not @is_intact() { fail :damaged_memory }
   if @is_finished() { return :finished }
+  @restore_damaged_parts()
 
   // A stretch stops at the next entry, since the check only vouches for its end. A value on the way
   // could be wrong and still have the right square.
@@ -452,13 +453,15 @@ pub fn Run.advance(edit self) -> Step fails Problem {
   :verified
 }
 
+// Works out again whatever came from the task and has lost its checksum. Damage that comes after
+// this fails the stretch's check, and is put right before the retry.
+fn Run.restore_damaged_parts(edit self) {
+  if not @machine.is_intact() { @machine.rebuild(@task.modulus) }
+  if not @checker.is_intact() { @checker = Checker.new(@task.modulus, @task.base) }
+}
+
 // The checkpoint was never changed, so there's no value to restore.
 fn Run.roll_back(edit self, length: Size, take caught: List<Fault>) -> Rollback {
-  // The cause may be lasting damage to something that was worked out from the task. A new checker
-  // can take a long gcd, so it's only made if it's needed.
-  @machine.rebuild(@task.modulus)
-  if not @checker.is_intact() { @checker = Checker.new(@task.modulus, @task.base) }
-
   interval_before = @interval()
   @pace.record_failure(length)
   rollback = Rollback {

@@ -961,27 +961,30 @@ fn Run.with_each_flip(self, flip: Flip) -> List<Run> {
     + gerbicz.with_each_flip(@checker, flip).map(checker => Run { ..self, checker })
 }
 
-// There's a modulus for each way of multiplying and reducing.
-fn power_with_tables(seed: Int) -> Power {
-  modulus = each(
-    mersenne(521),
-    mersenne(1279),
-    proth(1, 1280),
-    riesel(1001, 2000),
-    proth((1 << 40) + 1, 8200),
-    plain.random_number(1, 8300),
-  )
+// The ways of multiplying and reducing, each of which keeps other tables.
+type Method = by_words | minus_one | plus_one | with_k | padded_and_folded | padded_with_barrett
+
+fn power_by(method: Method, seed: Int) -> Power {
+  modulus = match method {
+    :by_words => mersenne(521)
+    :minus_one => mersenne(1279)
+    :plus_one => proth(1, 1280)
+    :with_k => riesel(1001, 2000)
+    :padded_and_folded => proth((1 << 40) + 1, 8200)
+    :padded_with_barrett => plain.random_number(1, 8300)
+  }
 
   Power { modulus, base: plain.random_residue(seed, modulus), exponent: nat(0b1101) }
 }
 
 test "a run gets over a bit that's flipped between stretches, in any table or copy" (
   flip: Flip,
+  method: Method,
   seed: Int,
 ) {
   set_time_limit(120s)
 
-  wanted = power_with_tables(seed)
+  wanted = power_by(method, seed)
   (answer, log) = (wanted.plain_answer(), wanted.plain_log(1, 3))
   var good = Run.new_power(wanted, spacing: 1)
   _ = good.advance()
@@ -994,17 +997,27 @@ test "a run gets over a bit that's flipped between stretches, in any table or co
   }
 }
 
-// A transform that can't round safely may be rebuilt on the way, which mustn't hide the damage.
-test "a stretch isn't kept if a bit was flipped as it began, in any table or copy" (
-  flip: Flip,
-  seed: Int,
-) {
-  set_time_limit(120s)
-
-  wanted = power_with_tables(seed)
+// Tables may be mended on the way, which mustn't hide the damage.
+fn expect_no_damaged_stretch_kept(wanted: Power, flip: Flip) {
   stretch = each(Stretch { block: 1, blocks: 1 }, Stretch { block: 1, blocks: 3 })
   var runs = Run.new_power(wanted).with_each_flip(flip)
   for edit run in runs {
     expect run.checker.attempt(edit run.machine, run.exponent, run.checkpoint, stretch) is none
   }
+}
+
+test "a stretch isn't kept if a bit was flipped as it began, in any table or copy" (
+  flip: Flip,
+  method: Method,
+  seed: Int,
+) {
+  set_time_limit(120s)
+
+  expect_no_damaged_stretch_kept(power_by(method, seed), flip)
+}
+
+test "nor does it panic if that bit was the top one of k, a width or a copy of the modulus" {
+  wanted = power_by(each(Method.all), 0)
+  top = u16(wanted.modulus.limbs.size - 1)
+  expect_no_damaged_stretch_kept(wanted, Flip { entry: top, slot: 0, bit: 63 })
 }

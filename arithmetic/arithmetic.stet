@@ -1,6 +1,7 @@
 // Multiplies and squares modulo one number, in the fastest way that the number allows.
 
 import big { Nat }
+import ../checking/checksums { checksum_words }
 import ./barrett { Barrett }
 import ./bits { Bits }
 import ./forms { Form }
@@ -14,13 +15,17 @@ type Reduction = fold(Form) | barrett(Barrett) | divide
 
 // `direct` multiplies and reduces in one step, if the modulus allows. Otherwise the whole product
 // is worked out, by `padded` if it's long, and then reduced. Whenever a transform can't round
-// safely, whole-number arithmetic does that step in its place. A squaring also rebuilds it, since
-// the cause may be a damaged table, which would otherwise slow the rest of the run.
+// safely, whole-number arithmetic does that step in its place.
+//
+// A damaged table can make a stretch and its check go wrong in the same way, so everything that's
+// kept here has to be in the checksum.
 pub type Arithmetic {
   pub readonly modulus: Nat,
   direct: Transform? = none,
   padded: Transform? = none,
   reduction: Reduction = :divide,
+  checksum: u64 = 0,
+  was_mended: Bool = false,
 } where not modulus.is_zero()
 
 pub fn Arithmetic.new(modulus: Nat) -> Arithmetic {
@@ -39,7 +44,35 @@ pub fn Arithmetic.new(modulus: Nat) -> Arithmetic {
     }
   }
 
+  out.checksum = out.checksum_of_parts()
   out
+}
+
+fn Arithmetic.checksum_of_parts(self) -> u64 {
+  (kind, reduction) = match @reduction {
+    :fold(form) => (0, form.checksum())
+    :barrett(barrett) => (1, barrett.checksum())
+    :divide => (2, u64(0))
+  }
+
+  checksum_words(kind, [
+    reduction,
+    checksums.checksum(0, @modulus),
+    @direct?.checksum() else 0,
+    @padded?.checksum() else 0,
+  ])
+}
+
+// Whether everything that it has worked with, since it was made, has its checksum.
+pub fn Arithmetic.is_intact(self) -> Bool { not @was_mended and @checksum == @checksum_of_parts() }
+
+// A squaring that can't be rounded safely may be due to a damaged table, which would slow the rest
+// of the stretch. Mending that doesn't make the arithmetic intact, since earlier answers may have
+// been wrong with no sign of it.
+fn Arithmetic.mend(edit self) {
+  if @checksum == @checksum_of_parts() { return }
+  fresh = Arithmetic.new(@modulus)
+  self = Arithmetic { ..fresh, was_mended: true }
 }
 
 // Returns the product of two residues, which are numbers below the modulus.
@@ -60,6 +93,7 @@ pub fn Arithmetic.raise(edit self, take x: Nat, base: Nat, bits: Bits) -> Nat {
   while done < bits.count {
     if edit @direct is some(direct) {
       done += raise_while_safe(edit direct, edit value, base, bits.slice(done, bits.count))
+      if done < bits.count { @mend() }
     }
 
     if done == bits.count { break }
@@ -82,8 +116,6 @@ fn raise_while_safe(edit direct: Transform, edit value: Nat, base: Nat, bits: Bi
       }
       :unsafe_after(good) => safe = good
     }
-
-    direct.rebuild()
   }
 
   safe
@@ -97,7 +129,7 @@ fn Arithmetic.times_base(edit self, x: Nat, base: Nat) -> Nat {
 fn Arithmetic.whole_square(edit self, x: Nat) -> Nat {
   if edit @padded is some(padded) {
     if padded.square(x, 1) is :exact(square) { return square }
-    padded.rebuild()
+    @mend()
   }
 
   x.mul(x)
@@ -108,7 +140,7 @@ fn Arithmetic.reduce(edit self, product: Nat) -> Nat {
     :fold(form) => forms.residue(form.fold(product), @modulus)
     :barrett(barrett) => {
       if barrett.shorten(product) is some(short) { return remainder(short, @modulus) }
-      barrett = Barrett.new(@modulus) else panic("it was made from this modulus before")
+      @mend()
       remainder(product, @modulus)
     }
     :divide => remainder(product, @modulus)

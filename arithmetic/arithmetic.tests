@@ -66,8 +66,10 @@ test "squarings that become unsafe partway are picked up from the last safe one"
   expect overfull.square(nat(3), 20) == :unsafe_after(4)
 
   arithmetic.direct = overfull
+  arithmetic.checksum = arithmetic.checksum_of_parts()
   expect arithmetic.square(nat(3), 20) == plain.squared(nat(3), 20, form.number())
   expect arithmetic.raises_plainly(nat(3), nat(each(3, 17)), 0b1011_0111_0010_1100_1101, 20)
+  expect arithmetic.is_intact()
 }
 
 type Period = Int where 1 <= it <= 200
@@ -133,7 +135,7 @@ test "a damaged table doesn't slow the rest of the run, whichever transform it's
 
   x = plain.random_residue(1, modulus)
   expect arithmetic.square(x, 2) == plain.squared(x, 2, modulus)
-  expect arithmetic.is_fast()
+  expect arithmetic.is_fast() and not arithmetic.is_intact()
 }
 
 test "each modulus gets the fastest method that it allows" {
@@ -172,7 +174,8 @@ pub fn damage_fold_ending(edit arithmetic: Arithmetic) {
 pub fn with_each_flip(good: Arithmetic, flip: Flip) -> List<Arithmetic> {
   reductions = match good.reduction {
     :fold(form) => forms.with_each_flip(form, flip).map(damaged => Reduction.fold(damaged))
-    :barrett(found) => barrett.with_each_flip(found, flip).map(damaged => Reduction.barrett(damaged))
+    :barrett(found) =>
+      barrett.with_each_flip(found, flip).map(damaged => Reduction.barrett(damaged))
     :divide => []
   }
 

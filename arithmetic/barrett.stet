@@ -1,6 +1,7 @@
 // Reduces by a modulus of no special form, with two products in place of a division.
 
 import big { Nat }
+import ../checking/checksums { checksum_words }
 import ./forms
 import ./transform { Factor, Transform }
 
@@ -23,6 +24,16 @@ pub fn Barrett.new(modulus: Nat) -> Barrett? {
   reciprocal = wide.prepare(division.quotient)
   factor = narrow.prepare(modulus)
   Barrett { bits, wide, narrow, reciprocal, modulus: factor }
+}
+
+pub fn Barrett.checksum(self) -> u64 {
+  Barrett { bits, wide, narrow, reciprocal, modulus } = self
+  checksum_words(bits, [
+    wide.checksum(),
+    narrow.checksum(),
+    reciprocal.checksum(),
+    modulus.checksum(),
+  ])
 }
 
 // Takes a product of two residues, and returns a congruent number below three times the modulus, or

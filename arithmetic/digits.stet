@@ -8,8 +8,9 @@
 // A row of 15 real digits is a polynomial modulo y^15 ± 1. Those roots are one real number and
 // seven conjugate pairs, so its values at eight of them say everything, and exactly fill a Row.
 
+import ../checking/checksums { mix_floats, mix_ints }
 import ./forms { Form }
-import ./rows { Row, by_lane, lanes, on_circle, zero }
+import ./rows { Row, by_lane, lanes, mix_rows, on_circle, zero }
 
 pub const columns = 15
 pub const slots = 16
@@ -118,6 +119,23 @@ fn Place.new(form: Form, row: Size, row_count: Size) -> Place {
 // Returns (2^twos / k^position)^(1 / count).
 fn weight_of(form: Form, twos: Int, position: Int, count: Int) -> F64 {
   (F64(twos) / F64(count)).exp2() / F64(form.k).pow(F64(position) / F64(count))
+}
+
+pub fn Layout.checksum(self) -> u64 {
+  Layout { k, to_values, to_digits, patterns, places } = self
+  var sum = mix_rows(mix_rows(mix_ints(k, [patterns.size, places.size]), to_values), to_digits)
+  for pattern in patterns {
+    Pattern { weights, unweights, bases, inverse_bases, starts, widths } = pattern
+    for floats in [weights, unweights, bases, inverse_bases] { sum = mix_floats(sum, floats) }
+    sum = mix_ints(mix_ints(sum, starts), widths)
+  }
+
+  for place in places {
+    Place { weight, unweight, start, pattern } = place
+    sum = mix_ints(mix_floats(sum, [weight, unweight]), [start, Int(pattern)])
+  }
+
+  sum
 }
 
 // Weighs a row of digits, and returns its values at the roots.

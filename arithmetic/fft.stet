@@ -7,7 +7,8 @@
 // Its leaves have 4 to 14 coefficients and are multiplied out, so sizes needn't be powers of two.
 
 import parallel
-import ./rows { Row, by_lane, lanes, on_circle, zero }
+import ../checking/checksums { mix_ints }
+import ./rows { Row, by_lane, lanes, mix_rows, on_circle, zero }
 
 const leaf_sizes = [4, 5, 6, 7, 8, 10, 12, 14]
 
@@ -62,6 +63,17 @@ pub fn Fft.new(shape: Shape, numerators: [Int; lanes], denominator: Int) -> Fft 
   }
 
   Fft { shape, nodes }
+}
+
+pub fn Fft.checksum(self) -> u64 {
+  Fft { shape, nodes } = self
+  var sum = mix_ints(0, [shape.leaf, shape.levels, nodes.size])
+  for node in nodes {
+    Twiddles { w1, w2, w3 } = node
+    sum = mix_rows(sum, [w1, w2, w3])
+  }
+
+  sum
 }
 
 // Squares the polynomials.

@@ -1,7 +1,8 @@
 // Moduli of the form k * 2^n + 1 and k * 2^n - 1, which are the ones that prime hunters test. A
 // number can be reduced by one of them in linear time.
 
-import big { Integer, Nat, is_congruent, power }
+import big { Integer, Nat, NatDivision, is_congruent, power }
+import ../checking/checksums { mix_ints }
 
 pub table Ending | wrap: Int {
   // `wrap` is what k * 2^n is worth, modulo the number.
@@ -26,6 +27,11 @@ fn factor_out_twos(number: Nat, ending: Ending) -> Form? {
   Form { k: try number.shr(n).to_u64(), n, ending }
 }
 
+pub fn Form.checksum(self) -> u64 {
+  Form { k, n, ending } = self
+  mix_ints(k, [n, Int(ending)])
+}
+
 // Returns the number that has this form.
 pub fn Form.number(self) -> Nat {
   claim result.value() == @value()
@@ -38,7 +44,12 @@ pub fn Form.number(self) -> Nat {
 pub fn Form.fold(self, x: Nat) -> Integer {
   claim if @value() > 0 { is_congruent(result.value(), x.value(), @value()) }
 
-  high = x.shr(@n).div_rem(Nat.from_u64(@k)) else panic("k is positive")
+  // One flipped bit turns a k of 1 into 0, so that isn't divided by.
+  var high = NatDivision { quotient: x.shr(@n), remainder: Nat.zero() }
+  if @k > 1 {
+    high = high.quotient.div_rem(Nat.from_u64(@k)) else panic("k is positive")
+  }
+
   kept = high.remainder.shl(@n).add(x.low_bits(@n))
   wrapped = Integer.from_sign_and_magnitude(@ending is :plus_one, high.quotient)
   kept.to_integer().add(wrapped)

@@ -1,6 +1,7 @@
 // Eight complex numbers side by side, which the compiler keeps in vector registers.
 
 import math { tau }
+import ../checking/checksums { mix_floats }
 
 pub const lanes = 8
 
@@ -90,6 +91,13 @@ pub inline fn Row.minus_turned(self, other: Row) -> Row {
   for k in 0..lanes { out.re[k] = @re[k] + other.im[k] }
   for k in 0..lanes { out.im[k] = @im[k] - other.re[k] }
   out
+}
+
+pub fn mix_rows(start: u64, rows: [Row]) -> u64 {
+  var sum = start
+  for row in rows { sum = mix_floats(mix_floats(sum, row.re), row.im) }
+
+  sum
 }
 
 // Returns a number for each lane.

@@ -8,11 +8,12 @@
 
 import big { Integer, Nat }
 import parallel
+import ../checking/checksums { checksum_words }
 import ./bits { Bits }
 import ./digits { Layout, Place, Slots, Strain, columns, no_slots, slot_of_column, slots }
 import ./fft { Fft, Shape }
 import ./forms { Form }
-import ./rows { Row, zero }
+import ./rows { Row, mix_rows, zero }
 
 // With fewer bits in a digit, a carry could outlast the 16 rows of the smallest transform.
 const narrowest_digit = 4
@@ -78,8 +79,15 @@ pub fn Transform.with_room_for(bits: Size) -> Transform? {
   Transform.new(form, try shape_for(form))
 }
 
-// Works the tables out afresh.
-pub fn Transform.rebuild(edit self) { self = Transform.new(@form, @fft.shape) }
+// This leaves out what's in the rows, since each call loads them afresh.
+pub fn Transform.checksum(self) -> u64 {
+  checksum_words(@rows.size, [
+    @form.checksum(),
+    checksums.checksum(0, @modulus),
+    @fft.checksum(),
+    @layout.checksum(),
+  ])
+}
 
 // The squaring that followed `after` good ones couldn't be rounded safely.
 pub type Squared = exact(Nat) | unsafe_after(Size)
@@ -139,6 +147,8 @@ fn Transform.step(edit self, multiplier: Multiplier, is_set: Bool) -> Scale? {
 // A residue that's ready to be multiplied by, any number of times.
 pub type Factor { rows: List<Row> }
 
+pub fn Factor.checksum(self) -> u64 { mix_rows(u64(@rows.size), @rows) }
+
 pub fn Transform.prepare(edit self, x: Nat) -> Factor {
   @load(x)
   @fft.prepare(edit @rows)
@@ -154,14 +164,15 @@ pub fn Transform.multiply(edit self, x: Nat, factor: Factor) -> Nat? {
 
 fn Transform.load(edit self, x: Nat) {
   // Dividing by k is multiplying by ±2^n.
-  scaled = if @form.k == 1 { x } else { @divided_by_k(x) }
+  scaled = if @form.k > 1 { @divided_by_k(x) } else { x }
   words = ([u64(0)] + scaled.low_limbs(@form.n / 64 + 2))
   load_rows(@layout, @layout.places, words, edit @rows)
 
-  // The last digit's top bit counted as negative, and there may be bits above it.
-  top = scaled.shr(@form.n - 1).to_u64() else panic("a residue is at most k * 2^n")
+  // The last digit's top bit counted as negative, and there may be bits above it. They fit in a
+  // word unless a copy of the modulus was damaged, and then the infinity makes the product unsafe.
+  top = scaled.shr(@form.n - 1).to_u64()
   var carries = no_slots
-  carries[last_slot] = F64((top + 1) / 2)
+  carries[last_slot] = if top is some(bits) { F64(bits - bits / 2) } else { F64.infinity() }
   @wrap_carries(carries)
 }
 
@@ -187,7 +198,7 @@ simd fn load_rows(layout: Layout, places: [Place], words: [u64], edit rows: [Row
     }
 
     for k in 0..slots {
-      unused = (63 - pattern.widths[k]) & 63
+      unused = 63 - (pattern.widths[k] & 63)
       field = Int.wrap(windows[k] <<% unused) >> unused
       found[k] = F64((field >> 1) + (field & 1))
     }
@@ -293,7 +304,7 @@ fn Transform.store(self, scale: Scale) -> Nat? {
     .add(Nat.from_limbs(above))
     .to_integer()
     .sub(Nat.from_limbs(below).to_integer())
-  forms.residue(sum.mul_int(Int(@form.k) * scale), @modulus)
+  forms.residue(sum.mul(Integer.from_i128(i128(@form.k) * scale)), @modulus)
 }
 
 // Writes the digits as bits, and returns the carry out of each column.

@@ -160,13 +160,15 @@ test "a transform that's shared between cores gives the plain answer" {
   expect transform.carry(1)
 }
 
-test "a damaged table is reported, and rebuilding mends it" {
+test "a damaged table is reported, and changes the checksum, though work doesn't" {
   var transform = transform_for(Form { k: 1, n: 4423, ending: :minus_one })
   x = plain.random_residue(1, transform.modulus)
-  damage_table(edit transform)
-  expect transform.square(x, 5) == :unsafe_after(0)
-  transform.rebuild()
+  checksum = transform.checksum()
   expect transform.square(x, 5) == :exact(plain.squared(x, 5, transform.modulus))
+  expect transform.checksum() == checksum
+
+  damage_table(edit transform)
+  expect transform.square(x, 5) == :unsafe_after(0) and transform.checksum() != checksum
 }
 
 // Returns the worst rounding error in the square of a random residue that fills this shape.

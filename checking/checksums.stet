@@ -1,4 +1,4 @@
-// The checksum that guards a verified value while it's held in memory.
+// The checksum that guards a run's numbers and tables while they're held in memory.
 
 import big { Nat }
 
@@ -22,6 +22,20 @@ pub fn checksum_words(count: Size, words: [u64]) -> u64 {
 
 // Extends a checksum by one word.
 pub fn mix(sum: u64, limb: u64) -> u64 { ((sum ^ limb) *% odd_factor).rotate_left(29) }
+
+pub fn mix_floats(start: u64, floats: [F64]) -> u64 {
+  var sum = start
+  for float in floats { sum = mix(sum, float.bits()) }
+
+  sum
+}
+
+pub fn mix_ints(start: u64, ints: [Int]) -> u64 {
+  var sum = start
+  for int in ints { sum = mix(sum, u64.wrap(int)) }
+
+  sum
+}
 
 pub spec fn checksum_of(done: Size, limbs: [u64]) -> u64 {
   last = limbs.last() else return ~u64(done)

@@ -88,6 +88,8 @@ pub fn Machine.works_modulo(self, modulus: Nat) -> Bool {
   @arithmetic.modulus == modulus
 }
 
+pub fn Machine.is_intact(self) -> Bool { @arithmetic.is_intact() }
+
 // Sets the arithmetic up afresh, and keeps the faults and the count that times them.
 pub fn Machine.rebuild(edit self, modulus: Nat) {
   require not modulus.is_zero()

@@ -80,7 +80,6 @@ pub fn with_each_flip(good: Machine, flip: Flip) -> List<Machine> {
 }
 
 pub fn with_each_bad_index(good: Machine, flip: Flip) -> List<Machine> {
-  arithmetic
-    .with_each_bad_index(good.arithmetic, flip)
+  arithmetic.with_each_bad_index(good.arithmetic, flip)
     .map(bad => Machine { ..good, arithmetic: bad })
 }

@@ -282,9 +282,8 @@ pub fn Checker.attempt(
   proof divisors.step_is_coprime(end.value.value(), stretch.block, product.value(), coprime, m)
   proof powers.raisings_add_up(base, base, exponent.rest.list(), 0, start.done, reached, m)
   proof left.equals_by_value(right)
-  if not @accepts(exponent, start, end, left, right) or not machine.works_modulo(@modulus) {
-    return none
-  }
+  if not machine.is_intact() or not machine.works_modulo(@modulus) { return none }
+  if not @accepts(exponent, start, end, left, right) { return none }
 
   proof if is_well_begun {
     big.bit_size_is_monotonic(coprime, m)
@@ -383,11 +382,12 @@ fn Checker.accepts(
     )
   }
 
+  // The checksums come first, since a damaged factor could be 0.
   left == right
+    and @is_intact()
     and end.value.compare(@modulus) < 0
     and not @factors.is_any_wiped_out(left)
     and @is_right_modulo_shared(exponent.rest, end)
-    and @is_base_intact()
     and start.is_intact()
     and end.is_intact()
 }
