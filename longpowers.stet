@@ -304,11 +304,13 @@ fn Run.start(
   if task.modulus.is_zero() { fail :zero_modulus }
   if not limits.is_ordered() { fail :limits_out_of_order }
 
+  // These come first, since the rest can take a while.
+  task_checksums = checksums_of(task, exponent, spacing)
   checker = Checker.new(task.modulus, task.base)
   checkpoint = checker.first_checkpoint(exponent)
   machine = Machine.new(task.modulus, inject)
   Run {
-    task_checksums: checksums_of(task, exponent, spacing),
+    task_checksums,
     task,
     exponent,
     history: History {},
@@ -462,6 +464,12 @@ fn Run.restore_damaged_parts(edit self) {
 
 // The checkpoint was never changed, so there's no value to restore.
 fn Run.roll_back(edit self, length: Size, take caught: List<Fault>) -> Rollback {
+  // Factors that were damaged while they were being found have their checksums, and may fail every
+  // check. Finding them can take a long gcd, so that's only suspected once a retry has failed too.
+  if caught.is_empty() and @history.rollbacks.last()?.returned_to == @done() {
+    @checker = Checker.new(@task.modulus, @task.base)
+  }
+
   interval_before = @interval()
   @pace.record_failure(length)
   rollback = Rollback {

@@ -1021,3 +1021,11 @@ test "nor does it panic if that bit was the top one of k, a width or a copy of t
   top = u16(wanted.modulus.limbs.size - 1)
   expect_no_damaged_stretch_kept(wanted, Flip { entry: top, slot: 0, bit: 63 })
 }
+
+test "a run gets over factors that were damaged before their checksums were taken" {
+  var run = Run.new(prime_task(40), tight)
+  gerbicz.damage_factors(edit run.checker, 1)  // The check now refuses any multiple of 3.
+  gerbicz.reseal(edit run.checker)
+  outcome = run.finish()
+  expect outcome.value == plain_answer(prime_task(40)) and outcome.history.rollbacks.size == 2
+}

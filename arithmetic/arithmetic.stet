@@ -31,6 +31,14 @@ pub type Arithmetic {
 pub fn Arithmetic.new(modulus: Nat) -> Arithmetic {
   require not modulus.is_zero()
 
+  // The checksum is that of another copy, or it would vouch for damage from before it was taken.
+  checksum = Arithmetic.without_checksum(modulus).checksum_of_parts()
+  Arithmetic { ..Arithmetic.without_checksum(modulus), checksum }
+}
+
+fn Arithmetic.without_checksum(modulus: Nat) -> Arithmetic {
+  require not modulus.is_zero()
+
   var out = Arithmetic { modulus }
   if Form.of(modulus) is some(form) {
     out.reduction = :fold(form)
@@ -44,7 +52,6 @@ pub fn Arithmetic.new(modulus: Nat) -> Arithmetic {
     }
   }
 
-  out.checksum = out.checksum_of_parts()
   out
 }
 

@@ -106,12 +106,15 @@ pub fn Checker.new(modulus: Nat, base: Nat) -> Checker {
   require not modulus.is_zero()
 
   reduced = remainder(base, modulus)
+  base_checksum = checksum(0, reduced)
   factors = Factors.new(modulus, reduced)
+
+  // The base is reduced again, or its checksum would vouch for damage from before that was taken.
   Checker {
-    base_checksum: checksum(0, reduced),
+    base_checksum,
     checksums: checksums_of(modulus, factors),
     modulus,
-    base: reduced,
+    base: remainder(base, modulus),
     factors,
   }
 }
@@ -127,7 +130,12 @@ pub fn Checker.is_intact(self) -> Bool {
 pub fn Checker.is_base_intact(self) -> Bool { @base_checksum == checksum(0, @base) }
 
 pub fn Checker.first_checkpoint(self, exponent: Exponent) -> Checkpoint {
-  Checkpoint.seal(0, if exponent.is_zero { remainder(Nat.from_u64(1), @modulus) } else { @base })
+  if exponent.is_zero {
+    return Checkpoint.seal(0, remainder(Nat.from_u64(1), @modulus))
+  }
+
+  // The base keeps the checksum that it has, since a new one would hide any damage.
+  Checkpoint { done: 0, value: @base, checksum: @base_checksum }
 }
 
 // Does a stretch of squarings. Returns the checkpoint at its end, or none if the check fails.
@@ -189,7 +197,7 @@ pub fn Checker.attempt(
 
   reached = start.done + stretch.length()
   bits = exponent.rest.slice(start.done, reached)
-  var value = start.value, product = start.value
+  var end = start, product = start.value
 
   // `good` is the plain calculation's value, and `factor` is u(0) * base^s so far.
   spec var good = first
@@ -198,25 +206,26 @@ pub fn Checker.attempt(
     invariant machine.squarings == (old machine).squarings + done * stretch.block
     invariant done == 0 or (machine.has_struck_all(:value) and machine.has_struck_all(:product))
     invariant machine.is_later_than(old machine)
+    invariant end.done == start.done + done * stretch.block and (done == 0 or end.is_intact())
     invariant good == raised(first, base, bits.list()[..done * stretch.block], m)
     invariant factor == power(base, worth_of_blocks(bits.list(), stretch.block, done)) * first
       and factor >= 0
     invariant if machine.faults_since(old machine) == 0 {
-      value.value() == good
-        and identity_holds(factor, value.value(), product.value(), stretch.block, m)
+      end.value.value() == good
+        and identity_holds(factor, end.value.value(), product.value(), stretch.block, m)
     }
 
     invariant if is_well_begun and machine.faults_since(old machine) == 0 {
-      are_coprime(value.value(), coprime) and are_coprime(product.value(), coprime)
+      are_coprime(end.value.value(), coprime) and are_coprime(product.value(), coprime)
     }
 
     invariant if is_well_begun and machine.faults_since(old machine) == 1 {
-      value.value() == good
-        or shows_error(factor, value.value(), product.value(), good, stretch.block, m, coprime)
+      end.value.value() == good
+        or shows_error(factor, end.value.value(), product.value(), good, stretch.block, m, coprime)
     }
 
     block = block_of(bits, stretch, done)
-    spec earlier = value.value()
+    spec earlier = end.value.value()
     spec f = power(base, worth(block.list()))
     proof powers.raising_multiplies(earlier, base, block.list(), m)
     proof powers.raising_multiplies(good, base, block.list(), m)
@@ -241,15 +250,17 @@ pub fn Checker.attempt(
 
     prove raised(earlier, base, block.list(), m) == times(squared(earlier, stretch.block, m), f, m)
     prove raised(good, base, block.list(), m) == times(squared(good, stretch.block, m), f, m)
-    value = machine.raise_value(value, @base, block)
+
+    // A value is sealed before the product takes it, so there's no moment when neither guards it.
+    end = Checkpoint.seal(end.done + stretch.block, machine.raise_value(end.value, @base, block))
     proof if is_well_begun {
       divisors.step_is_coprime(earlier, stretch.block, f, coprime, m)
-      divisors.step_is_coprime(product.value(), 0, value.value(), coprime, m)
+      divisors.step_is_coprime(product.value(), 0, end.value.value(), coprime, m)
       one_fault.a_wrong_block_shows(
         factor,
         earlier,
         product.value(),
-        value.value(),
+        end.value.value(),
         f,
         stretch.block,
         m,
@@ -267,13 +278,10 @@ pub fn Checker.attempt(
       )
     }
 
-    product = machine.extend_product(product, value)
+    product = machine.extend_product(product, end.value)
     spec good = raised(good, base, block.list(), m)
     spec factor = factor * f
   }
-
-  // The end is sealed before it's checked, so that there's no moment when neither guards it.
-  end = Checkpoint.seal(reached, value)
 
   // The exponent is read afresh, or a misreading would reach both the work and its check.
   sum = sum_of_blocks(exponent.rest.slice(start.done, reached), stretch)

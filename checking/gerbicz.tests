@@ -46,6 +46,13 @@ test "nothing is built on a checkpoint that was damaged while it was held" {
   expect checker.attempt(edit machine, squarings, damaged, Stretch { block: 4, blocks: 4 }) is none
 }
 
+test "a base that was damaged before the run began doesn't make a sound first checkpoint" {
+  var checker = Checker.new(special(1, 127, -1), nat(3))
+  expect checker.first_checkpoint(squarings).is_intact()
+  damage_base(edit checker, each(0..127))
+  expect not checker.first_checkpoint(squarings).is_intact()
+}
+
 test "work that was multiplied by a damaged base is refused, though the identity holds for it" {
   exponent = Exponent.of(special(1, 17, -1))
   var machine = Machine.new(special(1, 127, -1), [])
@@ -125,4 +132,9 @@ pub fn with_each_flip(good: Checker, flip: Flip) -> List<Checker> {
     Checker { ..good, modulus: flip.of_number(good.modulus) },
     Checker { ..good, base: flip.of_number(good.base) },
   ] + factors.with_each_flip(good.factors, flip).map(bad => Checker { ..good, factors: bad })
+}
+
+// Gives a checker the checksums of its factors as they are, as if it had found them that way.
+pub fn reseal(edit checker: Checker) {
+  checker.checksums = checksums_of(checker.modulus, checker.factors)
 }
