@@ -27,9 +27,14 @@ pub type Arithmetic {
   checksum: u64 = 0,
   was_mended: Bool = false,
 } where not modulus.is_zero()
+  // Work neither spoils a table nor hides that one was spoiled.
+  claim every method {
+    @is_intact() == (old self).is_intact() and @modulus == old @modulus
+  }
 
 pub fn Arithmetic.new(modulus: Nat) -> Arithmetic {
   require not modulus.is_zero()
+  claim result.is_intact()
 
   // The checksum is that of another copy, or it would vouch for damage from before it was taken.
   checksum = Arithmetic.without_checksum(modulus).checksum_of_parts()

@@ -33,6 +33,7 @@ pub type Machine {
   claim every fault in @waiting { fault.target is not :value or fault.after >= @squarings }
   claim every fault in @struck { fault.after <= @squarings }
   claim every method except [rebuild] { @modulus() == (old self).modulus() }
+  claim every method except [rebuild] { @is_sound() == (old self).is_sound() }
   claim every method { @is_later_than(old self) }
   claim every method except [take_struck] { @has_faults_of(old self) }
 
@@ -68,6 +69,14 @@ pub spec fn Machine.has_struck_all(self, target: Target) -> Bool {
   }
 }
 
+pub spec fn Machine.is_sound(self) -> Bool { is_intact(@arithmetic) }
+
+// The checksums' workings would only slow the proofs that pass this along.
+spec fn is_intact(arithmetic: Arithmetic) -> Bool {
+  opaque
+  arithmetic.is_intact()
+}
+
 pub spec fn Machine.modulus(self) -> Int { @arithmetic.modulus.value() }
 
 pub fn Machine.new(modulus: Nat, faults: [Fault]) -> Machine {
@@ -88,12 +97,16 @@ pub fn Machine.works_modulo(self, modulus: Nat) -> Bool {
   @arithmetic.modulus == modulus
 }
 
-pub fn Machine.is_intact(self) -> Bool { @arithmetic.is_intact() }
+pub fn Machine.is_intact(self) -> Bool {
+  claim result == @is_sound()
+
+  @arithmetic.is_intact()
+}
 
 // Sets the arithmetic up afresh, and keeps the faults and the count that times them.
 pub fn Machine.rebuild(edit self, modulus: Nat) {
   require not modulus.is_zero()
-  claim @modulus() == modulus.value()
+  claim @modulus() == modulus.value() and @is_sound()
 
   @arithmetic = Arithmetic.new(modulus)
 }
@@ -113,6 +126,7 @@ pub fn Machine.raise_value(edit self, take x: Nat, base: Nat, bits: Bits) -> Nat
     invariant @is_later_than(old self)
       and @squarings >= old @squarings
       and @modulus() == (old self).modulus()
+    invariant @is_sound() == (old self).is_sound()
     invariant @squarings <= end
       and if @faults_since(old self) == 0 {
         value.value()

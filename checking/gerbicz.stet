@@ -158,6 +158,11 @@ pub fn Checker.attempt(
   // The identity holds modulo any number, so it can't show that the machine has the wrong one.
   claim if result is not none { machine.modulus() == @modulus.value() }
 
+  // Nor can it show a damaged table, which may spoil both of its sides alike.
+  claim if result is not none {
+    (old machine).is_sound() and machine.is_sound() and @is_intact()
+  }
+
   // Each fault that comes due strikes before the verdict, so it's judged with its own stretch.
   claim machine.squarings == (old machine).squarings + stretch.length()
   claim machine.has_faults_of(old machine)
@@ -181,7 +186,12 @@ pub fn Checker.attempt(
     and start.is_intact()
     and @is_true(exponent, start)
 
-  claim if is_well_begun and machine.faults_since(old machine) == 0 { result is not none }
+  claim if is_well_begun
+      and @is_intact()
+      and (old machine).is_sound()
+      and machine.faults_since(old machine) == 0 {
+    result is not none
+  }
 
   // One fault, of any kind, doesn't get a wrong value accepted.
   claim if is_well_begun and machine.faults_since(old machine) <= 1 and result is some(end) {
@@ -197,7 +207,7 @@ pub fn Checker.attempt(
 
   reached = start.done + stretch.length()
   bits = exponent.rest.slice(start.done, reached)
-  var end = start, product = start.value
+  var value = start.value, product = start.value, seal = u64(0)
 
   // `good` is the plain calculation's value, and `factor` is u(0) * base^s so far.
   spec var good = first
@@ -206,26 +216,27 @@ pub fn Checker.attempt(
     invariant machine.squarings == (old machine).squarings + done * stretch.block
     invariant done == 0 or (machine.has_struck_all(:value) and machine.has_struck_all(:product))
     invariant machine.is_later_than(old machine)
-    invariant end.done == start.done + done * stretch.block and (done == 0 or end.is_intact())
+    invariant machine.is_sound() == (old machine).is_sound()
+    invariant done == 0 or seal == checksum(reached, value)
     invariant good == raised(first, base, bits.list()[..done * stretch.block], m)
     invariant factor == power(base, worth_of_blocks(bits.list(), stretch.block, done)) * first
       and factor >= 0
     invariant if machine.faults_since(old machine) == 0 {
-      end.value.value() == good
-        and identity_holds(factor, end.value.value(), product.value(), stretch.block, m)
+      value.value() == good
+        and identity_holds(factor, value.value(), product.value(), stretch.block, m)
     }
 
     invariant if is_well_begun and machine.faults_since(old machine) == 0 {
-      are_coprime(end.value.value(), coprime) and are_coprime(product.value(), coprime)
+      are_coprime(value.value(), coprime) and are_coprime(product.value(), coprime)
     }
 
     invariant if is_well_begun and machine.faults_since(old machine) == 1 {
-      end.value.value() == good
-        or shows_error(factor, end.value.value(), product.value(), good, stretch.block, m, coprime)
+      value.value() == good
+        or shows_error(factor, value.value(), product.value(), good, stretch.block, m, coprime)
     }
 
     block = block_of(bits, stretch, done)
-    spec earlier = end.value.value()
+    spec earlier = value.value()
     spec f = power(base, worth(block.list()))
     proof powers.raising_multiplies(earlier, base, block.list(), m)
     proof powers.raising_multiplies(good, base, block.list(), m)
@@ -250,17 +261,27 @@ pub fn Checker.attempt(
 
     prove raised(earlier, base, block.list(), m) == times(squared(earlier, stretch.block, m), f, m)
     prove raised(good, base, block.list(), m) == times(squared(good, stretch.block, m), f, m)
+    spec faults = machine.faults_since(old machine)
+    spec next = raised(good, base, block.list(), m)
+    value = machine.raise_value(value, @base, block)
+    spec extended = times(product.value(), value.value(), m)
+    prove if machine.faults_since(old machine) == faults {
+      value.value() == times(squared(earlier, stretch.block, m), f, m)
+    }
 
-    // A value is sealed before the product takes it, so there's no moment when neither guards it.
-    end = Checkpoint.seal(end.done + stretch.block, machine.raise_value(end.value, @base, block))
+    prove if machine.faults_since(old machine) == 0 {
+      value.value() == next
+        and identity_holds(factor * f, value.value(), extended, stretch.block, m)
+    }
+
     proof if is_well_begun {
       divisors.step_is_coprime(earlier, stretch.block, f, coprime, m)
-      divisors.step_is_coprime(product.value(), 0, end.value.value(), coprime, m)
+      divisors.step_is_coprime(product.value(), 0, value.value(), coprime, m)
       one_fault.a_wrong_block_shows(
         factor,
         earlier,
         product.value(),
-        end.value.value(),
+        value.value(),
         f,
         stretch.block,
         m,
@@ -278,10 +299,23 @@ pub fn Checker.attempt(
       )
     }
 
-    product = machine.extend_product(product, end.value)
-    spec good = raised(good, base, block.list(), m)
+    prove if is_well_begun and machine.faults_since(old machine) == 1 {
+      value.value() == next
+        or shows_error(factor * f, value.value(), extended, next, stretch.block, m, coprime)
+    } by {
+      cases faults == 0
+    }
+
+    // A value is sealed before the product takes it, so there's no moment when neither guards it.
+    seal = checksum(reached, value)
+    spec faults_before_product = machine.faults_since(old machine)
+    product = machine.extend_product(product, value)
+    prove machine.faults_since(old machine) > faults_before_product or product.value() == extended
+    spec good = next
     spec factor = factor * f
   }
+
+  end = Checkpoint { done: reached, value, checksum: seal }
 
   // The exponent is read afresh, or a misreading would reach both the work and its check.
   sum = sum_of_blocks(exponent.rest.slice(start.done, reached), stretch)
@@ -355,7 +389,7 @@ fn Checker.accepts(
   claim if result { left == right and start.is_intact() and end.is_intact() }
 
   // The identity holds for any base, so it can't show that the work had the wrong one.
-  claim if result { @is_base_intact() }
+  claim if result { @is_intact() }
 
   // The identity can't tell a value from one that's too large by a multiple of the modulus.
   claim if result { end.value.value() < @modulus.value() }
@@ -375,7 +409,7 @@ fn Checker.accepts(
       and left == right
       and are_coprime(left.value(), @factors.coprime.value())
       and @is_true(exponent, end)
-      and @is_base_intact()
+      and @is_intact()
       and start.is_intact()
       and end.is_intact() {
     result
