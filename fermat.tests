@@ -261,3 +261,12 @@ test "nor does that damage to the form that products are reduced by" {
   run.expect_prime()
   expect run.log()[17] == LogEntry { squarings: 18, residue: "08BE4A64E25708EB" }
 }
+
+test "three faults that make a prime's last value 0 are all caught" {
+  spacing: Spacing? = each(none, some(1), some(2), some(3912))
+  (prime, after) = each((riesel(3, 3276), 3277), (proth(3, 3912), 3913))
+  inject = Target.all.map(target => Fault { after, target })
+  var run = Run.new_power(fermat_test(prime), inject: inject, spacing: spacing)
+  run.expect_prime()
+  expect run.history.caught() == inject
+}

@@ -1029,3 +1029,60 @@ test "a run gets over factors that were damaged before their checksums were take
   outcome = run.finish()
   expect outcome.value == plain_answer(prime_task(40)) and outcome.history.rollbacks.size == 2
 }
+
+// Values that no power of the base can be.
+
+fn Run.expect_only_ones(edit self) {
+  while not @is_finished() {
+    _ = @advance()
+    expect @done() == 0 or @value() == nat(1)
+    expect @history.rollbacks.size <= 2
+  }
+
+  expect @log().all(logged => logged.residue == "0000000000000001")
+}
+
+test "a 0 isn't verified, though three faults make the identity hold for it" {
+  var ones = Run.new(Task { modulus: proth(1, 96), base: nat(1), squarings: 22 }, inject: [
+    Fault { after: 13, target: :product },
+    Fault { after: 22, target: :value },
+    Fault { after: 22, target: :check },
+  ])
+  ones.expect_only_ones()
+
+  task = Task { modulus: proth(1, 921), base: nat(1).shl(921), squarings: 24 }
+  var minus_one = Run.new(task, Limits { shortest: 17, first: 20, longest: 39 }, [
+    Fault { after: 12, target: :product, damage: :flip_bit(921) },
+    Fault { after: 18, target: :value, damage: :zero },
+    Fault { after: 18, target: :check },
+  ])
+  minus_one.expect_only_ones()
+
+  cube = Power { modulus: mersenne(901), base: nat(1), exponent: nat(3) }
+  var logged = Run.new_power(
+    cube,
+    inject: [
+      Fault { after: 0, target: :check },
+      Fault { after: 1, target: :value },
+      Fault { after: 1, target: :product },
+    ],
+    spacing: 1,
+  )
+  logged.expect_only_ones()
+  expect logged.log().size == 1
+}
+
+test "nor is a multiple of a prime that the modulus has and the base lacks" {
+  task = Task { modulus: proth(1, each(101, 9001)), base: nat(1), squarings: 2 }
+  var run = Run.new(
+    task,
+    inject: [
+      Fault { after: 1, target: :value, damage: :flip_bit(1) },
+      Fault { after: 1, target: :product, damage: :flip_bit(1) },
+      Fault { after: 1, target: :check, damage: :flip_bit(3) },
+    ],
+    spacing: 1,
+  )
+  run.expect_only_ones()
+  expect run.log().size == 2
+}
