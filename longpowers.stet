@@ -8,12 +8,12 @@ pub module
 
 part fermat
 
-import big { Nat, power }
+import big { Nat, bit_size, power }
 import bytes { Bytes }
 import crc
 import ./arithmetic/forms { Form }
 import ./checking/checksums { checksum, checksum_words }
-import ./checking/divisors { is_gcd_right }
+import ./checking/divisors { has_no_foreign_prime, is_gcd_right }
 import ./checking/exponents { Exponent }
 import ./checking/faults { Machine }
 import ./checking/gerbicz { BinaryCheckpoint, Checker, Checkpoint, Limbs }
@@ -382,6 +382,14 @@ pub fn Run.advance(edit self) -> Step fails Problem {
   // One fault in a stretch, real or injected, never leaves a wrong value.
   claim if is_gcd_right() and (old self).is_right() and @faults_since(old self) <= 1 {
     @is_right() or (@checker.may_miss(@checkpoint.value) and not is_prime(@task.modulus.value()))
+  }
+
+  // However many faults strike, a 0 is only verified if it's right. With a short modulus, no value
+  // is that has one of its primes that the base lacks.
+  claim if is_gcd_right() and succeeds and result is :verified {
+    (m, value) = (@task.modulus.value(), @checkpoint.value.value())
+    (value != 0 or @exponent.value_after(@done(), @task.base.value() % m, m) == 0)
+      and (bit_size(m) > 8192 or has_no_foreign_prime(value, @task.base.value() % m, m))
   }
 
   // A new entry is the residue of the value that was just verified, so it's right if that is.

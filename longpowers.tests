@@ -1086,3 +1086,27 @@ test "nor is a multiple of a prime that the modulus has and the base lacks" {
   run.expect_only_ones()
   expect run.log().size == 2
 }
+
+// Faults cancel most easily while the value is tiny. This covers long moduli, as the claim doesn't.
+test "no three faults get a value verified that has a small prime of the modulus, or is 0" {
+  modulus = each(nat(3 * 5 * 7), mersenne(61), nat(10).pow(30), proth(1, 9001), mersenne(9000))
+  task = Task { modulus, base: nat(each(1, 2)), squarings: 1 }
+  foreign = [nat(2), nat(3), nat(5), nat(7), modulus].filter(factor => {
+    plain.product(modulus, nat(1), factor).is_zero() and factor.gcd(task.base) == nat(1)
+  })
+
+  damages = [Damage.zero] + List.filled_by(4, bit => Damage.flip_bit(bit))
+  for choice in 0..damages.size.pow(3) {
+    inject = Target.all.map(target => {
+      Fault {
+        after: 1,
+        target,
+        damage: damages[choice / damages.size.pow(Int(target)) % damages.size],
+      }
+    })
+
+    value = finished(task, inject: inject).value
+    expect not value.is_zero()
+    expect foreign.all(factor => not plain.product(value, nat(1), factor).is_zero())
+  }
+}

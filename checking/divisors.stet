@@ -140,6 +140,16 @@ pub spec fn has_only_primes_of(a: Int, b: Int) -> Bool {
   }
 }
 
+// Whether each prime that divides both the value and the modulus divides the base too, as it does
+// if the value is a power of that base.
+pub spec fn has_no_foreign_prime(value: Int, base: Int, modulus: Int) -> Bool {
+  every d: Number {
+    if divides(d.value, value) and divides(d.value, modulus) and are_coprime(base, d.value) {
+      d.value == 1
+    }
+  }
+}
+
 proof fn coprime_to_product(x: Int, a: Int, b: Int) {
   require are_coprime(x, a), are_coprime(x, b)
   claim are_coprime(x, a * b)
