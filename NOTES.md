@@ -17,6 +17,7 @@
 10. Asking for a log never changes a run's result or verdict.
 11. The log has each of its counts once, in rising order, and skips none.
 12. One flipped bit in a run's tables or working copies never gives me a wrong value, verdict or log entry.
+13. However many faults strike, I'm never given a 0 that's wrong, and no value is verified that has a prime of the modulus which the base lacks. Above 8,192 bits, that covers only the factors that a check looks for.
 
 ## Other rules
 - Any modulus above 0, any base and any exponent are accepted. That includes a base that shares a factor with the modulus, as 3 does with 2^p + 1. Exponent 0 gives 1, reduced, even for base 0.

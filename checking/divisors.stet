@@ -210,6 +210,24 @@ pub spec fn is_split(number: Int, other: Int, part: Int, rest: Int) -> Bool {
     and are_coprime(part, rest)
 }
 
+pub proof fn coprime_has_no_foreign_prime(value: Int, base: Int, m: Int, part: Int, rest: Int) {
+  claim if is_split(m, base, part, rest) and are_coprime(value, rest) {
+    has_no_foreign_prime(value, base, m)
+  } by {
+    prove every d: Number {
+      if divides(d.value, value) and divides(d.value, m) and are_coprime(base, d.value) {
+        d.value == 1
+      }
+    } by {
+      gcd_is_symmetric(base, d.value)
+      prove are_coprime(d.value, part)
+      gcd_is_symmetric(d.value, part)
+      divides_other_factor(d.value, part, rest)
+      only_one_divides_coprimes(d.value, value, rest)
+    }
+  }
+}
+
 // If squaring a part of a number finds no more of it, the rest has none of that part's primes.
 pub proof fn a_settled_part_splits(part: Int, number: Int, other: Int) {
   require number > 0, other >= 0, is_shared_part(part, number, other)

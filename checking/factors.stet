@@ -80,8 +80,8 @@ fn split(number: Nat, other: Nat) -> (Nat, Nat) {
   (part, number.div_rem(part)?.quotient else panic("a factor isn't zero"))
 }
 
-// Says whether a fault has wiped out part of `coprime`. No true product has a factor in common
-// with it.
+// Says whether a fault has wiped out part of `coprime`. No true value or product has a factor in
+// common with it.
 pub fn Factors.is_any_wiped_out(self, product: Nat) -> Bool {
   claim if product.is_zero() and @coprime.value() != 1 { result }
   claim if is_gcd_right() and are_coprime(product.value(), @coprime.value()) { not result } by {
@@ -97,15 +97,10 @@ pub fn Factors.is_any_wiped_out(self, product: Nat) -> Bool {
     are_coprime(product.value(), @coprime.value())
   }
 
-  is_wiped_out(@coprime, product)
-    or is_wiped_out(@rough, product)
-    or product.gcd(@watched) != Nat.from_u64(1)
-}
-
-fn is_wiped_out(factor: Nat, product: Nat) -> Bool {
-  require not factor.is_zero()
-
-  factor != Nat.from_u64(1) and remainder(product, factor).is_zero()
+  one = Nat.from_u64(1)
+  (product.is_zero() and @coprime != one)
+    or (@rough != one and remainder(product, @rough).is_zero())
+    or product.gcd(@watched) != one
 }
 
 fn product_of_primes_below(limit: Size) -> Nat {

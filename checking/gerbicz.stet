@@ -17,7 +17,7 @@ import bytes { Bytes }
 import ../arithmetic/arithmetic { remainder }
 import ../arithmetic/bits { Bits, worth }
 import ./checksums { checksum, differ_only_at }
-import ./divisors { are_coprime, is_gcd_right }
+import ./divisors { are_coprime, has_no_foreign_prime, is_gcd_right }
 import ./exponents { Exponent }
 import ./factors { Factors }
 import ./faults { Machine }
@@ -129,6 +129,26 @@ pub fn Checker.is_intact(self) -> Bool {
 
 pub fn Checker.is_base_intact(self) -> Bool { @base_checksum == checksum(0, @base) }
 
+// Whether a power of the base could be this value, as far as the watched primes show.
+pub fn Checker.allows(self, value: Nat) -> Bool {
+  claim if result and value.is_zero() { @factors.coprime.value() == 1 }
+  claim if is_gcd_right() and are_coprime(value.value(), @factors.coprime.value()) { result }
+  claim if is_gcd_right() and result and bit_size(@modulus.value()) <= 8192 {
+    has_no_foreign_prime(value.value(), @base.value(), @modulus.value())
+  } by {
+    big.bit_size_is_monotonic(@factors.coprime.value(), @modulus.value())
+    divisors.coprime_has_no_foreign_prime(
+      value.value(),
+      @base.value(),
+      @modulus.value(),
+      @factors.shared.value(),
+      @factors.coprime.value(),
+    )
+  }
+
+  not @factors.is_any_wiped_out(value)
+}
+
 pub fn Checker.first_checkpoint(self, exponent: Exponent) -> Checkpoint {
   if exponent.is_zero {
     return Checkpoint.seal(0, remainder(Nat.from_u64(1), @modulus))
@@ -161,6 +181,12 @@ pub fn Checker.attempt(
   // Nor can it show a damaged table, which may spoil both of its sides alike.
   claim if result is not none {
     (old machine).is_sound() and machine.is_sound() and @is_intact()
+  }
+
+  // However many faults strike, the end is a value that the base allows, and a 0 is right.
+  claim if result is some(end) { @allows(end.value) }
+  claim if is_gcd_right() and result is some(end) and end.value.is_zero() {
+    @is_true(exponent, end)
   }
 
   // Each fault that comes due strikes before the verdict, so it's judged with its own stretch.
@@ -394,6 +420,10 @@ fn Checker.accepts(
   // The identity can't tell a value from one that's too large by a multiple of the modulus.
   claim if result { end.value.value() < @modulus.value() }
 
+  // Faults in the check can give the sides any value, so the end is looked at for itself.
+  claim if result { @allows(end.value) }
+  claim if is_gcd_right() and result and end.value.is_zero() { @is_true(exponent, end) }
+
   // Two zeros never pass for agreement, unless zero is where the true values lead.
   claim if result and left.is_zero() { @factors.coprime.value() == 1 }
 
@@ -408,6 +438,7 @@ fn Checker.accepts(
   claim if is_gcd_right()
       and left == right
       and are_coprime(left.value(), @factors.coprime.value())
+      and are_coprime(end.value.value(), @factors.coprime.value())
       and @is_true(exponent, end)
       and @is_intact()
       and start.is_intact()
@@ -428,6 +459,7 @@ fn Checker.accepts(
   left == right
     and @is_intact()
     and end.value.compare(@modulus) < 0
+    and @allows(end.value)
     and not @factors.is_any_wiped_out(left)
     and @is_right_modulo_shared(exponent.rest, end)
     and start.is_intact()

@@ -30,6 +30,7 @@ test "two sides that agree aren't enough" {
   expect not checker.accepts(squarings, start, end, nat(0), nat(0))
   expect not checker.accepts(squarings, start, end, nat(101), nat(101))
   for wrong in [
+    Checkpoint.seal(2, nat(0)),
     Checkpoint.seal(2, nat(81 + 101)),
     Checkpoint.seal(2, nat(81 + 909)),
     Checkpoint { ..end, value: nat(90) },
