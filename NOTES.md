@@ -13,7 +13,7 @@
 6. The history lists each rollback and the injected faults that it undid, and calls no other fault caught.
 7. One fault in a stretch never gives me a wrong value, whether the modulus is prime or not. Above 8,192 bits, the one exception is a fault that happens on a large prime factor of the modulus.
 8. A prime is never called composite, if no stretch has more than one fault.
-9. A save from an earlier release still resumes. An earlier release needn't read a new one.
+9. A save from an earlier release still resumes, unless it holds a value that rule 13 forbids. An earlier release needn't read a new one.
 10. Asking for a log never changes a run's result or verdict.
 11. The log has each of its counts once, in rising order, and skips none.
 12. One flipped bit in a run's tables or working copies never gives me a wrong value, verdict or log entry.
@@ -37,5 +37,5 @@
 - `finish` fails with `too_many_failures` after more than 100 failed checks in a row, by default. The run can still be saved or continued.
 - If the task, its exponent, the spacing or the verified value is damaged in memory, `advance`, `finish`, `value`, `verdict`, `log` and `save` fail with `damaged_memory`. If a logged residue is, only `log` and `save` do. The way on is to resume from the last save.
 - Damage to something that was worked out from the task is put right before the next stretch. If it came between two stretches, the history doesn't show it. If it came during one, that's rolled back, and a damaged length or index may cause a panic.
-- A save only resumes with the same modulus, base and exponent. It brings its own limits, interval, history, spacing and log, and one from a release before logs has no spacing. Even if its CRC is right, it's refused with `damaged_save` if its value has a wrong checksum or isn't below the modulus, its count is beyond the task, its limits are out of order, or its log has a wrong checksum or the wrong number of entries. The rest is taken on trust, so a forged save can give a wrong answer or a panic.
+- A save only resumes with the same modulus, base and exponent. It brings its own limits, interval, history, spacing and log, and one from a release before logs has no spacing. Even if its CRC is right, it's refused with `damaged_save` if its value has a wrong checksum, isn't below the modulus or is one that rule 13 forbids a check to verify, its count is beyond the task, its limits are out of order, or its log has a wrong checksum or the wrong number of entries. The rest is taken on trust, so a forged save can give a wrong answer or a panic.
 - A base that's not below the modulus is reduced first. A modulus of 0, and limits that are out of order, are refused.

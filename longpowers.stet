@@ -139,6 +139,10 @@ pub type Run {
   claim @checker.base.value() == @task.base.value() % @task.modulus.value()
   claim @machine.struck.is_empty() and @exponent.rest.count == @task.squarings
   claim @residue_log.is_complete(@checkpoint.done)
+  claim some(@checker) == checker_for(@task.modulus, @task.base)
+  claim if @checker.allows(@checkpoint.value) returns is_allowed {
+    is_allowed or not is_gcd_right()
+  }
   claim every method { @task == old @task and @exponent == old @exponent }
   // No method changes the spacing or an entry, or spoils the log's checksum.
   claim every method {
@@ -150,6 +154,11 @@ pub type Run {
   claim every method {
     @checkpoint == old @checkpoint or any Checker.attempt returned found { found == @checkpoint }
   }
+
+// This is only for claims.
+fn checker_for(modulus: Nat, base: Nat) -> Checker? {
+  if modulus.is_zero() { none } else { Checker.new(modulus, base) }
+}
 
 // Whether the numbers that a run can't work out again still have their checksums. That leaves out
 // the logged residues, since no work rests on them, and each step would be slower than the last.
@@ -628,6 +637,21 @@ spec fn Saved.is_sound(self) -> Bool {
     and @residue_log.is_complete(@checkpoint.done)
 }
 
+// Whether the check allows its value. Earlier releases could verify and save one that it doesn't.
+fn Saved.is_possible(self) -> Bool {
+  checker = checker_for(Nat { limbs: @task.modulus }, Nat { limbs: @task.base }) else return false
+  checker.allows(@checkpoint.restored().value)
+}
+
+pub proof fn Run.saves_a_possible_value(self) {
+  claim if is_gcd_right() and @state().is_possible() returns is_possible { is_possible } by {
+    state = @state()
+    prove Nat { limbs: state.task.modulus } == @task.modulus
+    prove Nat { limbs: state.task.base } == @task.base
+    prove state.checkpoint.restored().value == @checkpoint.value
+  }
+}
+
 fn Run.state(self) -> Saved {
   claim result.task.is_for(@task.modulus, @task.base, @exponent.value())
 
@@ -676,7 +700,7 @@ pub fn Run.resume(task: Task, saved: [u8], inject: [Fault] = []) -> Run fails Pr
   claim every state: Saved {
     if is_save_of(saved, state) and state.is_sound() {
       if state.task.is_for(task.modulus, task.base, power(2, task.squarings)) {
-        succeeds and result.state() == state
+        if state.is_possible() { succeeds and result.state() == state } else { fails :damaged_save }
       } else {
         fails :different_task
       }
@@ -699,7 +723,7 @@ pub fn Run.resume_power(wanted: Power, saved: [u8], inject: [Fault] = []) -> Run
   claim every state: Saved {
     if is_save_of(saved, state) and state.is_sound() {
       if state.task.is_for(wanted.modulus, wanted.base, wanted.exponent.value()) {
-        succeeds and result.state() == state
+        if state.is_possible() { succeeds and result.state() == state } else { fails :damaged_save }
       } else {
         fails :different_task
       }
@@ -723,7 +747,7 @@ fn Run.restart(task: Task, exponent: Exponent, saved: [u8], inject: [Fault]) -> 
   claim every state: Saved {
     if is_save_of(saved, state) and state.is_sound() {
       if state.task.is_for(task.modulus, task.base, exponent.value()) {
-        succeeds and result.state() == state
+        if state.is_possible() { succeeds and result.state() == state } else { fails :damaged_save }
       } else {
         fails :different_task
       }
@@ -734,7 +758,10 @@ fn Run.restart(task: Task, exponent: Exponent, saved: [u8], inject: [Fault]) -> 
   if found.task != BinaryTask.new(task, exponent) { fail :different_task }
 
   var run = Run.start(task, exponent, found.pace.limits, inject, found.residue_log.spacing)
-  run.checkpoint = found.checkpoint.restored()
+  checkpoint = found.checkpoint.restored()
+  if not run.checker.allows(checkpoint.value) { fail :damaged_save }
+
+  run.checkpoint = checkpoint
   run.residue_log = found.residue_log
   run.pace = found.pace
   run.history = found.history

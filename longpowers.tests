@@ -1110,3 +1110,31 @@ test "no three faults get a value verified that has a small prime of the modulus
     expect foreign.all(factor => not plain.product(value, nat(1), factor).is_zero())
   }
 }
+
+test "an earlier release's save is refused if it holds a value that no power of the base can be" {
+  zero = concat([
+    "860000b9229b52247c29c3aecb0284a54b415f21b322d819204e831827bb4bc090101a40420f191027e01683",
+    "949182a687ab40161fe9ffffffffffffff853a1348451e61426804a9401600eb020100000000000000000000",
+    "0001000000410183d74d2d6187ab40e01fffffffffffffffff83b816589f79cc0160a303a915a76628bac140",
+    "1b0016c09491c1401b000dc064a4c1401b0016c036af28ce61d44348846c",
+  ])
+
+  three = concat([
+    "860000b9229b52247c29c3aecb0284a54b415f21b322d819204e831827bb4bc090101a40420f191027e00183",
+    "949182a687ab4103011f5a32ab2478114470853a1348451e61426804a9400200eb0201000000000000000000",
+    "000020000000410183d74d2d6187ab4103011f5a32ab247811447083b816589f79cc0160a303a915a76628ba",
+    "c1401b0101c09491c1401b0101c064a4c1401b0301c036afde401c265e1a2388",
+  ])
+
+  (hex, n, squarings) = each((zero, 96, 22), (three, 101, 2))
+  task = Task { modulus: proth(1, n), base: nat(1), squarings }
+  saved = codec.from_hex(hex) else panic("it's hex")
+  expect read_saved(saved) is not none
+  expect Run.resume(task, saved) fails :damaged_save
+}
+
+test "a save of a 0 that's right still resumes" {
+  task = Task { modulus: nat(12).pow(each(5, 3000)), base: nat(6), squarings: 20 }
+  var run = Run.new(task)
+  expect run.finish().value.is_zero() and Run.resume(task, run.save()).value().is_zero()
+}
