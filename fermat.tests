@@ -270,3 +270,16 @@ test "three faults that make a prime's last value 0 are all caught" {
   run.expect_prime()
   expect run.history.caught() == inject
 }
+
+// A test can't break a type, so slow/flips.py tries the flip that makes the interval 0.
+test "a run whose limits were damaged fails, and a save from before that is prime" {
+  wanted = fermat_test(mersenne(9941))
+  var run = Run.new_power(wanted, Limits { shortest: 16, first: 16, longest: 16 })
+  run.advance_to(160)
+  saved = run.save()
+  pacing.damage_longest(edit run.pace, 5)
+  expect run.finish() fails :damaged_memory
+
+  run = Run.resume_power(wanted, saved)
+  run.expect_prime()
+}

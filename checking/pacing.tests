@@ -73,3 +73,6 @@ test "a stop 10,000 squarings away or so takes two stretches at most, and few bl
     expect left == 0 or long.cut_to(left) == Stretch { block: left, blocks: 1 }
   }
 }
+
+// Damages the longest interval as faulty memory would, for the tests of whole runs.
+pub fn damage_longest(edit pace: Pace, bit: Size) { pace.limits.longest ^= 1 << bit }
