@@ -946,6 +946,15 @@ test "damage to the spacing is noticed" {
   run.expect_damage_noticed()
 }
 
+test "damage to any part of the pace is noticed" (flip: Flip, steps: Short) {
+  var good = Run.new(prime_task(100), tight, [Fault { after: 20 }])
+  for _ in 0..steps % 5 { _ = good.advance() }
+  for pace in pacing.with_each_flip(good.pace, flip) {
+    var run = Run { ..good, pace }
+    run.expect_damage_noticed()
+  }
+}
+
 test "no log is read from a run whose other numbers were damaged" {
   var run = Run.new(prime_task(50), tight, spacing: 10)
   _ = run.advance()

@@ -1,3 +1,5 @@
+import ../plain { Flip }
+
 test "without faults, the interval doubles up to the longest" {
   var pace = Pace.new(Limits { first: 100, longest: 1000 })
   for wanted in [200, 400, 800, 1000, 1000] {
@@ -76,3 +78,21 @@ test "a stop 10,000 squarings away or so takes two stretches at most, and few bl
 
 // Damages the longest interval as faulty memory would, for the tests of whole runs.
 pub fn damage_longest(edit pace: Pace, bit: Size) { pace.limits.longest ^= 1 << bit }
+
+// Returns a copy for each number in a pace, with one bit flipped in it, if its type allows that.
+pub fn with_each_flip(good: Pace, flip: Flip) -> List<Pace> {
+  Pace { limits, interval, quiet, usual_gap } = good
+  var copies: List<Pace> = [
+    Pace { ..good, limits: Limits { ..limits, first: flip.of_size(limits.first) } },
+    Pace { ..good, quiet: flip.of_size(quiet) },
+    Pace { ..good, usual_gap: usual_gap.map(gap => flip.of_size(gap)) else 0 },
+  ]
+
+  if usual_gap is not none { copies.push(Pace { ..good, usual_gap: none }) }
+  (shortest, longest) = (flip.of_size(limits.shortest), flip.of_size(limits.longest))
+  if shortest <= interval { copies.push(Pace { ..good, limits: Limits { ..limits, shortest } }) }
+  if longest >= interval { copies.push(Pace { ..good, limits: Limits { ..limits, longest } }) }
+  other = flip.of_size(interval)
+  if limits.shortest <= other <= limits.longest { copies.push(Pace { ..good, interval: other }) }
+  copies
+}
