@@ -35,7 +35,7 @@
 - A fault's `after` counts squarings of the value since the run was made or resumed, including those that were rolled back, but not the check's own. It strikes after the multiplication that goes with its squaring, if there is one. A fault that never comes due isn't in the history, and isn't saved.
 - A rollback lists every injected fault that struck its stretch. One that lists none was caused by a real fault. A fault that does no lasting harm may pass its check, and is then listed as unnoticed.
 - `finish` fails with `too_many_failures` after more than 100 failed checks in a row, by default. The run can still be saved or continued.
-- If the task, its exponent, the spacing or the verified value is damaged in memory, `advance`, `finish`, `value`, `verdict`, `log` and `save` fail with `damaged_memory`. If a logged residue is, only `log` and `save` do. The way on is to resume from the last save.
+- If the task, its exponent, the spacing, the verified value or the pace (the interval, its limits and the fault rate that it follows) is damaged in memory, `advance`, `finish`, `value`, `verdict`, `log` and `save` fail with `damaged_memory`. If a logged residue is, only `log` and `save` do. The way on is to resume from the last save.
 - Damage to something that was worked out from the task is put right before the next stretch. If it came between two stretches, the history doesn't show it. If it came during one, that's rolled back, and a damaged length or index may cause a panic.
 - A save only resumes with the same modulus, base and exponent. It brings its own limits, interval, history, spacing and log, and one from a release before logs has no spacing. Even if its CRC is right, it's refused with `damaged_save` if its value has a wrong checksum, isn't below the modulus or is one that rule 13 forbids a check to verify, its count is beyond the task, its limits are out of order, or its log has a wrong checksum or the wrong number of entries. The rest is taken on trust, so a forged save can give a wrong answer or a panic.
 - A base that's not below the modulus is reduced first. A modulus of 0, and limits that are out of order, are refused.

@@ -112,7 +112,8 @@ Problem is Shown {
     match self {
       :zero_modulus => "the modulus is 0"
       :limits_out_of_order => "the limits don't have shortest <= first <= longest"
-      :damaged_memory => "the task, the log or the last verified value was damaged in memory"
+      :damaged_memory =>
+        "the task, the pace, the log or the last verified value was damaged in memory"
       :too_many_failures => "more checks failed in a row than max_failures allows"
       :damaged_save => "the saved run is damaged, or isn't a saved run"
       :different_task => "the saved run has another modulus, base, exponent or number of squarings"
@@ -131,6 +132,7 @@ pub type Run {
   checkpoint: Checkpoint,
   residue_log: ResidueLog,
   pace: Pace,
+  pace_checksum: u64,
   checker: Checker,
   machine: Machine,
 } where checkpoint.done <= task.squarings
@@ -165,6 +167,7 @@ fn checker_for(modulus: Nat, base: Nat) -> Checker? {
 fn Run.is_intact(self) -> Bool {
   @checkpoint.is_intact()
     and checksums_of(@task, @exponent, @residue_log.spacing) == @task_checksums
+    and @pace.checksum() == @pace_checksum
 }
 
 // Whether this run's value is what the plain calculation gets by going on from an earlier one's.
@@ -315,6 +318,9 @@ fn Run.start(
 
   // These come first, since the rest can take a while.
   task_checksums = checksums_of(task, exponent, spacing)
+  pace = Pace.new(limits)
+  pace_checksum = pace.checksum()
+
   checker = Checker.new(task.modulus, task.base)
   checkpoint = checker.first_checkpoint(exponent)
   machine = Machine.new(task.modulus, inject)
@@ -325,7 +331,8 @@ fn Run.start(
     history: History {},
     checkpoint,
     residue_log: ResidueLog.new(spacing),
-    pace: Pace.new(limits),
+    pace,
+    pace_checksum,
     checker,
     machine,
   }
@@ -448,6 +455,9 @@ pub fn Run.advance(edit self) -> Step fails Problem {
   if @residue_log.squarings_to_entry(@done()) is some(most) { stretch = stretch.cut_to(most) }
   verdict = @checker.attempt(edit @machine, @exponent, @checkpoint, stretch)
   struck = @machine.take_struck()
+
+  // The pace is about to get a new checksum, which would hide damage from during the stretch.
+  if @pace.checksum() != @pace_checksum { fail :damaged_memory }
   end = verdict else return :rolled_back(@roll_back(stretch.length(), struck))
 
   proof powers.raisings_add_up(
@@ -467,6 +477,7 @@ pub fn Run.advance(edit self) -> Step fails Problem {
   @residue_log.record(end.done, end.value)
   @checkpoint = end
   @pace.record_pass(stretch.length())
+  @pace_checksum = @pace.checksum()
   @history.checks_passed += 1
   @history.unnoticed.append(struck)
   :verified
@@ -489,6 +500,7 @@ fn Run.roll_back(edit self, length: Size, take caught: List<Fault>) -> Rollback 
 
   interval_before = @interval()
   @pace.record_failure(length)
+  @pace_checksum = @pace.checksum()
   rollback = Rollback {
     reached: @done() + length,
     returned_to: @done(),
@@ -757,6 +769,7 @@ fn Run.restart(task: Task, exponent: Exponent, saved: [u8], inject: [Fault]) -> 
   found = read_saved(saved) else fail :damaged_save
   if found.task != BinaryTask.new(task, exponent) { fail :different_task }
 
+  pace_checksum = found.pace.checksum()
   var run = Run.start(task, exponent, found.pace.limits, inject, found.residue_log.spacing)
   checkpoint = found.checkpoint.restored()
   if not run.checker.allows(checkpoint.value) { fail :damaged_save }
@@ -764,6 +777,7 @@ fn Run.restart(task: Task, exponent: Exponent, saved: [u8], inject: [Fault]) -> 
   run.checkpoint = checkpoint
   run.residue_log = found.residue_log
   run.pace = found.pace
+  run.pace_checksum = pace_checksum
   run.history = found.history
   run
 }

@@ -1,6 +1,7 @@
 // Decides how many squarings to do before the next check.
 
 import bytes { Bytes }
+import ./checksums { mix_ints }
 
 // A check can't come more often than after every squaring.
 pub type Interval = Size where it >= 1
@@ -26,6 +27,12 @@ pub fn Pace.new(limits: Limits) -> Pace {
   claim result.limits == limits and result.interval == limits.first
 
   Pace { limits, interval: limits.first, quiet: 0, usual_gap: none }
+}
+
+pub fn Pace.checksum(self) -> u64 {
+  Pace { limits, interval, quiet, usual_gap } = self
+  Limits { shortest, first, longest } = limits
+  mix_ints(0, [shortest, first, longest, interval, quiet, usual_gap else -1])
 }
 
 // Records that a stretch of `length` squarings passed its check. The interval at most doubles, and

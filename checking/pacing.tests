@@ -90,8 +90,14 @@ pub fn with_each_flip(good: Pace, flip: Flip) -> List<Pace> {
 
   if usual_gap is not none { copies.push(Pace { ..good, usual_gap: none }) }
   (shortest, longest) = (flip.of_size(limits.shortest), flip.of_size(limits.longest))
-  if shortest <= interval { copies.push(Pace { ..good, limits: Limits { ..limits, shortest } }) }
-  if longest >= interval { copies.push(Pace { ..good, limits: Limits { ..limits, longest } }) }
+  if shortest <= interval {
+    copies.push(Pace { ..good, limits: Limits { ..limits, shortest } })
+  }
+
+  if longest >= interval {
+    copies.push(Pace { ..good, limits: Limits { ..limits, longest } })
+  }
+
   other = flip.of_size(interval)
   if limits.shortest <= other <= limits.longest { copies.push(Pace { ..good, interval: other }) }
   copies
