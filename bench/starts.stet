@@ -1,7 +1,9 @@
 // Times the start and the resumption of runs, against each other and never against a fixed speed.
+// An argument sets the length of the moduli, in bits.
 
 import big { Nat }
-import longpowers { Power, Run }
+import longpowers { Power, Run, proth }
+import random
 
 fn nat(n: u64) -> Nat { Nat.from_u64(n) }
 
@@ -60,4 +62,57 @@ fn check_last_digits() {
   compare_with_unshared("10^1000000", modulus, [2, 5])
 }
 
-fn main() { check_last_digits() }
+// The primes fill those percentages of the modulus, and a random number fills the rest. The base is
+// their product, or the first of them, or that to as high a power as fits in a word.
+fn compare_shared_primes(bits: Size, shares: [(u64, Int)]) {
+  var modulus = nat(1), product = u64(1), name = ""
+  for (prime, percent) in shares {
+    exponent =
+      (F64(bits * percent) / 100.0 / F64(prime).log2()).ceil().to_int() else panic("it fits")
+    modulus = modulus.mul(nat(prime).pow(exponent))
+    product *= prime
+    name.add("{prime}^{exponent} * ")
+  }
+
+  var rng = random.new(bits), first = shares[0].0, highest = first
+  rest = Nat.from_bytes(rng.bytes(max(bits - modulus.bit_length(), 0) / 8)).add(nat(1))
+  while highest.checked_mul(first) is some(higher) { highest = higher }
+  bases = Set.of([product, first, highest]).keys()
+  compare_with_unshared("{name}{rest.bit_length()} bits", modulus.mul(rest), bases)
+}
+
+fn check_shared_factors(bits: Size) {
+  compare_with_unshared("2^{bits | 1} + 1", proth(1, bits | 1), [3, 3 * 3 * 3 * 5 * 7])
+  cases: List<List<(u64, Int)>> = [
+    [(2, 100)],
+    [(2, 30), (5, 70)],
+    [(3, 1)],
+    [(3, 49)],
+    [((1 << 61) - 1, 100)],
+    [((1 << 61) - 1, 45)],
+    [(65_537, 20), (4_294_967_291, 70)],
+    [(4099, 2), (4111, 4), (4127, 8), (4129, 16), (4133, 32)],
+    [(4099, 9), (4111, 11), (4127, 18), (4129, 26), (4133, 36)],
+    [
+      (2, 1),
+      (3, 2),
+      (5, 3),
+      (7, 4),
+      (11, 5),
+      (13, 6),
+      (17, 7),
+      (19, 8),
+      (23, 9),
+      (29, 10),
+      (31, 11),
+    ],
+  ]
+
+  for shares in cases { compare_shared_primes(bits, shares) }
+}
+
+fn main() {
+  bits = Env.args().first()?.to_int() else 3_000_000
+  check_last_digits()
+  check_shared_factors(bits)
+}
