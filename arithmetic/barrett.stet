@@ -2,6 +2,7 @@
 
 import big { Nat }
 import ../checking/checksums { checksum_words }
+import ./division { divide }
 import ./forms
 import ./transform { Factor, Transform }
 
@@ -20,8 +21,7 @@ pub fn Barrett.new(modulus: Nat) -> Barrett? {
   bits = modulus.bit_length()
   var wide = try Transform.with_room_for(2 * bits + 3)
   var narrow = try Transform.with_room_for(bits + 3)
-  division = try Nat.from_u64(1).shl(2 * bits).div_rem(modulus)
-  reciprocal = wide.prepare(division.quotient)
+  reciprocal = wide.prepare(divide(Nat.from_u64(1).shl(2 * bits), modulus).quotient)
   factor = narrow.prepare(modulus)
   Barrett { bits, wide, narrow, reciprocal, modulus: factor }
 }
