@@ -11,6 +11,7 @@ part fermat
 import big { Nat, bit_size, power }
 import bytes { Bytes }
 import crc
+import parallel
 import ./arithmetic/forms { Form }
 import ./checking/checksums { checksum, checksum_words }
 import ./checking/divisors { has_no_foreign_prime, is_gcd_right }
@@ -321,9 +322,12 @@ fn Run.start(
   pace = Pace.new(limits)
   pace_checksum = pace.checksum()
 
-  checker = Checker.new(task.modulus, task.base)
+  (checker, machine) = parallel.both_complete(
+    () => Checker.new(task.modulus, task.base),
+    () => Machine.new(task.modulus, inject),
+  )
+
   checkpoint = checker.first_checkpoint(exponent)
-  machine = Machine.new(task.modulus, inject)
   Run {
     task_checksums,
     task,

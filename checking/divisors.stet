@@ -171,34 +171,49 @@ pub spec fn is_shared_part(part: Int, number: Int, other: Int) -> Bool {
     and has_only_primes_of(part, other)
 }
 
-pub proof fn gcd_is_shared_part(number: Int, other: Int) {
-  require number > 0, other >= 0
-  claim is_shared_part(gcd(number, other), number, other)
+// A divisor of a power of one of `other`'s divisors has no primes but `other`'s.
+pub proof fn a_power_adds_no_prime(part: Int, found: Int, common: Int, count: Int, other: Int) {
+  require other >= 0, count >= 0, divides(common, other), divides(found, power(common, count))
+  require has_only_primes_of(part, other)
+  claim has_only_primes_of(part * found, other)
 
-  part = gcd(number, other)
   prove every x: Number {
-    if x.value >= 0 and gcd(x.value, other) == 1 { are_coprime(x.value, part) }
+    if x.value >= 0 and gcd(x.value, other) == 1 { are_coprime(x.value, part * found) }
   } by {
-    if other > 0 { coprime_to_divisor(x.value, other, part) } else { gcd_divides_both(1, part) }
+    if other > 0 { coprime_to_divisor(x.value, other, common) } else { gcd_divides_both(1, common) }
+    coprime_to_power(x.value, common, count)
+    coprime_to_divisor(x.value, power(common, count), found)
+    coprime_to_product(x.value, part, found)
   }
 }
 
-pub proof fn squaring_keeps_shared_part(part: Int, number: Int, other: Int) {
-  require number > 0, other >= 0
-  claim if is_shared_part(part, number, other) {
-    is_shared_part(gcd(number, part * part), number, other)
-  }
+proof fn coprime_to_power(x: Int, a: Int, n: Int) {
+  require are_coprime(x, a)
+  claim are_coprime(x, power(a, n))
 
-  if is_shared_part(part, number, other) {
-    larger = gcd(number, part * part)
-    gcd_divides_both(number, other)
-    prove every x: Number {
-      if x.value >= 0 and gcd(x.value, other) == 1 { are_coprime(x.value, larger) }
-    } by {
-      coprime_to_product(x.value, part, part)
-      coprime_to_divisor(x.value, part * part, larger)
-    }
+  if n > 0 {
+    coprime_to_power(x, a, n - 1)
+    coprime_to_product(x, a, power(a, n - 1))
   }
+}
+
+pub proof fn gcd_with_a_divisor(d: Int, number: Int, other: Int) {
+  require number > 0, other >= 0, divides(d, number)
+  claim gcd(d, gcd(number, other)) == gcd(d, other)
+
+  (common, wanted) = (gcd(number, other), gcd(d, other))
+  gcd_divides_both(number, other)
+  gcd_divides_both(d, other)
+  gcd_divides_both(d, common)
+  common_divisor_divides_gcd(wanted, number, other)
+  common_divisor_divides_gcd(wanted, d, common)
+  common_divisor_divides_gcd(gcd(d, common), d, other)
+}
+
+pub proof fn power_of_product(a: Int, b: Int, n: Int) {
+  claim power(a * b, n) == power(a, n) * power(b, n)
+
+  if n > 0 { power_of_product(a, b, n - 1) }
 }
 
 // Whether the number is `part * rest`, where `part` has all that it shares with `other`.
@@ -228,23 +243,22 @@ pub proof fn coprime_has_no_foreign_prime(value: Int, base: Int, m: Int, part: I
   }
 }
 
-// If squaring a part of a number finds no more of it, the rest has none of that part's primes.
-pub proof fn a_settled_part_splits(part: Int, number: Int, other: Int) {
-  require number > 0, other >= 0, is_shared_part(part, number, other)
-  require gcd(number, part * part) == part
-  claim is_split(number, other, part, number / part)
-
-  rest = number / part
-  d = gcd(other, rest)
-  gcd_divides_both(other, rest)
-  common_divisor_divides_gcd(d, number, other)
-
-  // So d * part divides both the number and the square, and therefore the part.
-  big.congruent_by_multiple(number, 0, rest / d, d * part)
-  common_divisor_divides_gcd(d * part, number, part * part)
+pub proof fn a_coprime_rest_splits(part: Int, rest: Int, other: Int) {
+  require part > 0, rest > 0, other >= 0, has_only_primes_of(part, other), gcd(rest, other) == 1
+  claim is_split(part * rest, other, part, rest)
 
   gcd_is_symmetric(other, rest)
+  prove every x: Number {
+    if x.value == rest { are_coprime(x.value, part) }
+  }
+
+  prove are_coprime(Number { value: rest }.value, part)
   gcd_is_symmetric(part, rest)
+
+  d = gcd(part * rest, other)
+  gcd_divides_both(part * rest, other)
+  if other > 0 { coprime_to_divisor(rest, other, d) }
+  divides_other_factor(d, rest, part)
 }
 
 pub proof fn squaring_modulo_a_divisor(x: Int, n: Int, m: Int, d: Int) {

@@ -5,12 +5,10 @@
 // makes the value a multiple of it, and the identity misses that if the fault does no lasting harm
 // modulo the rest. With a modulus of 10^n, about one flipped bit in six is like that.
 
-import big { Nat, bit_size }
-import ../arithmetic/arithmetic { remainder }
+import big { Nat, NatDivision, bit_size, power }
+import ../arithmetic/division { divide }
 import ./checksums { checksum }
-import ./divisors {
-  are_coprime, divides, has_only_primes_of, is_gcd_right, is_shared_part, is_split,
-}
+import ./divisors { are_coprime, divides, gcd, has_only_primes_of, is_gcd_right, is_split }
 
 // A gcd takes time in the square of the length. At this many bits, it's worth about 70 squarings.
 const longest_for_gcd = 8192
@@ -62,22 +60,94 @@ fn split(number: Nat, other: Nat) -> (Nat, Nat) {
     is_split(number.value(), other.value(), result.0.value(), result.1.value())
   }
 
-  var part = number.gcd(other)
-  proof divisors.gcd_is_shared_part(number.value(), other.value())
-  loop {
-    invariant if is_gcd_right() { is_shared_part(part.value(), number.value(), other.value()) }
+  var part = Nat.from_u64(1), rest = copy number, common = number.gcd(other)
+  while common != Nat.from_u64(1) {
+    invariant if is_gcd_right() {
+      part.value() * rest.value() == number.value()
+        and common.value() == gcd(rest.value(), other.value())
+        and has_only_primes_of(part.value(), other.value())
+    }
 
-    larger = number.gcd(part.mul(part))
-    if larger == part { break }
-    proof divisors.squaring_keeps_shared_part(part.value(), number.value(), other.value())
-    part = larger
+    // Each round divides all of the rest, so there have to be few. But the part is usually tiny,
+    // and a short divisor is far quicker. A factor of b bits adds about b - 1/2 to its power.
+    most_bits = min(64 * part.bit_length(), rest.bit_length() / 2)
+    count = max(2 * most_bits / (2 * common.bit_length() - 1), 1)
+    Cancelled { common: found, top: left, .. } = cancel(rest, common, count)
+    proof if is_gcd_right() {
+      divisors.gcd_divides_both(rest.value(), other.value())
+      divisors.a_power_adds_no_prime(
+        part.value(),
+        found.value(),
+        common.value(),
+        count,
+        other.value(),
+      )
+      divisors.gcd_with_a_divisor(left.value(), rest.value(), other.value())
+    }
+
+    part = part.mul(found)
+    rest = left
+    common = rest.gcd(common)
   }
 
   proof if is_gcd_right() {
-    divisors.a_settled_part_splits(part.value(), number.value(), other.value())
+    divisors.a_coprime_rest_splits(part.value(), rest.value(), other.value())
   }
 
-  (part, number.div_rem(part)?.quotient else panic("a factor isn't zero"))
+  (part, rest)
+}
+
+// A fraction in its lowest terms, and the factor that was cancelled from both of them.
+data Cancelled { common: Nat, top: Nat, bottom: Nat }
+
+spec fn Cancelled.is_fraction(self, top: Int, bottom: Int) -> Bool {
+  @common.value() * @top.value() == top and @common.value() * @bottom.value() == bottom
+}
+
+// Brings x / factor^count to its lowest terms. It does so by halving the count, since a gcd of two
+// long numbers would take many times as long.
+fn cancel(x: Nat, factor: Nat, count: Size) -> Cancelled {
+  require not x.is_zero(), not factor.is_zero(), count > 0
+  claim if is_gcd_right() { result.is_fraction(x.value(), power(factor.value(), count)) }
+
+  decreases count
+
+  whole = factor.pow(count)
+  NatDivision { quotient, remainder } = divide(x, whole)
+  if remainder.is_zero() {
+    return Cancelled { common: whole, top: quotient, bottom: Nat.from_u64(1) }
+  }
+
+  proper = if count == 1 {
+    cancel_by_gcd(remainder, factor)
+  } else {
+    // Only the primes that are still there after the first half can have more to give.
+    (half, others) = (count / 2, count - count / 2)
+    first = cancel(remainder, factor, half)
+    left = first.top.gcd(factor)
+    spent = divide(factor, left).quotient
+    second = cancel(first.top, left, others)
+    proof if is_gcd_right() { divisors.gcd_divides_both(first.top.value(), factor.value()) }
+    proof divisors.power_of_product(left.value(), spent.value(), others)
+    proof big.exponents_add(factor.value(), half, others)
+    Cancelled {
+      common: first.common.mul(second.common),
+      top: second.top,
+      bottom: first.bottom.mul(second.bottom.mul(spent.pow(others))),
+    }
+  }
+
+  prove if is_gcd_right() { proper.is_fraction(remainder.value(), whole.value()) }
+  Cancelled { ..proper, top: quotient.mul(proper.bottom).add(proper.top) }
+}
+
+fn cancel_by_gcd(top: Nat, bottom: Nat) -> Cancelled {
+  require not bottom.is_zero()
+  claim if is_gcd_right() { result.is_fraction(top.value(), bottom.value()) }
+
+  common = top.gcd(bottom)
+  proof divisors.gcd_divides_both(top.value(), bottom.value())
+  Cancelled { top: divide(top, common).quotient, bottom: divide(bottom, common).quotient, common }
 }
 
 // Says whether a fault has wiped out part of `coprime`. No true value or product has a factor in
@@ -99,7 +169,7 @@ pub fn Factors.is_any_wiped_out(self, product: Nat) -> Bool {
 
   one = Nat.from_u64(1)
   (product.is_zero() and @coprime != one)
-    or (@rough != one and remainder(product, @rough).is_zero())
+    or (@rough != one and divide(product, @rough).remainder.is_zero())
     or product.gcd(@watched) != one
 }
 

@@ -5,6 +5,26 @@ test "the modulus is split by the primes of the base" {
   expect factors.shared == nat(1024 * 27) and factors.coprime == nat(35)
 }
 
+type Exponents = [u8; 5]
+
+test "the split is right, whatever powers of its primes the modulus and the base have" (
+  in_modulus: Exponents,
+  in_base: Exponents,
+) {
+  primes: List<u64> = [2, 3, 4093, 4099, (1 << 61) - 1]
+  var shared = nat(1), coprime = nat(1), rough = nat(1), base = nat(11)
+  for at, prime in primes {
+    whole = nat(prime).pow(Int(in_modulus[at]))
+    times_in_base = [0, 0, 1, 2, 40][Int(in_base[at]) % 5]
+    base = base.mul(nat(prime).pow(times_in_base))
+    if times_in_base > 0 { shared = shared.mul(whole) } else { coprime = coprime.mul(whole) }
+    if times_in_base == 0 and prime > 4096 { rough = rough.mul(whole) }
+  }
+
+  factors = Factors.new(shared.mul(coprime), base)
+  expect factors.shared == shared and factors.coprime == coprime and factors.rough == rough
+}
+
 test "with a short modulus, a product is refused for any prime that the base doesn't have" {
   primes: List<u64> = [2, 3, 5, 4093, 4099]
   modulus = nat(8 * 9 * 5 * 4093 * 4099 * 4099).mul(special(1, 4423, -1))

@@ -190,6 +190,10 @@ pub fn Checker.attempt(
 
   // However many faults strike, the end is a value that the base allows, and a 0 is right.
   claim if result is some(end) { @allows(end.value) }
+  claim if is_gcd_right() and result is some(end) and bit_size(@modulus.value()) <= 8192 {
+    has_no_foreign_prime(end.value.value(), @base.value(), @modulus.value())
+  }
+
   claim if is_gcd_right() and result is some(end) and end.value.is_zero() {
     @is_true(exponent, end)
   }
@@ -427,6 +431,10 @@ fn Checker.accepts(
 
   // Faults in the check can give the sides any value, so the end is looked at for itself.
   claim if result { @allows(end.value) }
+  claim if is_gcd_right() and result and bit_size(@modulus.value()) <= 8192 {
+    has_no_foreign_prime(end.value.value(), @base.value(), @modulus.value())
+  }
+
   claim if is_gcd_right() and result and end.value.is_zero() { @is_true(exponent, end) }
 
   // Two zeros never pass for agreement, unless zero is where the true values lead.
