@@ -2,7 +2,7 @@
 // An argument sets the length of the moduli, in bits.
 
 import big { Nat }
-import longpowers { Power, Run, proth }
+import longpowers { Power, Run, mersenne, proth }
 import random
 
 fn nat(n: u64) -> Nat { Nat.from_u64(n) }
@@ -111,8 +111,24 @@ fn check_shared_factors(bits: Size) {
   for shares in cases { compare_shared_primes(bits, shares) }
 }
 
+// Twice the length has to take under three times as long. Timing two doublings leaves more room for
+// noise.
+fn check_growth(name: Str, bits: Size, wanted: fn(Size) -> Power) {
+  (short, long) = (time_to_start(wanted(bits / 4)), time_to_start(wanted(bits)))
+  check(long < short * 9, "{name} takes {short}, and {long} at four times the length")
+}
+
+fn full_power_of_three(bits: Size) -> Nat { nat(3).pow(bits * 63 / 100) }
+
+fn check_full_base(bits: Size) {
+  value = finished(power_of(nat(3).pow(1_877_000), mersenne(2_976_221)))
+  check(value.limbs[0] == 0x4eea_8bfc_b4cf_6c68, "the lowest bits of 3^(1877000 * 2^64)")
+  check_growth("a full-size base", bits, n => power_of(full_power_of_three(n), mersenne(n | 1)))
+}
+
 fn main() {
   bits = Env.args().first()?.to_int() else 3_000_000
   check_last_digits()
   check_shared_factors(bits)
+  check_full_base(bits)
 }
