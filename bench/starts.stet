@@ -74,8 +74,9 @@ fn compare_shared_primes(bits: Size, shares: [(u64, Int)]) {
     name.add("{prime}^{exponent} * ")
   }
 
-  var rng = random.new(bits), first = shares[0].0, highest = first
-  rest = Nat.from_bytes(rng.bytes(max(bits - modulus.bit_length(), 0) / 8)).add(nat(1))
+  first = shares[0].0
+  var highest = first
+  rest = random_number(1, max(bits - modulus.bit_length(), 0))
   while highest.checked_mul(first) is some(higher) { highest = higher }
   bases = Set.of([product, first, highest]).keys()
   compare_with_unshared("{name}{rest.bit_length()} bits", modulus.mul(rest), bases)
@@ -126,9 +127,33 @@ fn check_full_base(bits: Size) {
   check_growth("a full-size base", bits, n => power_of(full_power_of_three(n), mersenne(n | 1)))
 }
 
+fn random_number(seed: Int, bits: Size) -> Nat {
+  var rng = random.new(seed)
+  Nat.from_bytes(rng.bytes(bits / 8)).add(nat(1))
+}
+
+// Each of these needs a long gcd at another point: with the base, or with what was found so far.
+fn check_long_bases(bits: Size) {
+  check_growth("a half-size base", bits, n => power_of(random_number(1, n / 2), proth(3, n)))
+  check_growth("a base that shares a third of the modulus", bits, n => {
+    shared = random_number(1, n / 3)
+    power_of(shared.mul(random_number(2, n / 2)), shared.mul(random_number(3, 2 * n / 3)))
+  })
+
+  check_growth("a base with a long factor that the modulus has three times", bits, n => {
+    shared = random_number(1, n / 5)
+    power_of(shared.mul(random_number(2, n / 2)), shared.pow(3).mul(random_number(3, 2 * n / 5)))
+  })
+
+  check_growth("a full-size even base modulo 10^n", bits, n => {
+    power_of(full_power_of_three(n).shl(1), nat(10).pow(n * 31 / 100))
+  })
+}
+
 fn main() {
   bits = Env.args().first()?.to_int() else 3_000_000
   check_last_digits()
   check_shared_factors(bits)
   check_full_base(bits)
+  check_long_bases(bits)
 }
