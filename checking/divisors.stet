@@ -126,9 +126,35 @@ pub proof fn whole_power_is_coprime(x: Int, n: Int, c: Int) {
   }
 }
 
-proof fn gcd_is_symmetric(a: Int, b: Int) {
+pub proof fn gcd_is_symmetric(a: Int, b: Int) {
   require a >= 0, b >= 0
   claim gcd(a, b) == gcd(b, a)
+}
+
+pub proof fn reversible_steps_keep_gcd(a: Int, b: Int, c: Int, d: Int, x: Int, y: Int) {
+  spec sign = a * d - b * c
+  spec u = a * x + b * y
+  spec v = c * x + d * y
+
+  require x >= 0, y >= 0, u >= 0, v >= 0, sign == 1 or sign == -1
+
+  claim gcd(u, v) == gcd(x, y)
+
+  prove x == sign * d * u + -sign * b * v and y == -sign * c * u + sign * a * v
+  if x + y > 0 {
+    gcd_divides_gcd_of_sums(a, b, c, d, x, y)
+    gcd_divides_gcd_of_sums(sign * d, -sign * b, -sign * c, sign * a, u, v)
+    gcd_divides_both(x, y)
+    gcd_divides_both(u, v)
+  }
+}
+
+proof fn gcd_divides_gcd_of_sums(a: Int, b: Int, c: Int, d: Int, x: Int, y: Int) {
+  require x >= 0, y >= 0, x + y > 0, a * x + b * y >= 0, c * x + d * y >= 0
+  claim divides(gcd(x, y), gcd(a * x + b * y, c * x + d * y))
+
+  gcd_divides_both(x, y)
+  common_divisor_divides_gcd(gcd(x, y), a * x + b * y, c * x + d * y)
 }
 
 pub spec data Number { value: Int }

@@ -8,6 +8,7 @@
 import big { Nat, NatDivision, bit_size, power }
 import ../arithmetic/division { divide }
 import ./checksums { checksum }
+import ./euclid { gcd_of }
 import ./divisors { are_coprime, divides, gcd, has_only_primes_of, is_gcd_right, is_split }
 
 // A gcd takes time in the square of the length. At this many bits, it's worth about 70 squarings.
@@ -60,7 +61,7 @@ fn split(number: Nat, other: Nat) -> (Nat, Nat) {
     is_split(number.value(), other.value(), result.0.value(), result.1.value())
   }
 
-  var part = Nat.from_u64(1), rest = copy number, common = number.gcd(other)
+  var part = Nat.from_u64(1), rest = copy number, common = gcd_of(number, other)
   while common != Nat.from_u64(1) {
     invariant if is_gcd_right() {
       part.value() * rest.value() == number.value()
@@ -87,7 +88,7 @@ fn split(number: Nat, other: Nat) -> (Nat, Nat) {
 
     part = part.mul(found)
     rest = left
-    common = rest.gcd(common)
+    common = gcd_of(rest, common)
   }
 
   proof if is_gcd_right() {
@@ -124,7 +125,7 @@ fn cancel(x: Nat, factor: Nat, count: Size) -> Cancelled {
     // Only the primes that are still there after the first half can have more to give.
     (half, others) = (count / 2, count - count / 2)
     first = cancel(remainder, factor, half)
-    left = first.top.gcd(factor)
+    left = gcd_of(first.top, factor)
     spent = divide(factor, left).quotient
     second = cancel(first.top, left, others)
     proof if is_gcd_right() { divisors.gcd_divides_both(first.top.value(), factor.value()) }
@@ -145,7 +146,7 @@ fn cancel_by_gcd(top: Nat, bottom: Nat) -> Cancelled {
   require not bottom.is_zero()
   claim if is_gcd_right() { result.is_fraction(top.value(), bottom.value()) }
 
-  common = top.gcd(bottom)
+  common = gcd_of(top, bottom)
   proof divisors.gcd_divides_both(top.value(), bottom.value())
   Cancelled { top: divide(top, common).quotient, bottom: divide(bottom, common).quotient, common }
 }
