@@ -372,6 +372,9 @@ pub fn Run.log(self) -> List<LogEntry> fails Problem {
   }
 
   if not @is_intact() or not @residue_log.is_intact() { fail :damaged_memory }
+
+  // An entry that a flipped bit made the run skip would shift all the later ones.
+  if not @residue_log.is_complete(@done()) { fail :damaged_memory }
   @residue_log.entries()
 }
 

@@ -937,6 +937,16 @@ test "a residue that was damaged in memory is never read or saved, and doesn't s
   expect run.finish().value == plain_answer(task)
 }
 
+test "a log that has missed an entry is never read or saved, though it has its checksum" {
+  var run = Run.new(prime_task(50), tight, spacing: 10)
+  before = copy run.residue_log
+  _ = run.advance()
+  run.residue_log = before
+  _ = run.finish()
+  expect run.log() fails :damaged_memory
+  expect run.save() fails :damaged_memory
+}
+
 test "damage to the spacing is noticed" {
   var run = Run.new(prime_task(50), tight, spacing: each(none, some(10)))
   for _ in 0..each(0, 2) { _ = run.advance() }

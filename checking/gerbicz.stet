@@ -241,6 +241,7 @@ pub fn Checker.attempt(
   }
 
   reached = start.done + stretch.length()
+  squarings_before = machine.squarings
   bits = exponent.rest.slice(start.done, reached)
   var value = start.value, product = start.value, seal = u64(0)
 
@@ -359,6 +360,9 @@ pub fn Checker.attempt(
   proof divisors.step_is_coprime(end.value.value(), stretch.block, product.value(), coprime, m)
   proof powers.raisings_add_up(base, base, exponent.rest.list(), 0, start.done, reached, m)
   proof left.equals_by_value(right)
+
+  // The identity holds for any number of blocks, so it can't show that one was skipped or repeated.
+  if machine.squarings - squarings_before != end.done - start.done { return none }
   if not machine.is_intact() or not machine.works_modulo(@modulus) { return none }
   if not @accepts(exponent, start, end, left, right) { return none }
 
