@@ -665,8 +665,6 @@ fn Saved.is_possible(self) -> Bool {
 pub proof fn Run.saves_a_possible_value(self) {
   claim if is_gcd_right() and @state().is_possible() returns is_possible { is_possible } by {
     state = @state()
-    prove Nat { limbs: state.task.modulus } == @task.modulus
-    prove Nat { limbs: state.task.base } == @task.base
     prove state.checkpoint.restored().value == @checkpoint.value
   }
 }

@@ -144,8 +144,6 @@ pub proof fn reversible_steps_keep_gcd(a: Int, b: Int, c: Int, d: Int, x: Int, y
   if x + y > 0 {
     gcd_divides_gcd_of_sums(a, b, c, d, x, y)
     gcd_divides_gcd_of_sums(sign * d, -sign * b, -sign * c, sign * a, u, v)
-    gcd_divides_both(x, y)
-    gcd_divides_both(u, v)
   }
 }
 
@@ -208,7 +206,6 @@ pub proof fn a_power_adds_no_prime(part: Int, found: Int, common: Int, count: In
   } by {
     if other > 0 { coprime_to_divisor(x.value, other, common) } else { gcd_divides_both(1, common) }
     coprime_to_power(x.value, common, count)
-    coprime_to_divisor(x.value, power(common, count), found)
     coprime_to_product(x.value, part, found)
   }
 }
@@ -228,8 +225,6 @@ pub proof fn gcd_with_a_divisor(d: Int, number: Int, other: Int) {
   claim gcd(d, gcd(number, other)) == gcd(d, other)
 
   (common, wanted) = (gcd(number, other), gcd(d, other))
-  gcd_divides_both(number, other)
-  gcd_divides_both(d, other)
   gcd_divides_both(d, common)
   common_divisor_divides_gcd(wanted, number, other)
   common_divisor_divides_gcd(wanted, d, common)
@@ -261,8 +256,6 @@ pub proof fn coprime_has_no_foreign_prime(value: Int, base: Int, m: Int, part: I
       }
     } by {
       gcd_is_symmetric(base, d.value)
-      prove are_coprime(d.value, part)
-      gcd_is_symmetric(d.value, part)
       divides_other_factor(d.value, part, rest)
       only_one_divides_coprimes(d.value, value, rest)
     }
@@ -274,12 +267,6 @@ pub proof fn a_coprime_rest_splits(part: Int, rest: Int, other: Int) {
   claim is_split(part * rest, other, part, rest)
 
   gcd_is_symmetric(other, rest)
-  prove every x: Number {
-    if x.value == rest { are_coprime(x.value, part) }
-  }
-
-  prove are_coprime(Number { value: rest }.value, part)
-  gcd_is_symmetric(part, rest)
 
   d = gcd(part * rest, other)
   gcd_divides_both(part * rest, other)

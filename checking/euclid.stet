@@ -40,6 +40,7 @@ pub fn gcd_of(x: Nat, y: Nat, shortest: Size = shortest_halved) -> Nat {
   if x.compare(y) < 0 { swap(edit pair.larger, edit pair.smaller) }
   proof divisors.gcd_is_symmetric(x.value(), y.value())
   while pair.smaller.bit_length() > shortest {
+    // This is all that the proof needs, and it holds however poorly the steps are chosen.
     invariant pair.gcd() == gcd(x.value(), y.value())
 
     var steps = pair.next_steps(pair.larger.bit_length() / 3 + 1)
@@ -89,8 +90,6 @@ fn Pair.steps_in_words(self, bits: Size) -> Steps {
   var x = in_words(@larger), y = in_words(@smaller)
   var a: i128 = 1, b: i128 = 0, c: i128 = 0, d: i128 = 1
   while y >> bits != 0 {
-    invariant is_reversible(a, b, c, d)
-
     quotient = x / y
     (x, y) = (y, x - quotient * y)
     (a, b, c, d) = (c, d, a - quotient * c, b - quotient * d)

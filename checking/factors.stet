@@ -156,7 +156,6 @@ fn cancel_by_gcd(top: Nat, bottom: Nat) -> Cancelled {
 pub fn Factors.is_any_wiped_out(self, product: Nat) -> Bool {
   claim if product.is_zero() and @coprime.value() != 1 { result }
   claim if is_gcd_right() and are_coprime(product.value(), @coprime.value()) { not result } by {
-    divisors.coprime_to_divisor(product.value(), @coprime.value(), @coprime.value())
     divisors.coprime_to_divisor(product.value(), @coprime.value(), @rough.value())
     divisors.coprime_to_divisor(product.value(), @coprime.value(), @watched.value())
     @coprime.equals_by_value(Nat.from_u64(1))

@@ -126,7 +126,6 @@ pub fn Machine.raise_value(edit self, take x: Nat, base: Nat, bits: Bits) -> Nat
     invariant @is_later_than(old self)
       and @squarings >= old @squarings
       and @modulus() == (old self).modulus()
-    invariant @is_sound() == (old self).is_sound()
     invariant @squarings <= end
       and if @faults_since(old self) == 0 {
         value.value()

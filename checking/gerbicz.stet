@@ -152,7 +152,6 @@ pub fn Checker.allows(self, value: Nat) -> Bool {
 pub fn Checker.first_checkpoint(self, exponent: Exponent) -> Checkpoint {
   claim if is_gcd_right() { are_coprime(result.value.value(), @factors.coprime.value()) } by {
     divisors.whole_power_is_coprime(@base.value(), 0, @factors.coprime.value())
-    divisors.step_is_coprime(1, 0, 1, @factors.coprime.value(), @modulus.value())
   }
 
   if exponent.is_zero {
