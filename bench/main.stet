@@ -12,9 +12,9 @@ fn time(name: Str, modulus: Nat) {
   small = Power { modulus, base: three, exponent: longpowers.mersenne(squarings + 1) }
   (small_base, _) = checked_seconds(Run.new_power(small, limits))
 
-  // Starting with a full-size base takes a gcd, which is too slow at the largest sizes.
+  // Starting with a full-size base takes a gcd, which is slow at the largest size.
   var full_base = "-".pad_start(12)
-  if bits < 2_000_000 {
+  if bits < 20_000_000 {
     full_base = micros(checked_seconds(Run.new_power(Power { ..small, base: value }, limits)).0)
   }
 
